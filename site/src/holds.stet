@@ -1,6 +1,8 @@
 // An arrangement of handholds. The secret one, its rivals and the player's guess are all of this
 // type, so none of them can give a guest a third hand.
-import ./grid { Crowd, Gap, Guest, first_guest, gap_count, gaps_around, second_guest, touches }
+import ./grid {
+  Crowd, Gap, Guest, across, first_guest, gap_count, gaps_around, second_guest, touches,
+}
 
 pub type Holds { pub readonly is_held: [Bool; gap_count] }
   // Nobody has more than two handholds.
@@ -34,6 +36,19 @@ pub fn Holds.has_free_hand(self, guest: Guest) -> Bool {
   around = gaps_around(guest)
   first = around.first_where(gap => @has(gap)) else return true
   not around.any(gap => @has(gap) and gap != first)
+}
+
+pub spec fn Holds.joins(self, a: Guest, b: Guest) -> Bool {
+  opaque
+
+  any gap: Gap { @has(gap) and touches(gap, a) and across(gap, a) == b }
+}
+
+// The guests whose hands this one holds.
+pub fn Holds.partners(self, guest: Guest) -> List<Guest> {
+  claim every other: Guest { result.has(other) == @joins(guest, other) }
+
+  gaps_around(guest).filter(gap => @has(gap)).map(gap => across(gap, guest))
 }
 
 pub fn Holds.can_join(self, gap: Gap) -> Bool {

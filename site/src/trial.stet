@@ -1,0 +1,136 @@
+// What happens in a trial: who feels the tingle, how soon, and how many jump in each row.
+import ./grid { Guest, Line, floor_size, guest_at, guest_count }
+import ./holds { Holds }
+
+// One guest gets the tingle, and another may have stepped out.
+pub data Trial { source: Guest, absent: Guest? = none } where absent != source
+
+// How many guests jumped in each row, from the top.
+pub type Counts = [Int; floor_size]
+
+// Whether the guest is joined to the source by at most this many handholds, none of them with the
+// guest who stepped out.
+spec fn is_within(holds: Holds, trial: Trial, guest: Guest, steps: Int) -> Bool {
+  if guest == trial.source { return true }
+  if steps <= 0 or trial.absent == guest { return false }
+  any other: Guest {
+    holds.joins(other, guest) and is_within(holds, trial, other, steps - 1)
+  }
+}
+
+pub spec fn is_connected(holds: Holds, trial: Trial, guest: Guest) -> Bool {
+  any steps: Size { is_within(holds, trial, guest, steps) }
+}
+
+pub spec fn connected_in_row(holds: Holds, trial: Trial, row: Line) -> Int {
+  range_list(0, floor_size).count(column => is_connected(holds, trial, guest_at(row, column)))
+}
+
+// The beat on which each guest jumps, if they do. The source jumps on beat 0, and the tingle
+// crosses one handhold with each beat after that.
+pub data Ripple { beats: [Size?; guest_count] }
+
+pub fn Ripple.reaches(self, guest: Guest) -> Bool { @beats[guest] is not none }
+
+// Everyone who has been given a beat is connected to the source, and is on the list.
+spec fn is_sound(ripple: Ripple, reached: [Guest], holds: Holds, trial: Trial) -> Bool {
+  ripple.reaches(trial.source) and every guest: Guest {
+    if ripple.beats[guest] is some(beat) {
+      is_within(holds, trial, guest, beat) and reached.has(guest)
+    }
+  }
+}
+
+// The tingle has crossed every handhold of this guest's that it can.
+spec fn has_passed_on(ripple: Ripple, holds: Holds, trial: Trial, guest: Guest) -> Bool {
+  every other: Guest {
+    if holds.joins(guest, other) and trial.absent != other { ripple.reaches(other) }
+  }
+}
+
+// Once everyone who was reached has passed the tingle on, nobody connected has been left out.
+proof fn leaves_nobody_out(ripple: Ripple, holds: Holds, trial: Trial, steps: Size) {
+  require ripple.reaches(trial.source)
+  require every guest: Guest {
+    if ripple.reaches(guest) { has_passed_on(ripple, holds, trial, guest) }
+  }
+
+  claim every guest: Guest {
+    if is_within(holds, trial, guest, steps) { ripple.reaches(guest) }
+  }
+
+  if steps > 0 { leaves_nobody_out(ripple, holds, trial, steps - 1) }
+}
+
+pub fn Trial.ripple(self, holds: Holds) -> Ripple {
+  // A trial reaches exactly the guests who are still connected to its source.
+  claim every guest: Guest { result.reaches(guest) == is_connected(holds, self, guest) }
+
+  // Whoever has stepped out feels nothing.
+  claim if @absent is some(absent) { not result.reaches(absent) }
+
+  var ripple = Ripple { beats: [none; guest_count] }
+  ripple.beats[@source] = 0
+  var reached: List<Guest> = [@source], done: Size = 0
+  while done < reached.size {
+    invariant done <= reached.size and is_sound(ripple, reached, holds, self)
+    invariant every i in 0..done { has_passed_on(ripple, holds, self, reached[i]) }
+
+    guest = reached[done]
+    beat = ripple.beats[guest] else panic("a guest was reached on no beat")
+    partners = holds.partners(guest)
+    for at, partner in partners {
+      invariant done < reached.size and reached[done] == guest
+      invariant is_sound(ripple, reached, holds, self)
+      invariant every i in 0..done { has_passed_on(ripple, holds, self, reached[i]) }
+      invariant every i in 0..at { @absent == partners[i] or ripple.reaches(partners[i]) }
+
+      if @absent == partner or ripple.reaches(partner) { continue }
+      prove is_within(holds, self, partner, beat + 1)
+      ripple.beats[partner] = beat + 1
+      reached.push(partner)
+    }
+
+    done += 1
+  }
+
+  prove every guest: Guest {
+    if ripple.reaches(guest) { has_passed_on(ripple, holds, self, guest) }
+  }
+
+  prove every steps: Size {
+    every guest: Guest {
+      if is_within(holds, self, guest, steps) { ripple.reaches(guest) }
+    }
+  } by {
+    leaves_nobody_out(ripple, holds, self, steps)
+  }
+
+  ripple
+}
+
+pub fn Ripple.count_in_row(self, row: Line) -> Int {
+  claim result == range_list(0, floor_size).count(column => @reaches(guest_at(row, column)))
+
+  var count = 0
+  for column in 0..floor_size {
+    if @reaches(guest_at(row, column)) { count += 1 }
+  }
+
+  count
+}
+
+pub fn Ripple.counts(self) -> Counts {
+  claim every row: Line { result[row] == @count_in_row(row) }
+
+  var counts: Counts = [0; floor_size]
+  for row in 0..floor_size { counts[row] = @count_in_row(row) }
+  counts
+}
+
+// What the audience sees of a trial.
+pub fn Trial.counts(self, holds: Holds) -> Counts {
+  claim every row: Line { result[row] == connected_in_row(holds, self, row) }
+
+  @ripple(holds).counts()
+}
