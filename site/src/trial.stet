@@ -1,5 +1,5 @@
 // What happens in a trial: who feels the tingle, how soon, and how many jump in each row.
-import ./grid { Guest, Line, floor_size, guest_at, guest_count }
+import ./grid { Gap, Guest, Line, floor_size, guest_at, guest_count }
 import ./holds { Holds }
 
 // One guest gets the tingle, and another may have stepped out.
@@ -42,7 +42,7 @@ spec fn is_sound(ripple: Ripple, reached: [Guest], holds: Holds, trial: Trial) -
 }
 
 // The tingle has crossed every handhold of this guest's that it can.
-spec fn has_passed_on(ripple: Ripple, holds: Holds, trial: Trial, guest: Guest) -> Bool {
+pub spec fn has_passed_on(ripple: Ripple, holds: Holds, trial: Trial, guest: Guest) -> Bool {
   every other: Guest {
     if holds.joins(guest, other) and trial.absent != other { ripple.reaches(other) }
   }
@@ -68,6 +68,11 @@ pub fn Trial.ripple(self, holds: Holds) -> Ripple {
 
   // Whoever has stepped out feels nothing.
   claim if @absent is some(absent) { not result.reaches(absent) }
+
+  claim result.reaches(@source)
+  claim every guest: Guest {
+    if result.reaches(guest) { has_passed_on(result, holds, self, guest) }
+  }
 
   var ripple = Ripple { beats: [none; guest_count] }
   ripple.beats[@source] = 0
@@ -133,4 +138,68 @@ pub fn Trial.counts(self, holds: Holds) -> Counts {
   claim every row: Line { result[row] == connected_in_row(holds, self, row) }
 
   @ripple(holds).counts()
+}
+
+// The tingle can't get out of a group whose members hold hands only with each other, or with the
+// guest who stepped out.
+pub proof fn stays_inside(group: Ripple, holds: Holds, trial: Trial) {
+  require group.reaches(trial.source)
+  require every guest: Guest {
+    if group.reaches(guest) { has_passed_on(group, holds, trial, guest) }
+  }
+
+  claim every row: Line {
+    connected_in_row(holds, trial, row) <= group.count_in_row(row)
+  }
+
+  prove every steps: Size {
+    every guest: Guest {
+      if is_within(holds, trial, guest, steps) { group.reaches(guest) }
+    }
+  } by {
+    leaves_nobody_out(group, holds, trial, steps)
+  }
+
+  prove every guest: Guest {
+    if is_connected(holds, trial, guest) { group.reaches(guest) }
+  }
+}
+
+// Joining more hands never makes fewer guests jump.
+pub proof fn more_holds_reach_more(fewer: Holds, more: Holds, trial: Trial) {
+  require every gap: Gap {
+    if fewer.has(gap) { more.has(gap) }
+  }
+
+  claim every row: Line {
+    connected_in_row(fewer, trial, row) <= connected_in_row(more, trial, row)
+  }
+
+  prove every a: Guest, b: Guest {
+    if fewer.joins(a, b) { more.joins(a, b) }
+  }
+
+  prove every steps: Size {
+    every guest: Guest {
+      if is_within(fewer, trial, guest, steps) { is_within(more, trial, guest, steps) }
+    }
+  } by {
+    stays_within(fewer, more, trial, steps)
+  }
+
+  prove every guest: Guest {
+    if is_connected(fewer, trial, guest) { is_connected(more, trial, guest) }
+  }
+}
+
+proof fn stays_within(fewer: Holds, more: Holds, trial: Trial, steps: Size) {
+  require every a: Guest, b: Guest {
+    if fewer.joins(a, b) { more.joins(a, b) }
+  }
+
+  claim every guest: Guest {
+    if is_within(fewer, trial, guest, steps) { is_within(more, trial, guest, steps) }
+  }
+
+  if steps > 0 { stays_within(fewer, more, trial, steps - 1) }
 }

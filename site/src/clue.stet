@@ -1,0 +1,93 @@
+// A trial with its result, and what that says about somebody's notes.
+import ./grid { Gap, Guest, Line, across, floor_size, gaps_around, guest_count }
+import ./holds { Holds }
+import ./notes { Notes }
+import ./trial { Counts, Ripple, Trial, connected_in_row, is_connected }
+
+pub data Clue { trial: Trial, counts: Counts }
+
+// Whether the trial would have come out this way, if this were the real arrangement.
+pub spec fn Clue.fits(self, arrangement: Holds) -> Bool {
+  every row: Line { @counts[row] == connected_in_row(arrangement, @trial, row) }
+}
+
+pub spec fn all_fit(clues: [Clue], arrangement: Holds) -> Bool {
+  every clue in clues { clue.fits(arrangement) }
+}
+
+// Runs a trial, and writes down the result.
+pub fn Clue.observe(trial: Trial, secret: Holds) -> Clue {
+  claim result.trial == trial and result.fits(secret)
+
+  Clue { trial, counts: trial.counts(secret) }
+}
+
+pub fn Clue.is_explained_by(self, arrangement: Holds) -> Bool {
+  claim result == @fits(arrangement)
+
+  @trial.counts(arrangement) == @counts
+}
+
+// A clue is settled when the notes explain it, however their open gaps turn out.
+pub type Verdict = contradicted | settled | turns_on(Gap)
+
+pub fn Clue.judge(self, notes: Notes) -> Verdict {
+  // A clue is only called contradicted if there's no way of finishing the notes that explains it.
+  claim every arrangement: Holds {
+    if result == :contradicted and notes.allows(arrangement) { not @fits(arrangement) }
+  }
+
+  ripple = @trial.ripple(notes.holds)
+  counts = ripple.counts()
+  if has_too_many(counts, @counts) {
+    prove every arrangement: Holds {
+      if notes.allows(arrangement) { not @fits(arrangement) }
+    } by {
+      trial.more_holds_reach_more(notes.holds, arrangement, @trial)
+    }
+
+    return :contradicted
+  }
+
+  if way_onward(notes, @trial, ripple) is some(gap) { return :turns_on(gap) }
+  prove every arrangement: Holds {
+    if notes.allows(arrangement) { @fits(arrangement) == (counts == @counts) }
+  } by {
+    trial.more_holds_reach_more(notes.holds, arrangement, @trial)
+    trial.stays_inside(ripple, arrangement, @trial)
+  }
+
+  if counts == @counts { :settled } else { :contradicted }
+}
+
+fn has_too_many(counts: Counts, limits: Counts) -> Bool {
+  claim result == any row: Line { counts[row] > limits[row] }
+
+  for row in 0..floor_size {
+    if counts[row] > limits[row] { return true }
+  }
+
+  false
+}
+
+// An open gap across which the tingle might go on to someone new.
+fn way_onward(notes: Notes, trial: Trial, ripple: Ripple) -> Gap? {
+  claim if result is none {
+    every guest: Guest, gap: Gap {
+      if ripple.reaches(guest) and grid.touches(gap, guest) and notes.is_open(gap) {
+        ripple.reaches(across(gap, guest)) or trial.absent == across(gap, guest)
+      }
+    }
+  }
+
+  for guest in 0..guest_count {
+    if not ripple.reaches(guest) { continue }
+    for gap in gaps_around(guest) {
+      neighbor = across(gap, guest)
+      is_new = not ripple.reaches(neighbor) and trial.absent != neighbor
+      if is_new and notes.is_open(gap) { return gap }
+    }
+  }
+
+  none
+}
