@@ -1,0 +1,49 @@
+// A puzzle that's fair. There's no way to make one that breaks the rules below.
+import ./clue { Clue, all_fit }
+import ./deduce { Effort }
+import ./grid { Crowd }
+import ./holds { Holds }
+import ./notes { Notes }
+import ./rival { separates }
+import ./trial { Trial }
+
+pub type Puzzle {
+  pub readonly crowd: Crowd,
+  pub readonly secret: Holds,
+  pub readonly clues: List<Clue>,
+  pub readonly rivals: List<Holds>,
+}
+  // The same handholds return after each trial, so one arrangement accounts for them all.
+  claim @secret.is_within(@crowd) and all_fit(@clues, @secret)
+
+  // No other arrangement does.
+  claim every other: Holds {
+    if other.is_within(@crowd) and all_fit(@clues, other) { other == @secret }
+  }
+
+  // Each trial separates the secret from a rival that the trials before it had left standing.
+  claim @rivals.size == @clues.size
+  claim every i in 0..@clues.size { separates(@clues[i], @rivals[i], @clues[..i], @crowd) }
+
+// This is none unless every trial has a purpose, and together they give away the whole secret to
+// someone who makes that much effort.
+pub fn Puzzle.of(crowd: Crowd, secret: Holds, trials: [Trial], effort: Effort) -> Puzzle? {
+  if not secret.is_within(crowd) { return none }
+  clues = trials.map(trial => Clue.observe(trial, secret))
+  solved = deduce.solve(clues, Notes(crowd), effort)
+  if not solved.open_gaps().is_empty() { return none }
+
+  var rivals = List<Holds>()
+  for i, clue in clues {
+    rivals.push(try rival.find_rival(clue, clues[..i], crowd, secret))
+  }
+
+  Puzzle { crowd, secret, clues, rivals }
+}
+
+// Marks are judged by the trials alone, as the player would judge them.
+pub fn Puzzle.is_solved_by(self, guess: Holds) -> Bool {
+  claim result == (guess == @secret)
+
+  guess.is_within(@crowd) and @clues.all(clue => clue.is_explained_by(guess))
+}
