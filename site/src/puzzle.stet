@@ -30,14 +30,13 @@ pub type Puzzle {
 pub fn Puzzle.of(crowd: Crowd, secret: Holds, trials: [Trial], effort: Effort) -> Puzzle? {
   if not secret.is_within(crowd) { return none }
   clues = trials.map(trial => Clue.observe(trial, secret))
-  solved = deduce.solve(clues, Notes(crowd), effort)
-  if not solved.open_gaps().is_empty() { return none }
-
-  var rivals = List<Holds>()
+  var rivals = List<Holds>(), known = Notes(crowd)
   for i, clue in clues {
-    rivals.push(try rival.find_rival(clue, clues[..i], crowd, secret))
+    rivals.push(try rival.find_rival(clue, clues[..i], known, crowd, secret))
+    known = deduce.solve(clues[..i + 1], known, effort)
   }
 
+  if not known.open_gaps().is_empty() { return none }
   Puzzle { crowd, secret, clues, rivals }
 }
 

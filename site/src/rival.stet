@@ -4,25 +4,32 @@ import ./grid { Crowd }
 import ./holds { Holds }
 import ./notes { Notes }
 
-const max_steps = 1500
+const max_steps = 300
 
 // Whether the rival survives every earlier clue, and is ruled out by this one.
 pub spec fn separates(clue: Clue, rival: Holds, earlier: [Clue], crowd: Crowd) -> Bool {
   rival.is_within(crowd) and all_fit(earlier, rival) and not clue.fits(rival)
 }
 
-// This is none if the clue says nothing new, or if the search takes too long to tell.
-pub fn find_rival(clue: Clue, earlier: [Clue], crowd: Crowd, secret: Holds) -> Holds? {
+// This is none if the clue says nothing new, or if the search takes too long to tell. It starts
+// from `known`, which is what has been deduced from the earlier clues.
+pub fn find_rival(
+  clue: Clue,
+  earlier: [Clue],
+  known: Notes,
+  crowd: Crowd,
+  secret: Holds,
+) -> Holds? {
   claim if result is some(rival) { separates(clue, rival, earlier, crowd) }
 
-  rival = try search(clue, earlier, Notes(crowd), secret)
+  rival = try search(clue, earlier, known, secret)
   is_competing = rival.is_within(crowd) and earlier.all(other => other.is_explained_by(rival))
   if is_competing and not clue.is_explained_by(rival) { rival } else { none }
 }
 
 // The secret's side of each gap is tried first, so that the rival is a near miss.
-fn search(clue: Clue, earlier: [Clue], blank: Notes, secret: Holds) -> Holds? {
-  var pending: List<Notes> = [blank]
+fn search(clue: Clue, earlier: [Clue], known: Notes, secret: Holds) -> Holds? {
+  var pending: List<Notes> = [known]
   for _ in 0..max_steps {
     notes = try pending.pop()
     verdict = judge_all(earlier, notes)
