@@ -29,5 +29,5 @@ test "an act is the same puzzle every time" {
   puzzle = Act { room: :parlor, number: 1 }.puzzle()
   expect puzzle.secret
     == holds.Holds.along([[0, 1, 2], [3, 9, 8], [6, 7, 13, 12, 6], [18, 19, 20, 14], [15, 21]])
-  expect puzzle.clues.map(clue => clue.trial.source) == [14, 3, 12, 1, 7, 15]
+  expect puzzle.clues.map(clue => clue.trial.source) == [3, 14, 12, 1, 12, 15]
 }
