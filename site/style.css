@@ -35,3 +35,9 @@ body {
 @media (prefers-reduced-motion: reduce) {
   *, ::before, ::after { animation: none !important; transition: none !important }
 }
+
+.page { display: flex; flex-direction: column; gap: 14px; max-width: 1360px; margin: auto; padding: 12px }
+
+@media (min-width: 860px) {
+  .page { height: 100dvh; min-height: 620px; padding: 14px 28px 18px }
+}

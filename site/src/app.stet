@@ -1,10 +1,15 @@
+import router
+import widgets/toasts
 import ./programme { Act }
-import ./stage { Scene }
+import ./show { Show }
 
 view Page() {
-  live puzzle = Act { room: :hall, number: 1 }.puzzle()
+  live current = Act.from_id(router.query("act") else "") else programme.first_act
 
-  <main class="dark" style.width="700px">
-    <Scene crowd={@puzzle.crowd} holds={@puzzle.secret}/>
-  </main>
+  <div class="page dark">
+    <title>"{@current.title()} · Who Was Holding Hands"</title>
+    <header class="marquee"><h1>"Who Was Holding Hands"</h1></header>
+    <Show key={@current.id()} act={@current}/>
+    <toasts.ToastList/>
+  </div>
 }

@@ -1,5 +1,42 @@
 import test_tabs { css, open_tab }
+import ./helpers { click_each, mark_of, tally }
 
 with test_tabs
 
-test "the crowd is drawn" { expect open_tab("/").count(css(".guest")) == 36 }
+test "clicking a gap joins hands, then crosses it out, then clears it" {
+  tab = open_tab("/")
+  expect tab.count(css(".guest")) == 9 and tab.count(css(".open-gap")) == 12
+  tab.click("Ada and Basil")
+  expect mark_of(tab, "Ada and Basil") == "holding hands"
+  expect tab.count(css("[data-name=Ada] [data-reach=sideways]")) == 1
+  tab.click("Ada and Basil")
+  expect mark_of(tab, "Ada and Basil") == "not holding hands"
+  expect tab.count(css(".cross")) == 1 and tab.count(css("[data-reach=sideways]")) == 0
+  tab.click("Ada and Basil")
+  expect mark_of(tab, "Ada and Basil") == "not marked" and tab.count(css(".cross")) == 0
+}
+
+test "a third handhold is refused, and the page says whose hands are full" {
+  tab = open_tab("/")
+  click_each(tab, ["Gus and Hattie", "Hattie and Ivor"])
+  expect tab.count(css(".open-gap")) == 8
+  click_each(tab, ["Basil and Hattie"])
+  expect mark_of(tab, "Basil and Hattie") == "not marked"
+  expect tab.is_visible("Hattie has only two hands.")
+}
+
+test "a chain becomes a ring when its ends are joined" {
+  tab = open_tab("/")
+  expect tally(tab) == ["0 open chains", "0 closed rings"]
+  click_each(tab, ["Ada and Basil", "Ada and Gus", "Gus and Hattie", "Ned and Opal"])
+  expect tally(tab) == ["2 open chains", "0 closed rings"]
+  tab.click("Basil and Hattie")
+  expect tally(tab) == ["1 open chain", "1 closed ring"]
+  expect tab.attribute(css(".ribbon.ring"), "points") == "70,76 70,208 190,208 190,76"
+  expect tab.attribute(css(".ribbon.chain"), "points") == "190,340 310,340"
+}
+
+test "an address picks the act, and one that makes no sense gives the first" {
+  expect open_tab("/?act=parlor-2").count(css(".guest")) == 16
+  expect open_tab("/?act=parlor-99").is_visible("Lesson 1")
+}

@@ -80,3 +80,10 @@ pub fn Notes.deciding(self, gap: Gap, is_held: Bool) -> Notes {
   notes.set(gap, if is_held { :held } else { :apart })
   notes
 }
+
+// Clicking a gap goes round the marks in this order.
+pub table next_mark(mark: Mark) -> Mark {
+  :blank => :held
+  :held  => :apart
+  :apart => :blank
+}

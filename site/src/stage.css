@@ -1,6 +1,25 @@
-.scene { display: block; width: 100%; background: var(--carpet) }
+.scene { display: block; width: 100%; background: var(--carpet); border-radius: inherit }
 .runner { fill: var(--runner) }
 
 .ribbon { stroke-width: 40; stroke-linecap: round; stroke-linejoin: round }
 .chain { fill: none; stroke: var(--chain) }
 .ring { fill: var(--closed-ring); fill-opacity: 0.28; stroke: var(--closed-ring) }
+
+.open-gap { fill: #ffffff12; stroke: var(--paper); stroke-width: 2; stroke-dasharray: 3.5 3.57; opacity: 0.65 }
+.cross { stroke: #a9c4c0; stroke-width: 3.5; stroke-linecap: round }
+
+.stage-room { display: grid; place-items: center }
+
+.stage {
+  position: relative;
+  width: 100%;
+  border-radius: 14px;
+  box-shadow: 0 0 0 2px var(--dull-brass), 0 14px 40px #0009;
+  user-select: none;
+}
+
+/* On a wide screen the stage is as large as it can be without scrolling. */
+@media (min-width: 860px) {
+  .stage-room { container-type: size; flex: 1; min-height: 300px }
+  .stage { width: min(100cqw, 100cqh * var(--width) / var(--height), var(--width) * 1.5px) }
+}

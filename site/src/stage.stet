@@ -1,12 +1,26 @@
 // The crowd on its carpet, with a ribbon under each handhold.
 import ./cast
 import ./figure { Figure }
-import ./grid { Crowd }
+import ./game { game }
+import ./gap_buttons { GapButtons }
+import ./grid { Gap }
 import ./groups { Group }
-import ./holds { Holds }
 import ./layout { margin, place_of, row_height, row_middle }
+import ./notes { Notes }
 
-pub view Scene(crowd: Crowd, holds: Holds) {
+pub view Stage(play: game) {
+  size = layout.stage_size(play.crowd)
+
+  <div class="stage-room">
+    <div class="stage" style.--width={size.x} style.--height={size.y}>
+      <Scene play={play}/>
+      <GapButtons play={play}/>
+    </div>
+  </div>
+}
+
+view Scene(play: game) {
+  (crowd, holds) = (play.crowd, play.notes.holds)
   size = layout.stage_size(crowd)
 
   <svg class="scene" viewBox="0 0 {size.x} {size.y}" role="img" aria-label="The guests">
@@ -20,9 +34,10 @@ pub view Scene(crowd: Crowd, holds: Holds) {
         rx="12"
       />
     }
-    for group in groups.groups_in(holds, crowd) key group.members[0] {
+    for group in play.groups key group.members[0] {
       if group.shape != :alone { <Ribbon group={group}/> }
     }
+    for gap in crowd.gaps() { <GapMark gap={gap} notes={play.notes}/> }
     for guest in crowd.guests() {
       place = place_of(guest)
       <g class="guest" data-name={cast.name_of(guest)} transform="translate({place.x} {place.y})">
@@ -39,5 +54,16 @@ view Ribbon(group: Group) {
     <polygon class="ribbon ring" points={points}/>
   } else {
     <polyline class="ribbon chain" points={points}/>
+  }
+}
+
+// A gap beside someone whose hands are full shows nothing, since there's nothing left to decide.
+view GapMark(gap: Gap, notes: Notes) {
+  middle = layout.middle_of(gap)
+
+  if notes.mark_at(gap) == :apart {
+    <path class="cross" d="M{middle.x - 7} {middle.y - 7}l14 14m0-14l-14 14"/>
+  } else if notes.is_open(gap) {
+    <circle class="open-gap" cx={middle.x} cy={middle.y} r="9"/>
   }
 }

@@ -1,0 +1,10 @@
+.marquee { display: flex; align-items: center; gap: 6px; padding-bottom: 10px; border-bottom: 3px double var(--dull-brass) }
+
+h1 {
+  flex: 1;
+  margin: 0;
+  font-size: clamp(1.1rem, 4.6vw, 1.9rem);
+  font-variant: small-caps;
+  letter-spacing: 0.04em;
+  color: var(--brass);
+}

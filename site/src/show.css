@@ -1,0 +1,15 @@
+.show, .theater, .desk { display: flex; flex-direction: column; gap: 12px; min-width: 0 }
+.footlights { display: flex; flex-wrap: wrap; align-items: center; justify-content: space-between; gap: 8px 16px }
+h2 { margin: 0; font-size: 1.35rem; color: var(--brass) }
+
+.tally { display: flex; gap: 18px; margin: 0; padding: 0; list-style: none }
+.tally li { display: flex; align-items: center; gap: 7px; margin: 0 }
+.tally li::before { content: ""; box-sizing: border-box; border-radius: 9px }
+.chains::before { width: 24px; height: 9px; background: var(--chain); outline: 1px solid #fff4 }
+.rings::before { width: 18px; height: 18px; border: 5px solid var(--closed-ring) }
+
+@media (min-width: 860px) {
+  .show { flex: 1; flex-direction: row; gap: 28px; min-height: 0 }
+  .theater { flex: 1 }
+  .desk { width: clamp(320px, 34%, 440px); margin: -6px; padding: 6px; overflow-y: auto }
+}
