@@ -36,7 +36,7 @@ body {
   *, ::before, ::after { animation: none !important; transition: none !important }
 }
 
-.page { display: flex; flex-direction: column; gap: 14px; max-width: 1360px; margin: auto; padding: 12px }
+.page { display: flex; flex-direction: column; gap: 14px; max-width: 1360px; margin: auto; padding: 12px; color: inherit; background: none }
 
 @media (min-width: 860px) {
   .page { height: 100dvh; min-height: 620px; padding: 14px 28px 18px }

@@ -60,6 +60,19 @@ pub fn Clue.judge(self, notes: Notes) -> Verdict {
   if counts == @counts { :settled } else { :contradicted }
 }
 
+// How the player's marks are doing against a clue.
+pub type Standing = unexplained | explained | contradicted
+
+pub fn Clue.standing(self, notes: Notes) -> Standing {
+  claim (result == :explained) == @fits(notes.holds)
+  claim every arrangement: Holds {
+    if result == :contradicted and notes.allows(arrangement) { not @fits(arrangement) }
+  }
+
+  if @is_explained_by(notes.holds) { return :explained }
+  if @judge(notes) == :contradicted { :contradicted } else { :unexplained }
+}
+
 fn has_too_many(counts: Counts, limits: Counts) -> Bool {
   claim result == any row: Line { counts[row] > limits[row] }
 

@@ -2,7 +2,7 @@
 .shadow { fill: #0005; stroke: none }
 .cloth { fill: currentColor }
 .linen { fill: #fffaf0; stroke-width: 1.2 }
-.dark { fill: #33262b }
+.soot { fill: #33262b }
 .felt { fill: #4d4352 }
 .tweed { fill: #8a6240 }
 .bare { stroke: none }

@@ -36,15 +36,15 @@ view Arm(reach: Reach, skin: Literal) {
 
 view Clothes(has_gown: Bool) {
   if has_gown {
-    <path class="dark" d="M-12 42h9v7h-11zM12 42h-9v7h11z"/>
+    <path class="soot" d="M-12 42h9v7h-11zM12 42h-9v7h11z"/>
     <path class="cloth" d="M-11 1h22l-2 15q15 10 15 27q-24 7-48 0q0-17 15-27z"/>
     <path class="seam" d="M-9 16h18M-22 35q22 7 44 0"/>
     <path class="linen" d="M-10 1q2 10 10 5q8 5 10-5z"/>
   } else {
-    <path class="dark" d="M-11 28h22v16l5 5h-14v-13h-4v13h-14l5-5z"/>
+    <path class="soot" d="M-11 28h22v16l5 5h-14v-13h-4v13h-14l5-5z"/>
     <path class="cloth" d="M-13 2q13-5 26 0l3 33l-16-6l-16 6z"/>
     <path class="linen" d="M-7 1h14l-7 20z"/>
-    <path class="dark" d="M-5 4l10 5v-5l-10 5z"/>
+    <path class="soot" d="M-5 4l10 5v-5l-10 5z"/>
   }
 }
 
@@ -62,7 +62,7 @@ view Head(looks: Looks, is_startled: Bool) {
   if is_startled {
     <circle class="linen" cx="-6.5" cy="-17" r="5"/>
     <circle class="linen" cx="6.5" cy="-17" r="5"/>
-    <ellipse class="dark" cy="-5" rx="2.5" ry="3.2"/>
+    <ellipse class="soot" cy="-5" rx="2.5" ry="3.2"/>
   } else {
     <path class="blush" d="M-11-10h0M11-10h0"/>
     <path class="seam" d="M-4-7q4 4 8 0"/>

@@ -1,16 +1,27 @@
 // The state of one act as it's being played.
 import widgets/toasts
 import ./cast
+import ./clue { Clue }
 import ./grid { Gap }
 import ./groups
 import ./notes { Mark, Notes }
 import ./programme { Act }
+import ./trial { Trial }
 
 pub helper game(act: Act) {
   pub live puzzle = act.puzzle()
   pub live crowd = @puzzle.crowd
   pub var notes = Notes(@crowd)
   pub live groups = groups.groups_in(@notes.holds, @crowd)
+
+  // The trial that's on the stage, with what really happened in it.
+  pub var trial: Trial = @puzzle.clues[0].trial
+  pub live clue = Clue.observe(@trial, @puzzle.secret)
+
+  // What would happen in it if the player's marks were right.
+  pub live ripple = @trial.ripple(@notes.holds)
+
+  pub fn stage_trial(trial: Trial) { @trial = trial }
 
   pub fn mark(gap: Gap, mark: Mark) {
     if not @notes.set(gap, mark) { explain_refusal(gap) }

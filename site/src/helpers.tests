@@ -4,6 +4,8 @@
 //   Gus    Hattie  Ivor
 //   Mabel  Ned     Opal
 import test_tabs { BrowserTab, css }
+import ./cast
+import ./grid
 
 pub fn click_each(tab: BrowserTab, labels: [Str]) {
   for label in labels { tab.click(label) }
@@ -14,3 +16,22 @@ pub fn mark_of(tab: BrowserTab, pair: Str) -> Text {
 }
 
 pub fn tally(tab: BrowserTab) -> List<Text> { tab.texts(css(".tally li")) }
+
+// What each row's dial shows: how many really jumped, and how many the marks account for.
+pub fn dials(tab: BrowserTab) -> (Text, Text) {
+  (tab.texts(css(".dial .seen")).join(" "), tab.texts(css(".dial .marked")).join(" "))
+}
+
+pub fn standings(tab: BrowserTab) -> List<Text> { tab.texts(css(".trial .standing")) }
+
+pub fn caption(tab: BrowserTab) -> Text { tab.texts(css(".caption p")).join(" ") }
+
+pub fn choose_trial(tab: BrowserTab, number: Int) {
+  tab.click(css(".trials li:nth-child({number}) button"))
+}
+
+// The names of those who are shown to have jumped.
+pub fn jumpers(tab: BrowserTab) -> List<Text> {
+  names = List.filled_by(grid.guest_count, guest => cast.name_of(guest))
+  names.filter(name => tab.count(css(".guest.jumped[data-name={name}]")) == 1)
+}

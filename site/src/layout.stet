@@ -5,14 +5,23 @@ import ./holds { Holds }
 pub const column_width = 120
 pub const row_height = 132
 pub const margin = 10
+pub const dial_width = 104
 
 pub data Point { x: Int, y: Int }
 
 pub fn stage_size(crowd: Crowd) -> Point {
-  Point { x: crowd.columns * column_width + 2 * margin, y: crowd.rows * row_height + 2 * margin }
+  Point {
+    x: crowd.columns * column_width + dial_width + 2 * margin,
+    y: crowd.rows * row_height + 2 * margin,
+  }
 }
 
 pub fn row_middle(row: Int) -> Int { margin + row * row_height + row_height / 2 }
+
+// Each row has a dial at its right end.
+pub fn dial_place(row: Int, crowd: Crowd) -> Point {
+  Point { x: margin + crowd.columns * column_width + dial_width / 2, y: row_middle(row) }
+}
 
 pub fn place_of(guest: Guest) -> Point {
   Point {

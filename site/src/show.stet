@@ -1,6 +1,8 @@
 // The screen for one act.
 import ./game { game }
 import ./groups { Group }
+import ./lecturer { Lecturer }
+import ./notebook { Notebook }
 import ./programme { Act }
 import ./stage { Stage }
 
@@ -9,11 +11,13 @@ pub view Show(act: Act) {
 
   <main class="show">
     <section class="theater" aria-label="The stage">
+      <Lecturer play={@play}/>
       <Stage play={@play}/>
       <div class="footlights"><Tally groups={@play.groups}/></div>
     </section>
     <section class="desk" aria-label="The notebook">
       <h2>{act.title()}</h2>
+      <Notebook play={@play}/>
     </section>
   </main>
 }

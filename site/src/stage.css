@@ -8,6 +8,22 @@
 .open-gap { fill: #ffffff12; stroke: var(--paper); stroke-width: 2; stroke-dasharray: 3.5 3.57; opacity: 0.65 }
 .cross { stroke: #a9c4c0; stroke-width: 3.5; stroke-linecap: round }
 
+.guest { transition: opacity 0.3s }
+.absent { opacity: 0.25; filter: grayscale(1) }
+.halo { opacity: 0; transition: opacity 0.25s }
+.jumped .halo { opacity: 1 }
+
+.name {
+  font-size: 18px;
+  font-weight: bold;
+  text-anchor: middle;
+  fill: var(--paper);
+  stroke: var(--night);
+  stroke-width: 5;
+  stroke-linejoin: round;
+  paint-order: stroke;
+}
+
 .stage-room { display: grid; place-items: center }
 
 .stage {

@@ -1,12 +1,14 @@
 // The crowd on its carpet, with a ribbon under each handhold.
 import ./cast
+import ./dial { Dial }
 import ./figure { Figure }
 import ./game { game }
 import ./gap_buttons { GapButtons }
-import ./grid { Gap }
+import ./grid { Gap, Guest }
 import ./groups { Group }
 import ./layout { margin, place_of, row_height, row_middle }
 import ./notes { Notes }
+import ./signs { AbsentSign, SourceSign }
 
 pub view Stage(play: game) {
   size = layout.stage_size(play.crowd)
@@ -24,6 +26,10 @@ view Scene(play: game) {
   size = layout.stage_size(crowd)
 
   <svg class="scene" viewBox="0 0 {size.x} {size.y}" role="img" aria-label="The guests">
+    <radialGradient id="glow">
+      <stop offset="0.3" stop-color="#c8f8ff" stop-opacity="0.9"/>
+      <stop offset="1" stop-color="#5fd8ff" stop-opacity="0"/>
+    </radialGradient>
     for row in 0..crowd.rows {
       <rect
         class="runner"
@@ -38,13 +44,48 @@ view Scene(play: game) {
       if group.shape != :alone { <Ribbon group={group}/> }
     }
     for gap in crowd.gaps() { <GapMark gap={gap} notes={play.notes}/> }
-    for guest in crowd.guests() {
-      place = place_of(guest)
-      <g class="guest" data-name={cast.name_of(guest)} transform="translate({place.x} {place.y})">
-        <Figure guest={guest} arms={layout.arms_of(guest, holds)}/>
-      </g>
+    for guest in crowd.guests() { <StagedGuest play={play} guest={guest}/> }
+    <Badge guest={play.trial.source} is_source={true}/>
+    if play.trial.absent is some(absent) { <Badge guest={absent} is_source={false}/> }
+    for row in 0..crowd.rows {
+      <Dial
+        place={layout.dial_place(row, crowd)}
+        seen={play.clue.counts[row]}
+        marked={play.ripple.count_in_row(row)}
+      />
     }
   </svg>
+}
+
+view StagedGuest(play: game, guest: Guest) {
+  live has_jumped = play.ripple.reaches(guest)
+  place = place_of(guest)
+
+  <g
+    class="guest"
+    class.absent={play.trial.absent == guest}
+    class.jumped={@has_jumped}
+    data-name={cast.name_of(guest)}
+    transform="translate({place.x} {place.y})"
+  >
+    <title>{cast.name_of(guest)}</title>
+    <circle class="halo" r="64" fill="url(#glow)"/>
+    <Figure guest={guest} arms={layout.arms_of(guest, play.notes.holds)} is_startled={@has_jumped}/>
+  </g>
+}
+
+// Points out the guest who gets the tingle, or the one who steps out.
+view Badge(guest: Guest, is_source: Bool) {
+  place = place_of(guest)
+
+  <g class="badge-of-trial" transform="translate({place.x} {place.y})">
+    if is_source {
+      <g transform="translate(38 -42)"><SourceSign/></g>
+    } else {
+      <g transform="scale(1.3)"><AbsentSign/></g>
+    }
+    <text class="name" y="57">{cast.name_of(guest)}</text>
+  </g>
 }
 
 view Ribbon(group: Group) {

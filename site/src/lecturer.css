@@ -1,0 +1,21 @@
+.lecturer { display: flex; align-items: center; gap: 14px; min-height: 64px }
+.caption { flex: 1; line-height: 1.25 }
+.caption p { margin: 0 }
+.setup { font-size: 1.25rem }
+.outcome { color: #d8c7a6; font-style: italic }
+.outcome-explained { color: var(--good) }
+.outcome-contradicted { color: var(--bad) }
+
+.machine { flex: none; width: 80px; fill: none; stroke-linecap: round; stroke-linejoin: round }
+.sectors { stroke: var(--brass); stroke-width: 9; stroke-dasharray: 1 1; stroke-linecap: butt }
+.wood { stroke: #9a6238; stroke-width: 6 }
+.jar { fill: #9ff0ff40; stroke: #9fd0d8; stroke-width: 1.5 }
+.rod { stroke: var(--brass); stroke-width: 2.5 }
+.knobs { stroke: var(--brass); stroke-width: 10 }
+
+/* There's room for the longest caption, so that the stage doesn't move under a finger. */
+@media (max-width: 859px) {
+  .lecturer { height: 84px; font-size: 0.9rem }
+  .setup { font-size: 1rem }
+  .machine { display: none }
+}

@@ -1,0 +1,33 @@
+// A card for each trial, which puts that trial on the stage.
+import ./clue { Clue, Standing }
+import ./game { game }
+import ./sketch { Sketch }
+import ./wording { describe_counts, describe_trial }
+
+table label_for(standing: Standing) -> Str {
+  :unexplained  => "to do"
+  :explained    => "agrees"
+  :contradicted => "clashes"
+}
+
+pub view Notebook(play: game) {
+  <ol class="trials" aria-label="Trials">
+    for i, clue in play.puzzle.clues key i {
+      <li><Card play={play} clue={clue} title="Trial {i + 1}"/></li>
+    }
+  </ol>
+}
+
+view Card(play: game, clue: Clue, title: Str) {
+  live standing = clue.standing(play.notes)
+
+  <button
+    class="plain trial trial-{@standing.name}"
+    aria-pressed={play.trial == clue.trial}
+    on.click={play.stage_trial(clue.trial)}
+  >
+    <span class="heading"><b>{title}</b> <span class="standing">{label_for(@standing)}</span></span>
+    <span class="sr-only">"{describe_trial(clue.trial)} {describe_counts(clue, play.crowd)}"</span>
+    <Sketch crowd={play.crowd} holds={play.notes.holds} trial={clue.trial} counts={clue.counts}/>
+  </button>
+}

@@ -1,0 +1,41 @@
+// Sentences that describe a trial.
+import ./cast { name_of }
+import ./clue { Clue, Standing }
+import ./grid { Crowd }
+import ./trial { Counts, Trial }
+
+pub fn describe_trial(trial: Trial) -> Text {
+  start = "{name_of(trial.source)} gets the tingle"
+  if trial.absent is some(absent) {
+    "{start} while {name_of(absent)} steps out."
+  } else {
+    "{start}."
+  }
+}
+
+pub fn describe_counts(clue: Clue, crowd: Crowd) -> Text {
+  "Jumped, by row: {clue.counts[..crowd.rows].map(count => "{count}").join(", ")}."
+}
+
+// Compares what really happened with what the marks would make happen.
+pub fn describe_outcome(clue: Clue, marked: Counts, standing: Standing) -> Text {
+  (seen, yours) = (clue.counts.sum(), marked.sum())
+  comparison = match standing {
+    :explained => "Your marks agree."
+    :unexplained => "Your marks reach {yours} so far."
+    :contradicted => match crowded_row(marked, clue.counts) {
+      some(row) => "Your marks make too many jump in row {row + 1}."
+      none => "Your marks stop the tingle at {yours}."
+    }
+  }
+
+  "{seen.with_noun("guest", "guests")} jumped. {comparison}"
+}
+
+fn crowded_row(marked: Counts, seen: Counts) -> Int? {
+  for row, count in marked {
+    if count > seen[row] { return row }
+  }
+
+  none
+}
