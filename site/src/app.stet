@@ -1,15 +1,30 @@
+import icons { Icon }
 import router
 import widgets/toasts
 import ./programme { Act }
 import ./show { Show }
+import ./sound
 
 view Page() {
   live current = Act.from_id(router.query("act") else "") else programme.first_act
 
   <div class="page dark">
     <title>"{@current.title()} · Who Was Holding Hands"</title>
-    <header class="marquee"><h1>"Who Was Holding Hands"</h1></header>
+    <header class="marquee">
+      <h1>"Who Was Holding Hands"</h1>
+      <SoundSwitch/>
+    </header>
     <Show key={@current.id()} act={@current}/>
     <toasts.ToastList/>
   </div>
+}
+
+view SoundSwitch() {
+  <button
+    class="ghost icon"
+    aria-label={if sound.is_on { "Mute" } else { "Unmute" }}
+    on.click={sound.toggle()}
+  >
+    <Icon name={if sound.is_on { icons.volume_2 } else { icons.volume_x }}/>
+  </button>
 }

@@ -6,6 +6,7 @@ import ./grid { Gap }
 import ./groups
 import ./notes { Mark, Notes }
 import ./programme { Act }
+import ./replay { replay }
 import ./trial { Trial }
 
 pub helper game(act: Act) {
@@ -21,9 +22,15 @@ pub helper game(act: Act) {
   // What would happen in it if the player's marks were right.
   pub live ripple = @trial.ripple(@notes.holds)
 
-  pub fn stage_trial(trial: Trial) { @trial = trial }
+  pub live playback = replay(@ripple)
+
+  pub fn stage_trial(trial: Trial) {
+    @playback.stop()
+    @trial = trial
+  }
 
   pub fn mark(gap: Gap, mark: Mark) {
+    @playback.stop()
     if not @notes.set(gap, mark) { explain_refusal(gap) }
   }
 

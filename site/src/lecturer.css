@@ -12,6 +12,15 @@
 .jar { fill: #9ff0ff40; stroke: #9fd0d8; stroke-width: 1.5 }
 .rod { stroke: var(--brass); stroke-width: 2.5 }
 .knobs { stroke: var(--brass); stroke-width: 10 }
+.arc { stroke: var(--spark); stroke-width: 2; opacity: 0 }
+.turning .sectors { animation: turn 0.9s linear infinite }
+.turning .arc { opacity: 1; animation: crackle 0.4s steps(2) infinite }
+
+@keyframes turn { to { transform: rotate(1turn) } }
+@keyframes crackle { to { opacity: 0.2 } }
+
+.replay { flex: none; color: var(--spark); border-color: #3f8fa8; background: #0f3b4d }
+.replay:hover { background: #14536c }
 
 /* There's room for the longest caption, so that the stage doesn't move under a finger. */
 @media (max-width: 859px) {

@@ -1,4 +1,5 @@
 // The strip above the stage, which says what happens in the chosen trial.
+import icons { Icon }
 import ./game { game }
 import ./wording
 
@@ -6,24 +7,28 @@ pub view Lecturer(play: game) {
   standing = play.clue.standing(play.notes)
 
   <div class="lecturer">
-    <Machine/>
+    <Machine is_turning={play.playback.is_playing}/>
     <div class="caption" aria-live="polite">
       <p class="setup">{wording.describe_trial(play.trial)}</p>
       <p class="outcome outcome-{standing.name}">
         {wording.describe_outcome(play.clue, play.ripple.counts(), standing)}
       </p>
     </div>
+    <button class="replay" on.click={play.playback.start()}>
+      <Icon name={icons.zap}/>"Replay"
+    </button>
   </div>
 }
 
 // A Wimshurst machine, with its disk, its two jars and its spark gap.
-view Machine() {
-  <svg class="machine" viewBox="-50 -42 100 80" aria-hidden="true">
+view Machine(is_turning: Bool) {
+  <svg class="machine" class.turning={is_turning} viewBox="-50 -42 100 80" aria-hidden="true">
     <circle r="26" fill="#9ff0ff1c" stroke="#9fd0d8" stroke-width="1.5"/>
     <circle class="sectors" r="19" pathLength="24"/>
     <path class="wood" d="M-9 30L0 0l9 30M-45 33h90"/>
     <path class="jar" d="M-43 29v-24h12v24zM43 29v-24h-12v24z"/>
     <path class="rod" d="M-37 5v-20l22-19M37 5v-20l-22-19"/>
+    <path class="arc" d="M-11-34l5-5l4 9l5-9l3 8l5-3"/>
     <path class="knobs" d="M-15-34h0M15-34h0M0 0h0"/>
   </svg>
 }

@@ -13,6 +13,14 @@
 .halo { opacity: 0; transition: opacity 0.25s }
 .jumped .halo { opacity: 1 }
 
+.spark { fill: #fffbd0; stroke: var(--spark); stroke-width: 2; animation: flash 0.4s ease-out both }
+
+@keyframes flash {
+  from { transform: scale(0.2) }
+  35% { transform: scale(1.25) rotate(20deg); opacity: 1 }
+  to { transform: scale(0.9) rotate(35deg); opacity: 0 }
+}
+
 .name {
   font-size: 18px;
   font-weight: bold;

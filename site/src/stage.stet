@@ -45,20 +45,21 @@ view Scene(play: game) {
     }
     for gap in crowd.gaps() { <GapMark gap={gap} notes={play.notes}/> }
     for guest in crowd.guests() { <StagedGuest play={play} guest={guest}/> }
+    for gap in play.playback.sparking(holds) { <Spark gap={gap}/> }
     <Badge guest={play.trial.source} is_source={true}/>
     if play.trial.absent is some(absent) { <Badge guest={absent} is_source={false}/> }
     for row in 0..crowd.rows {
       <Dial
         place={layout.dial_place(row, crowd)}
         seen={play.clue.counts[row]}
-        marked={play.ripple.count_in_row(row)}
+        marked={play.playback.shown.count_in_row(row)}
       />
     }
   </svg>
 }
 
 view StagedGuest(play: game, guest: Guest) {
-  live has_jumped = play.ripple.reaches(guest)
+  live has_jumped = play.playback.shown.reaches(guest)
   place = place_of(guest)
 
   <g
@@ -107,4 +108,15 @@ view GapMark(gap: Gap, notes: Notes) {
   } else if notes.is_open(gap) {
     <circle class="open-gap" cx={middle.x} cy={middle.y} r="9"/>
   }
+}
+
+view Spark(gap: Gap) {
+  middle = layout.middle_of(gap)
+
+  <g transform="translate({middle.x} {middle.y + if grid.is_sideways(gap) { 14 } else { 0 }})">
+    <path
+      class="spark"
+      d="M0-24l5 15l14-8l-8 14l15 5l-16 3l7 14l-13-8l-5 15l-4-16l-14 8l9-14l-16-5l16-3l-8-13l14 7z"
+    />
+  </g>
 }

@@ -114,6 +114,18 @@ pub fn Trial.ripple(self, holds: Holds) -> Ripple {
   ripple
 }
 
+// The ripple as it stands on a beat.
+pub fn Ripple.until(self, now: Int) -> Ripple {
+  var shown = self
+  for edit beat in shown.beats {
+    if (beat else 0) > now { beat = none }
+  }
+
+  shown
+}
+
+pub fn Ripple.last_beat(self) -> Int { @beats.filter_map(beat => beat).max() else 0 }
+
 pub fn Ripple.count_in_row(self, row: Line) -> Int {
   claim result == range_list(0, floor_size).count(column => @reaches(guest_at(row, column)))
 

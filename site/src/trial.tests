@@ -49,3 +49,9 @@ test "everyone jumps on the same beat as in a plain sweep" (seed: u16, trial: Tr
   for _ in 0..80 { holds.join(rng.below(grid.gap_count)) }
   expect trial.ripple(holds).beats == swept_beats(holds, trial)
 }
+
+test "a ripple can be stopped on any beat" {
+  ripple = Trial { source: 7 }.ripple(chain)
+  expect ripple.last_beat() == 2
+  expect [-1, 0, 1, 2].map(beat => ripple.until(beat).counts().sum()) == [0, 1, 3, 5]
+}
