@@ -2,11 +2,12 @@ import icons { Icon }
 import router
 import widgets/toasts
 import ./programme { Act }
+import ./progress
 import ./show { Show }
 import ./sound
 
 view Page() {
-  live current = Act.from_id(router.query("act") else "") else programme.first_act
+  live current = Act.from_id(router.query("act") else "") else progress.opening_act
 
   <div class="page dark">
     <title>"{@current.title()} · Who Was Holding Hands"</title>

@@ -1,4 +1,5 @@
 // The state of one act as it's being played.
+import extra/undo
 import widgets/toasts
 import ./cast
 import ./clue { Clue }
@@ -6,13 +7,15 @@ import ./grid { Gap }
 import ./groups
 import ./notes { Mark, Notes }
 import ./programme { Act }
+import ./progress
 import ./replay { replay }
 import ./trial { Trial }
 
 pub helper game(act: Act) {
   pub live puzzle = act.puzzle()
   pub live crowd = @puzzle.crowd
-  pub var notes = Notes(@crowd)
+  pub live attempt = progress.attempt_at(act)
+  pub live notes = @attempt.notes(@crowd)
   pub live groups = groups.groups_in(@notes.holds, @crowd)
 
   // The trial that's on the stage, with what really happened in it.
@@ -29,9 +32,44 @@ pub helper game(act: Act) {
     @trial = trial
   }
 
+  var history = undo.History<Notes>.new()
+  pub live can_undo = @history.can_undo()
+  pub live can_redo = @history.can_redo()
+  pub live has_marks = @notes != Notes(@crowd)
+
+  // Otherwise Undo would erase what another tab has marked.
+  task forget_history {
+    restart on progress.outside_changes
+
+    @history.clear()
+  }
+
   pub fn mark(gap: Gap, mark: Mark) {
+    var marked = copy @notes
+    if marked.set(gap, mark) { change_to(marked) } else { explain_refusal(gap) }
+  }
+
+  pub fn clear() { change_to(Notes(@crowd)) }
+
+  pub fn undo() {
+    var earlier = copy @notes
+    if @history.undo(edit earlier) { keep(earlier) }
+  }
+
+  pub fn redo() {
+    var later = copy @notes
+    if @history.redo(edit later) { keep(later) }
+  }
+
+  fn change_to(changed: Notes) {
+    if changed == @notes { return }
+    @history.record(@notes)
+    keep(changed)
+  }
+
+  fn keep(changed: Notes) {
     @playback.stop()
-    if not @notes.set(gap, mark) { explain_refusal(gap) }
+    progress.save(act, @attempt.with_notes(changed, @crowd))
   }
 
   fn explain_refusal(gap: Gap) {

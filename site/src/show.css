@@ -1,5 +1,6 @@
 .show, .theater, .desk { display: flex; flex-direction: column; gap: 12px; min-width: 0 }
 .footlights { display: flex; flex-wrap: wrap; align-items: center; justify-content: space-between; gap: 8px 16px }
+.tools { display: flex; gap: 4px }
 h2 { margin: 0; font-size: 1.35rem; color: var(--brass) }
 
 .tally { display: flex; gap: 18px; margin: 0; padding: 0; list-style: none }

@@ -1,4 +1,5 @@
 // The screen for one act.
+import icons { Icon }
 import ./game { game }
 import ./groups { Group }
 import ./lecturer { Lecturer }
@@ -13,7 +14,10 @@ pub view Show(act: Act) {
     <section class="theater" aria-label="The stage">
       <Lecturer play={@play}/>
       <Stage play={@play}/>
-      <div class="footlights"><Tally groups={@play.groups}/></div>
+      <div class="footlights">
+        <Tally groups={@play.groups}/>
+        <Tools play={@play}/>
+      </div>
     </section>
     <section class="desk" aria-label="The notebook">
       <h2>{act.title()}</h2>
@@ -30,4 +34,18 @@ view Tally(groups: [Group]) {
     <li class="chains">{chains.with_noun("open chain", "open chains")}</li>
     <li class="rings">{rings.with_noun("closed ring", "closed rings")}</li>
   </ul>
+}
+
+view Tools(play: game) {
+  <div class="tools">
+    <button class="ghost" disabled={not play.can_undo} on.click={play.undo()}>
+      <Icon name={icons.undo_2}/><span>"Undo"</span>
+    </button>
+    <button class="ghost" disabled={not play.can_redo} on.click={play.redo()}>
+      <Icon name={icons.redo_2}/><span>"Redo"</span>
+    </button>
+    <button class="ghost" disabled={not play.has_marks} on.click={play.clear()}>
+      <Icon name={icons.eraser}/><span>"Clear"</span>
+    </button>
+  </div>
 }

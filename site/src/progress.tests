@@ -1,0 +1,62 @@
+import test_tabs { css, open_blank_tab, open_tab, wait }
+import ./helpers { click_each, mark_of, tally }
+
+with test_tabs
+
+test "marks outlast a reload, each act has its own, and the page opens at the latest" {
+  tab = open_tab("/?act=lessons-2")
+  click_each(tab, ["Ada and Basil", "Ned and Opal", "Ned and Opal"])
+  tab.visit("/?act=lessons-1")
+  expect mark_of(tab, "Ada and Basil") == "not marked"
+  tab.close()
+  later = open_tab("/")
+  expect later.texts(css("h2")) == ["Lesson 2"]
+  expect mark_of(later, "Ada and Basil") == "holding hands"
+  expect mark_of(later, "Ned and Opal") == "not holding hands"
+}
+
+test "Undo and Redo step through the marks, and through Clear" {
+  tab = open_tab("/")
+  expect tab.is_disabled("Undo") and tab.is_disabled("Redo") and tab.is_disabled("Clear")
+  click_each(tab, ["Ada and Basil", "Ned and Opal", "Clear"])
+  expect tally(tab)[0] == "0 open chains"
+  tab.click("Undo")
+  expect tally(tab)[0] == "2 open chains"
+  tab.click("Undo")
+  expect mark_of(tab, "Ned and Opal") == "not marked" and tally(tab)[0] == "1 open chain"
+  tab.click("Redo")
+  expect mark_of(tab, "Ned and Opal") == "holding hands"
+  tab.click("Gus and Hattie")
+  expect tab.is_disabled("Redo")
+}
+
+test "a refused handhold isn't a step to undo" {
+  tab = open_tab("/")
+  click_each(tab, ["Gus and Hattie", "Hattie and Ivor", "Basil and Hattie", "Undo"])
+  expect mark_of(tab, "Hattie and Ivor") == "not marked"
+}
+
+test "two tabs share their marks, and neither can undo the other's" {
+  (first, second) = (open_tab("/"), open_tab("/"))
+  first.click("Ada and Basil")
+  wait(100ms)
+  second.click("Ned and Opal")
+  wait(100ms)
+  expect tally(first)[0] == "2 open chains" and tally(second)[0] == "2 open chains"
+  expect first.is_disabled("Undo") and not second.is_disabled("Undo")
+}
+
+test "the game can be played when what's saved is nonsense" {
+  tab = open_blank_tab()
+  tab.store(:local, "progress", `{"attempts":{"lessons-1":{"held":[999]}}}`)
+  tab.visit("/")
+  tab.click("Ada and Basil")
+  expect tally(tab)[0] == "1 open chain"
+}
+
+test "the game can be played when nothing can be saved" {
+  tab = open_tab("/")
+  tab.set_storage_full(true)
+  click_each(tab, ["Ada and Basil", "Ned and Opal"])
+  expect tally(tab)[0] == "2 open chains"
+}
