@@ -41,3 +41,20 @@ body {
 @media (min-width: 860px) {
   .page { height: 100dvh; min-height: 620px; padding: 14px 28px 18px }
 }
+
+/* A note from the lecturer, beside the stage. */
+.placard {
+  padding: 12px 14px;
+  border: 1px solid var(--dull-brass);
+  border-radius: var(--radius);
+  background: #0005;
+  outline: none;
+}
+
+.placard h3 { margin: 0; font-size: 1.15rem; color: var(--brass) }
+.placard p { margin: 4px 0 10px; line-height: 1.35 }
+.placard .row { --gap: 8px }
+
+.sketches { display: flex; flex-wrap: wrap; gap: 8px; margin-bottom: 10px }
+.sketches figure { width: 108px; margin: 0; padding: 6px; border-radius: 5px; background: var(--paper) }
+.sketches figcaption { margin: 0; font-size: 0.8rem; text-align: center; color: var(--ink) }

@@ -3,7 +3,7 @@ import json { Json }
 import ./grid { Crowd, Gap }
 import ./notes { Notes }
 
-pub data Attempt { held: List<Gap> = [], apart: List<Gap> = [] }
+pub data Attempt { held: List<Gap> = [], apart: List<Gap> = [], was_solved: Bool = false }
 pub Attempt is Json
 
 // Saved text may have been edited, so each mark goes through the same rules as a click.

@@ -9,13 +9,17 @@ import ./notes { Mark, Notes }
 import ./programme { Act }
 import ./progress
 import ./replay { replay }
+import ./sound
 import ./trial { Trial }
+
+const pause_between_trials = 400ms
 
 pub helper game(act: Act) {
   pub live puzzle = act.puzzle()
   pub live crowd = @puzzle.crowd
   pub live attempt = progress.attempt_at(act)
   pub live notes = @attempt.notes(@crowd)
+  pub live is_solved = @puzzle.is_solved_by(@notes.holds)
   pub live groups = groups.groups_in(@notes.holds, @crowd)
 
   // The trial that's on the stage, with what really happened in it.
@@ -28,8 +32,23 @@ pub helper game(act: Act) {
   pub live playback = replay(@ripple)
 
   pub fn stage_trial(trial: Trial) {
-    @playback.stop()
+    stop_performing()
     @trial = trial
+  }
+
+  pub action perform(trials: List<Trial>) {
+    restart if running
+
+    for trial in trials {
+      @trial = trial
+      await @playback.run()
+      await sleep(pause_between_trials)
+    }
+  }
+
+  fn stop_performing() {
+    perform.stop()
+    @playback.reset()
   }
 
   var history = undo.History<Notes>.new()
@@ -68,8 +87,14 @@ pub helper game(act: Act) {
   }
 
   fn keep(changed: Notes) {
-    @playback.stop()
-    progress.save(act, @attempt.with_notes(changed, @crowd))
+    stop_performing()
+    var updated = @attempt.with_notes(changed, @crowd)
+    if @puzzle.is_solved_by(changed.holds) {
+      updated.was_solved = true
+      sound.fanfare()
+    }
+
+    progress.save(act, updated)
   }
 
   fn explain_refusal(gap: Gap) {

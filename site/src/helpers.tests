@@ -35,3 +35,13 @@ pub fn jumpers(tab: BrowserTab) -> List<Text> {
   names = List.filled_by(grid.guest_count, guest => cast.name_of(guest))
   names.filter(name => tab.count(css(".guest.jumped[data-name={name}]")) == 1)
 }
+
+pub fn solve_first_lesson(tab: BrowserTab) {
+  click_each(tab, ["Ada and Basil", "Basil and Clara", "Gus and Mabel", "Mabel and Ned"])
+  click_each(tab, ["Hattie and Ivor", "Ivor and Opal"])
+}
+
+// The label of the button over a gap.
+pub fn pair_at(gap: grid.Gap) -> Text {
+  "{cast.name_of(grid.first_guest(gap))} and {cast.name_of(grid.second_guest(gap))}"
+}

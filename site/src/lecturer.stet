@@ -14,7 +14,7 @@ pub view Lecturer(play: game) {
         {wording.describe_outcome(play.clue, play.ripple.counts(), standing)}
       </p>
     </div>
-    <button class="replay" on.click={play.playback.start()}>
+    <button class="replay" on.click={play.perform([play.trial])}>
       <Icon name={icons.zap}/>"Replay"
     </button>
   </div>

@@ -5,7 +5,7 @@ import ./holds { Holds }
 import ./puzzle { Puzzle }
 import ./trial { Trial }
 
-data Lesson { crowd: Crowd, lines: List<List<Guest>>, trials: List<Trial> }
+data Lesson { crowd: Crowd, lines: List<List<Guest>>, trials: List<Trial>, advice: List<Text> }
 
 // Guests are numbered across a floor six wide, so the rows begin with 0, 6 and 12.
 const lessons = [
@@ -13,6 +13,10 @@ const lessons = [
     crowd: Crowd { rows: 3, columns: 3 },
     lines: [[0, 1, 2], [6, 12, 13], [7, 8, 14]],
     trials: [Trial { source: 0 }, Trial { source: 6 }, Trial { source: 14 }],
+    advice: [
+      "These guests secretly held hands. One got a tingle of static, it ran from hand to hand, and the dials show how many jumped in each row. Who was holding hands?",
+      "In Trial 1, all three in the top row jumped, and nobody else. Click the gaps between them to join their hands, and then choose the next trial.",
+    ],
   },
   Lesson {
     crowd: Crowd { rows: 3, columns: 3 },
@@ -22,6 +26,10 @@ const lessons = [
       Trial { source: 13, absent: 14 },
       Trial { source: 2 },
       Trial { source: 2, absent: 0 },
+    ],
+    advice: [
+      "Trial 1 could have gone two ways, so the lecturer runs it again with Opal stepping out. The tingle can't cross her empty place. Afterward she takes the same hands as before.",
+      "Click a gap twice to cross it out, when you're sure that nobody held hands there.",
     ],
   },
   Lesson {
@@ -33,8 +41,14 @@ const lessons = [
       Trial { source: 3 },
       Trial { source: 2, absent: 3 },
     ],
+    advice: [
+      "Nobody has more than two hands, so every group is an open chain or a closed ring.",
+      "When someone steps out of a chain, it's cut. When someone steps out of a ring, the tingle goes the other way round. Which of these groups is a ring?",
+    ],
   },
 ]
+
+pub fn advice(number: Int) -> List<Text> { lessons[number - 1].advice }
 
 pub fn puzzle(number: Int) -> Puzzle {
   lesson = lessons[number - 1]

@@ -28,9 +28,8 @@ pub helper replay(ripple: Ripple) {
     })
   }
 
-  pub action start() {
-    restart if running
-
+  // This waits until the ripple is over.
+  pub fn run() {
     @beat = winding_beat
     await sleep(winding_time)
     for next in 0..=ripple.last_beat() {
@@ -42,8 +41,5 @@ pub helper replay(ripple: Ripple) {
     @beat = none
   }
 
-  pub fn stop() {
-    start.stop()
-    @beat = none
-  }
+  pub fn reset() { @beat = none }
 }

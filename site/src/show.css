@@ -9,6 +9,16 @@ h2 { margin: 0; font-size: 1.35rem; color: var(--brass) }
 .chains::before { width: 24px; height: 9px; background: var(--chain); outline: 1px solid #fff4 }
 .rings::before { width: 18px; height: 18px; border: 5px solid var(--closed-ring) }
 
+.billing p { margin: 6px 0 0; line-height: 1.35 }
+
+/* On a phone the title goes above the stage, and the trials directly below it. */
+@media (max-width: 859px) {
+  .show { max-width: 620px; width: 100%; margin-inline: auto }
+  .theater, .desk { display: contents }
+  .billing { order: -1; font-size: 0.9rem }
+  .footlights { order: 1; font-size: 0.9rem }
+}
+
 @media (min-width: 860px) {
   .show { flex: 1; flex-direction: row; gap: 28px; min-height: 0 }
   .theater { flex: 1 }

@@ -1,11 +1,14 @@
 // The screen for one act.
 import icons { Icon }
+import ./finale { Finale }
 import ./game { game }
 import ./groups { Group }
 import ./lecturer { Lecturer }
+import ./lessons
 import ./notebook { Notebook }
 import ./programme { Act }
 import ./stage { Stage }
+import ./wording
 
 pub view Show(act: Act) {
   live play = game(act)
@@ -20,7 +23,13 @@ pub view Show(act: Act) {
       </div>
     </section>
     <section class="desk" aria-label="The notebook">
-      <h2>{act.title()}</h2>
+      <div class="billing">
+        <h2>{act.title()}</h2>
+        if act.room == :lessons and not @play.is_solved {
+          for paragraph in lessons.advice(act.number) { <p>{paragraph}</p> }
+        }
+      </div>
+      if @play.is_solved { <Finale play={@play} act={act}/> }
       <Notebook play={@play}/>
     </section>
   </main>
@@ -31,8 +40,8 @@ view Tally(groups: [Group]) {
   rings = groups.count(group => group.shape == :ring)
 
   <ul class="tally" aria-label="Your marks make">
-    <li class="chains">{chains.with_noun("open chain", "open chains")}</li>
-    <li class="rings">{rings.with_noun("closed ring", "closed rings")}</li>
+    <li class="chains">{wording.count_of(:chain, chains)}</li>
+    <li class="rings">{wording.count_of(:ring, rings)}</li>
   </ul>
 }
 

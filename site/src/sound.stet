@@ -33,6 +33,10 @@ pub fn yelp(note: Int, delay: F64 = 0.0) {
   tone.stop(start + 0.45)
 }
 
+pub fn fanfare() {
+  for i, note in [0, 2, 3, 5, 7, 8, 10] { yelp(note, delay: F64(i) * 0.08) }
+}
+
 fn hertz_of(note: Int) -> F64 {
   step = note % note_count
   semitones = 12 * (step / 5) + pentatonic_semitones[step % 5]

@@ -42,6 +42,11 @@
   user-select: none;
 }
 
+.solved { box-shadow: 0 0 0 3px var(--brass), 0 0 44px #e6b45066; transition: box-shadow 0.8s }
+.solved .cheer { animation: cheer 0.7s ease-in-out calc(var(--order) * 70ms) 3 }
+
+@keyframes cheer { 30% { transform: translateY(-16px) } 60% { transform: none } }
+
 /* On a wide screen the stage is as large as it can be without scrolling. */
 @media (min-width: 860px) {
   .stage-room { container-type: size; flex: 1; min-height: 300px }

@@ -14,9 +14,9 @@ pub view Stage(play: game) {
   size = layout.stage_size(play.crowd)
 
   <div class="stage-room">
-    <div class="stage" style.--width={size.x} style.--height={size.y}>
+    <div class="stage" class.solved={play.is_solved} style.--width={size.x} style.--height={size.y}>
       <Scene play={play}/>
-      <GapButtons play={play}/>
+      if not play.is_solved { <GapButtons play={play}/> }
     </div>
   </div>
 }
@@ -43,7 +43,9 @@ view Scene(play: game) {
     for group in play.groups key group.members[0] {
       if group.shape != :alone { <Ribbon group={group}/> }
     }
-    for gap in crowd.gaps() { <GapMark gap={gap} notes={play.notes}/> }
+    if not play.is_solved {
+      for gap in crowd.gaps() { <GapMark gap={gap} notes={play.notes}/> }
+    }
     for guest in crowd.guests() { <StagedGuest play={play} guest={guest}/> }
     for gap in play.playback.sparking(holds) { <Spark gap={gap}/> }
     <Badge guest={play.trial.source} is_source={true}/>
@@ -71,7 +73,13 @@ view StagedGuest(play: game, guest: Guest) {
   >
     <title>{cast.name_of(guest)}</title>
     <circle class="halo" r="64" fill="url(#glow)"/>
-    <Figure guest={guest} arms={layout.arms_of(guest, play.notes.holds)} is_startled={@has_jumped}/>
+    <g class="cheer" style.--order={grid.row_of(guest) + grid.column_of(guest)}>
+      <Figure
+        guest={guest}
+        arms={layout.arms_of(guest, play.notes.holds)}
+        is_startled={@has_jumped}
+      />
+    </g>
   </g>
 }
 

@@ -1,7 +1,8 @@
-// Sentences that describe a trial.
+// Sentences that describe trials and groups.
 import ./cast { name_of }
 import ./clue { Clue, Standing }
 import ./grid { Crowd }
+import ./groups { Group, Shape }
 import ./trial { Counts, Trial }
 
 pub fn describe_trial(trial: Trial) -> Text {
@@ -38,4 +39,24 @@ fn crowded_row(marked: Counts, seen: Counts) -> Int? {
   }
 
   none
+}
+
+// Such as "2 open chains and 1 closed ring".
+pub fn describe_groups(groups: [Group]) -> Text {
+  var parts = List<Text>()
+  for shape in [Shape.chain, Shape.ring, Shape.alone] {
+    count = groups.count(group => group.shape == shape)
+    if count > 0 { parts.push(count_of(shape, count)) }
+  }
+
+  last = parts.pop() else return "nobody"
+  if parts.is_empty() { last } else { "{parts.join(", ")} and {last}" }
+}
+
+pub fn count_of(shape: Shape, count: Int) -> Text {
+  match shape {
+    :chain => count.with_noun("open chain", "open chains")
+    :ring => count.with_noun("closed ring", "closed rings")
+    :alone => count.with_noun("guest standing alone", "guests standing alone")
+  }
 }

@@ -1,0 +1,6 @@
+.finale { border-color: var(--brass); background: linear-gradient(#e6b4502e, #0005); animation: arrive 0.5s }
+.finale h3 { font-size: 1.6rem; font-style: italic }
+.purpose { margin: 10px 0 0; padding: 0; border: none }
+.purpose summary { padding: 2px 0; color: var(--brass) }
+
+@keyframes arrive { from { opacity: 0; transform: translateY(8px) } }
