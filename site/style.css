@@ -58,3 +58,7 @@ body {
 .sketches { display: flex; flex-wrap: wrap; gap: 8px; margin-bottom: 10px }
 .sketches figure { width: 108px; margin: 0; padding: 6px; border-radius: 5px; background: var(--paper) }
 .sketches figcaption { margin: 0; font-size: 0.8rem; text-align: center; color: var(--ink) }
+
+dialog { border: 3px double var(--dull-brass); color: var(--paper); background: #26151a }
+dialog > header { display: flex; align-items: center; justify-content: space-between }
+dialog h2 { margin: 0; font-size: 1.6rem; font-variant: small-caps; color: var(--brass) }

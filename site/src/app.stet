@@ -1,6 +1,7 @@
 import icons { Icon }
 import router
 import widgets/toasts
+import ./playbill { Playbill }
 import ./programme { Act }
 import ./progress
 import ./show { Show }
@@ -8,14 +9,19 @@ import ./sound
 
 view Page() {
   live current = Act.from_id(router.query("act") else "") else progress.opening_act
+  var is_choosing = false
 
   <div class="page dark">
     <title>"{@current.title()} · Who Was Holding Hands"</title>
     <header class="marquee">
       <h1>"Who Was Holding Hands"</h1>
+      <button on.click={@is_choosing = true}><Icon name={icons.ticket}/>"Programme"</button>
       <SoundSwitch/>
     </header>
     <Show key={@current.id()} act={@current}/>
+    if @is_choosing {
+      <Playbill current={@current} on.close={@is_choosing = false}/>
+    }
     <toasts.ToastList/>
   </div>
 }
