@@ -56,16 +56,31 @@ pub helper game(act: Act) {
   pub live can_redo = @history.can_redo()
   pub live has_marks = @notes != Notes(@crowd)
 
+  // Whether the latest step of the history belongs to a stroke that's still being drawn.
+  var is_in_stroke = false
+
   // Otherwise Undo would erase what another tab has marked.
   task forget_history {
     restart on progress.outside_changes
 
     @history.clear()
+    @is_in_stroke = false
   }
 
   pub fn mark(gap: Gap, mark: Mark) {
     var marked = copy @notes
     if marked.set(gap, mark) { change_to(marked) } else { explain_refusal(gap) }
+  }
+
+  pub fn begin_stroke() { @is_in_stroke = false }
+
+  // All the marks of one stroke are one step to undo.
+  pub fn extend_stroke(gap: Gap, mark: Mark) {
+    var marked = copy @notes
+    if not marked.set(gap, mark) { return explain_refusal(gap) }
+    if marked == @notes { return }
+    if @is_in_stroke { keep(marked) } else { change_to(marked) }
+    @is_in_stroke = true
   }
 
   pub fn clear() { change_to(Notes(@crowd)) }
@@ -88,6 +103,7 @@ pub helper game(act: Act) {
 
   fn keep(changed: Notes) {
     stop_performing()
+    @is_in_stroke = false
     var updated = @attempt.with_notes(changed, @crowd)
     if @puzzle.is_solved_by(changed.holds) {
       updated.was_solved = true

@@ -67,6 +67,20 @@ pub fn gap_between(a: Guest, b: Guest) -> Gap? {
   gaps_around(a).first_where(gap => across(gap, a) == b)
 }
 
+// The gaps on the way from one guest to another. It's empty unless they're in one row or column.
+pub fn gaps_from(start: Guest, end: Guest) -> List<Gap> {
+  if row_of(start) != row_of(end) and column_of(start) != column_of(end) { return [] }
+  stride = if row_of(start) == row_of(end) { 1 } else { floor_size }
+  var gaps = List<Gap>(), at = start
+  while at != end {
+    next: Guest = if at < end { at + stride } else { at - stride }
+    gaps.push(gap_between(at, next) else panic("a step along a line skipped a guest"))
+    at = next
+  }
+
+  gaps
+}
+
 // The part of the floor that's in use.
 pub data Crowd { rows: Length, columns: Length }
 

@@ -14,3 +14,8 @@ test "a small crowd has only its own guests and gaps" {
   expect crowd.gaps().map(gap => (first_guest(gap), second_guest(gap)))
     == [(0, 1), (1, 2), (6, 7), (7, 8), (0, 6), (1, 7), (2, 8)]
 }
+
+test "the way between two guests is straight, and in order" {
+  expect gaps_from(2, 0) == [1, 0] and gaps_from(1, 13) == [31, 37]
+  expect gaps_from(0, 7) == [] and gaps_from(5, 6) == [] and gaps_from(3, 3) == []
+}

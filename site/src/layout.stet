@@ -7,6 +7,8 @@ pub const row_height = 132
 pub const margin = 10
 pub const dial_width = 104
 
+const guest_radius = 54
+
 pub data Point { x: Int, y: Int }
 
 pub fn stage_size(crowd: Crowd) -> Point {
@@ -33,6 +35,14 @@ pub fn place_of(guest: Guest) -> Point {
 pub fn middle_of(gap: Gap) -> Point {
   (a, b) = (place_of(grid.first_guest(gap)), place_of(grid.second_guest(gap)))
   Point { x: (a.x + b.x) / 2, y: (a.y + b.y) / 2 }
+}
+
+// The corners of each place are left out, so that a stroke which cuts a corner doesn't stray.
+pub fn guest_under(point: Point, crowd: Crowd) -> Guest? {
+  crowd.guests().first_where(guest => {
+    place = place_of(guest)
+    (place.x - point.x).pow(2) + (place.y - point.y).pow(2) <= guest_radius * guest_radius
+  })
 }
 
 pub type Reach = rest | sideways | up | down

@@ -1,4 +1,5 @@
-.scene { display: block; width: 100%; background: var(--carpet); border-radius: inherit }
+.scene { display: block; width: 100%; background: var(--carpet); border-radius: inherit; touch-action: none }
+.solved .scene { touch-action: auto }
 .runner { fill: var(--runner) }
 
 .ribbon { stroke-width: 40; stroke-linecap: round; stroke-linejoin: round }

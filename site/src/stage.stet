@@ -1,6 +1,7 @@
 // The crowd on its carpet, with a ribbon under each handhold.
 import ./cast
 import ./dial { Dial }
+import ./dragging { dragging }
 import ./figure { Figure }
 import ./game { game }
 import ./gap_buttons { GapButtons }
@@ -22,10 +23,20 @@ pub view Stage(play: game) {
 }
 
 view Scene(play: game) {
+  live stroke = dragging(play)
   (crowd, holds) = (play.crowd, play.notes.holds)
   size = layout.stage_size(crowd)
 
-  <svg class="scene" viewBox="0 0 {size.x} {size.y}" role="img" aria-label="The guests">
+  <svg
+    class="scene"
+    viewBox="0 0 {size.x} {size.y}"
+    role="img"
+    aria-label="The guests"
+    on.pointerdown={@stroke.press(event)}
+    on.pointermove={@stroke.move(event)}
+    on.pointerup={@stroke.release(event)}
+    on.pointercancel={@stroke.release(event)}
+  >
     <radialGradient id="glow">
       <stop offset="0.3" stop-color="#c8f8ff" stop-opacity="0.9"/>
       <stop offset="1" stop-color="#5fd8ff" stop-opacity="0"/>

@@ -1,0 +1,59 @@
+import test_tabs { BrowserTab, css, open_blank_tab, open_tab }
+import ./helpers { click_each, mark_of, tally }
+
+with test_tabs
+
+fn point_to(tab: BrowserTab, name: Str) { tab.hover(css("[data-name={name}] .body")) }
+
+fn drag_through(tab: BrowserTab, names: [Str]) {
+  point_to(tab, names[0])
+  tab.pointer_down()
+  for name in names[1..] { point_to(tab, name) }
+  tab.pointer_up()
+}
+
+test "a drag joins hands along its way, as one step to undo" {
+  tab = open_tab("/?act=lessons-2")
+  drag_through(tab, ["Ada", "Clara", "Ivor"])
+  expect tab.attribute(css(".ribbon"), "points") == "70,76 190,76 310,76 310,208"
+  point_to(tab, "Opal")
+  expect mark_of(tab, "Ivor and Opal") == "not marked"
+  drag_through(tab, ["Mabel", "Ned"])
+  tab.click("Undo")
+  expect tally(tab)[0] == "1 open chain"
+  tab.click("Undo")
+  expect tally(tab)[0] == "0 open chains" and tab.is_disabled("Undo")
+}
+
+test "a drag that begins along a handhold parts hands, and leaves crosses alone" {
+  tab = open_tab("/?act=lessons-2")
+  click_each(tab, ["Ada and Basil", "Basil and Clara", "Basil and Clara", "Clara and Ivor"])
+  drag_through(tab, ["Ada", "Basil", "Clara", "Ivor"])
+  expect tally(tab)[0] == "0 open chains" and mark_of(tab, "Basil and Clara") == "not holding hands"
+}
+
+test "a drag can't give anyone a third hand" {
+  tab = open_tab("/?act=lessons-2")
+  drag_through(tab, ["Gus", "Ivor"])
+  drag_through(tab, ["Basil", "Ned"])
+  expect tab.attribute(css(".ribbon"), "points") == "70,208 190,208 310,208"
+}
+
+test "a drag that solves the act goes no further" {
+  tab = open_tab("/")
+  drag_through(tab, ["Ada", "Clara"])
+  drag_through(tab, ["Gus", "Mabel", "Ned"])
+  drag_through(tab, ["Hattie", "Ivor", "Opal", "Ned"])
+  expect tab.is_visible("Bravo!")
+}
+
+test "a finger can drag on a phone" {
+  tab = open_blank_tab()
+  tab.add_touch_screen()
+  tab.resize(390, 800)
+  tab.visit("/?act=lessons-2")
+  tab.finger_down(css(".scene"), 70.0, 76.0)
+  tab.finger_move(css(".scene"), 70.0, 208.0)
+  tab.finger_up()
+  expect mark_of(tab, "Ada and Gus") == "holding hands"
+}
