@@ -8,3 +8,11 @@ h1 {
   letter-spacing: 0.04em;
   color: var(--brass);
 }
+
+.marquee button { color: var(--paper) }
+
+@media (max-width: 520px) {
+  .marquee { gap: 0; padding-bottom: 2px }
+  .marquee button { width: 38px; min-width: 0; padding: 0 }
+  h1 { letter-spacing: 0 }
+}

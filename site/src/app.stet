@@ -1,27 +1,58 @@
+// The page's frame, with its dialogs and its keys.
 import icons { Icon }
 import router
+import widgets/shortcuts
 import widgets/toasts
+import ./game { game }
+import ./help { Command, Help }
 import ./playbill { Playbill }
 import ./programme { Act }
 import ./progress
 import ./show { Show }
 import ./sound
 
-view Page() {
-  live current = Act.from_id(router.query("act") else "") else progress.opening_act
-  var is_choosing = false
+type Dialog = programme | help
 
-  <div class="page dark">
-    <title>"{@current.title()} · Who Was Holding Hands"</title>
+view Page() {
+  live act = Act.from_id(router.query("act") else "") else progress.opening_act
+
+  <Theater key={@act.id()} act={@act}/>
+}
+
+view Theater(act: Act) {
+  live play = game(act)
+  var dialog: Dialog? = none
+  var listener = shortcuts.Listener()
+
+  fn run(command: Command) {
+    match command {
+      :next_trial => @play.turn_page(1)
+      :previous_trial => @play.turn_page(-1)
+      :replay => @play.perform([@play.trial])
+      :undo => @play.undo()
+      :redo => @play.redo()
+      :help => @dialog = :help
+    }
+  }
+
+  <div
+    class="page dark"
+    on.keydown={if @listener.press(event, help.commands) is some(id) { run(id) }}
+  >
+    <title>"{act.title()} · Who Was Holding Hands"</title>
     <header class="marquee">
       <h1>"Who Was Holding Hands"</h1>
-      <button on.click={@is_choosing = true}><Icon name={icons.ticket}/>"Programme"</button>
+      <button class="ghost" aria-label="Programme" on.click={@dialog = :programme}>
+        <Icon name={icons.ticket}/><span class="wide-only">"Programme"</span>
+      </button>
+      <button class="ghost" aria-label="How to play" on.click={@dialog = :help}>
+        <Icon name={icons.book_open}/><span class="wide-only">"How to play"</span>
+      </button>
       <SoundSwitch/>
     </header>
-    <Show key={@current.id()} act={@current}/>
-    if @is_choosing {
-      <Playbill current={@current} on.close={@is_choosing = false}/>
-    }
+    <Show play={@play} act={act}/>
+    if @dialog == :programme { <Playbill current={act} on.close={@dialog = none}/> }
+    if @dialog == :help { <Help on.close={@dialog = none}/> }
     <toasts.ToastList/>
   </div>
 }

@@ -36,6 +36,13 @@ pub helper game(act: Act) {
     @trial = trial
   }
 
+  // Moves forward or back through the notebook, and wraps round at its ends.
+  pub fn turn_page(by_pages: Int) {
+    clues = @puzzle.clues
+    at = clues.find(@clue) else 0
+    stage_trial(clues[(at + by_pages).floor_mod(clues.size)].trial)
+  }
+
   pub action perform(trials: List<Trial>) {
     restart if running
 

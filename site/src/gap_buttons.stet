@@ -1,4 +1,5 @@
 // A button over each gap on the stage.
+import ./arrows
 import ./cast { name_of }
 import ./game { game }
 import ./grid { Gap }
@@ -11,17 +12,36 @@ table describe(mark: Mark) -> Str {
   :apart => "not holding hands"
 }
 
+// The Tab key stops at just one gap, and the arrow keys move between them.
 pub view GapButtons(play: game) {
-  <div role="group" aria-label="Handholds">
-    for gap in play.crowd.gaps() { <GapButton play={play} gap={gap}/> }
+  var current: Gap = 0
+
+  fn follow_arrow(event: KeyEvent) {
+    if event.alt or event.ctrl or event.meta { return }
+    next = arrows.gap_after(event.key, @current, play.crowd) else return
+    event.prevent_default()
+    Window.focus("gap-{next}")
+  }
+
+  <div role="group" aria-label="Handholds" on.keydown={follow_arrow(event)}>
+    for gap in play.crowd.gaps() {
+      <GapButton play={play} gap={gap} is_current={gap == @current} on.focus={@current = gap}/>
+    }
   </div>
 }
 
-view GapButton(play: game, gap: Gap) {
+view GapButton(play: game, gap: Gap, is_current: Bool, on.focus) {
   live mark = play.notes.mark_at(gap)
+
+  fn toggle_cross() {
+    play.mark(gap, if @mark == :apart { :blank } else { :apart })
+  }
+
   middle = layout.middle_of(gap)
 
   <button
+    id="gap-{gap}"
+    tabindex={if is_current { 0 } else { -1 }}
     class="plain gap"
     class.sideways={grid.is_sideways(gap)}
     style.--x={middle.x}
@@ -29,6 +49,8 @@ view GapButton(play: game, gap: Gap) {
     aria-label="{name_of(grid.first_guest(gap))} and {name_of(grid.second_guest(gap))}"
     aria-description={describe(@mark)}
     on.click={play.mark(gap, next_mark(@mark))}
-    on.contextmenu.prevent={play.mark(gap, if @mark == :apart { :blank } else { :apart })}
+    on.contextmenu.prevent={toggle_cross()}
+    on.keydown={if event.key == "x" { toggle_cross() }}
+    on.focus={on.focus()}
   ></button>
 }

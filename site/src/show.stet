@@ -10,27 +10,25 @@ import ./programme { Act }
 import ./stage { Stage }
 import ./wording
 
-pub view Show(act: Act) {
-  live play = game(act)
-
+pub view Show(play: game, act: Act) {
   <main class="show">
     <section class="theater" aria-label="The stage">
-      <Lecturer play={@play}/>
-      <Stage play={@play}/>
+      <Lecturer play={play}/>
+      <Stage play={play}/>
       <div class="footlights">
-        <Tally groups={@play.groups}/>
-        <Tools play={@play}/>
+        <Tally groups={play.groups}/>
+        <Tools play={play}/>
       </div>
     </section>
     <section class="desk" aria-label="The notebook">
       <div class="billing">
         <h2>{act.title()}</h2>
-        if act.room == :lessons and not @play.is_solved {
+        if act.room == :lessons and not play.is_solved {
           for paragraph in lessons.advice(act.number) { <p>{paragraph}</p> }
         }
       </div>
-      if @play.is_solved { <Finale play={@play} act={act}/> }
-      <Notebook play={@play}/>
+      if play.is_solved { <Finale play={play} act={act}/> }
+      <Notebook play={play}/>
     </section>
   </main>
 }

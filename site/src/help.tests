@@ -1,0 +1,59 @@
+import test_tabs { css, open_tab, wait }
+import ./helpers { caption, jumpers, mark_of }
+
+with test_tabs
+
+test "the arrows move between gaps, and stop at the crowd's edge" {
+  tab = open_tab("/")
+  tab.focus("Ada and Basil")
+  for (key, pair) in [
+    ("right", "Basil and Clara"),
+    ("right", "Basil and Clara"),
+    ("down", "Basil and Hattie"),
+    ("right", "Clara and Ivor"),
+    ("down", "Hattie and Ivor"),
+    ("left", "Gus and Hattie"),
+    ("up", "Ada and Gus"),
+  ] {
+    tab.press(key)
+    expect tab.is_focused(pair)
+  }
+
+  expect tab.count(css(".gap[tabindex='0']")) == 1
+    and tab.attribute("Ada and Gus", "tabindex") == "0"
+}
+
+test "Space marks a gap, X crosses it out, and the usual keys undo and redo" {
+  tab = open_tab("/")
+  tab.focus("Ada and Basil")
+  for (key, mark) in [
+    ("space", "holding hands"),
+    ("x", "not holding hands"),
+    ("x", "not marked"),
+    ("ctrl+z", "not holding hands"),
+    ("ctrl+shift+z", "not marked"),
+  ] {
+    tab.press(key)
+    expect mark_of(tab, "Ada and Basil") == mark
+  }
+}
+
+test "keys turn the notebook's pages and replay a trial, even when nothing has the focus" {
+  tab = open_tab("/")
+  tab.press("p")
+  expect caption(tab).starts_with("Opal gets the tingle.")
+  tab.press("n")
+  tab.press("n")
+  expect jumpers(tab) == ["Gus"]
+  tab.press("r")
+  wait(100ms)
+  expect jumpers(tab) == []
+}
+
+test "the rules open with a question mark, and close with Escape" {
+  tab = open_tab("/")
+  tab.press("?")
+  expect tab.is_visible("Marking")
+  tab.press("escape")
+  expect not tab.is_visible("Marking")
+}
