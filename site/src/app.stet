@@ -29,6 +29,7 @@ view Theater(act: Act) {
       :next_trial => @play.turn_page(1)
       :previous_trial => @play.turn_page(-1)
       :replay => @play.perform([@play.trial])
+      :hint => @play.ask_for_hint()
       :undo => @play.undo()
       :redo => @play.redo()
       :help => @dialog = :help

@@ -5,6 +5,7 @@ import ./cast
 import ./clue { Clue }
 import ./grid { Gap }
 import ./groups
+import ./hint { Hint, hint_for }
 import ./notes { Mark, Notes }
 import ./programme { Act }
 import ./progress
@@ -58,6 +59,21 @@ pub helper game(act: Act) {
     @playback.reset()
   }
 
+  // A hint stays while the player works through it, and goes when they do anything else.
+  pub var hint: Hint? = none
+  pub live hinted = if @hint is some(hint) { hint.outstanding(@notes) } else { [] }
+
+  pub fn ask_for_hint() {
+    @hint = hint_for(@puzzle, @notes)
+    if @hint?.reason is some(:follows(index, _)) { stage_trial(@puzzle.clues[index].trial) }
+  }
+
+  pub fn take_hint() {
+    if @hint is some(hint) { change_to(hint.taken(@notes)) }
+  }
+
+  pub fn dismiss_hint() { @hint = none }
+
   var history = undo.History<Notes>.new()
   pub live can_undo = @history.can_undo()
   pub live can_redo = @history.can_redo()
@@ -71,6 +87,7 @@ pub helper game(act: Act) {
     restart on progress.outside_changes
 
     @history.clear()
+    @hint = none
     @is_in_stroke = false
   }
 
@@ -111,9 +128,11 @@ pub helper game(act: Act) {
   fn keep(changed: Notes) {
     stop_performing()
     @is_in_stroke = false
+    if @hint is some(hint) and not hint.outlasts(@notes, changed, @crowd) { @hint = none }
     var updated = @attempt.with_notes(changed, @crowd)
     if @puzzle.is_solved_by(changed.holds) {
       updated.was_solved = true
+      @hint = none
       sound.fanfare()
     }
 

@@ -15,3 +15,5 @@ p { margin: 6px 0 }
   background: var(--paper);
   font-weight: bold;
 }
+
+.keys { display: grid; grid-template-columns: 1fr 1fr; column-gap: 28px; font-size: 0.9rem }

@@ -4,12 +4,13 @@ import widgets/dialog
 import widgets/shortcuts
 import ./signs { AbsentSign, SourceSign }
 
-pub type Command = next_trial | previous_trial | replay | undo | redo | help
+pub type Command = next_trial | previous_trial | replay | hint | undo | redo | help
 
 pub const commands: List<shortcuts.Command<Command>> = [
   shortcuts.Command { id: Command.next_trial, label: "Next trial", keys: "n" },
   shortcuts.Command { id: Command.previous_trial, label: "Previous trial", keys: "p" },
   shortcuts.Command { id: Command.replay, label: "Replay", keys: "r" },
+  shortcuts.Command { id: Command.hint, label: "Hint", keys: "h" },
   shortcuts.Command { id: Command.undo, label: "Undo", keys: "mod+z" },
   shortcuts.Command { id: Command.redo, label: "Redo", keys: "mod+shift+z" },
   shortcuts.Command { id: Command.help, label: "How to play", keys: "?" },
@@ -53,7 +54,7 @@ pub view Help(on.close) {
       <p>
         "Tab to the stage, and then the arrows choose a gap, Space marks it and X crosses it out."
       </p>
-      <shortcuts.Sheet commands={commands}/>
+      <shortcuts.Sheet class="keys" commands={commands}/>
     </div>
   </dialog.Dialog>
 }

@@ -1,6 +1,6 @@
 // The next step for a player who's stuck.
 import ./deduce { Effort, Finding, are_true }
-import ./grid { Gap, gap_count }
+import ./grid { Crowd, Gap, gap_count }
 import ./holds { Holds }
 import ./notes { Notes }
 import ./puzzle { Puzzle }
@@ -84,6 +84,13 @@ pub fn Hint.outstanding(self, notes: Notes) -> List<Finding> {
     is_marked_held = notes.holds.has(finding.gap)
     if finding.is_held { not is_marked_held } else { is_marked_held or joined.is_open(finding.gap) }
   })
+}
+
+// A hint is only worth showing while there's more of it to mark, and nothing else has changed.
+pub fn Hint.outlasts(self, before: Notes, after: Notes, crowd: Crowd) -> Bool {
+  changed = crowd.gaps().filter(gap => before.mark_at(gap) != after.mark_at(gap))
+  changed.all(gap => @findings.any(finding => finding.gap == gap))
+    and not @outstanding(after).is_empty()
 }
 
 // The notes once the hint is taken. Crosses go first, since they may free a hand.

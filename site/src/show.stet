@@ -3,6 +3,7 @@ import icons { Icon }
 import ./finale { Finale }
 import ./game { game }
 import ./groups { Group }
+import ./hint_card { HintCard }
 import ./lecturer { Lecturer }
 import ./lessons
 import ./notebook { Notebook }
@@ -28,6 +29,7 @@ pub view Show(play: game, act: Act) {
         }
       </div>
       if play.is_solved { <Finale play={play} act={act}/> }
+      if play.hint is some(hint) { <HintCard play={play} hint={hint}/> }
       <Notebook play={play}/>
     </section>
   </main>
@@ -45,6 +47,9 @@ view Tally(groups: [Group]) {
 
 view Tools(play: game) {
   <div class="tools">
+    <button class="ghost" disabled={play.is_solved} on.click={play.ask_for_hint()}>
+      <Icon name={icons.lightbulb}/><span>"Hint"</span>
+    </button>
     <button class="ghost" disabled={not play.can_undo} on.click={play.undo()}>
       <Icon name={icons.undo_2}/><span>"Undo"</span>
     </button>

@@ -7,6 +7,7 @@ import ./game { game }
 import ./gap_buttons { GapButtons }
 import ./grid { Gap, Guest }
 import ./groups { Group }
+import ./hint_card { HintMarkers }
 import ./layout { margin, place_of, row_height, row_middle }
 import ./notes { Notes }
 import ./signs { AbsentSign, SourceSign }
@@ -58,6 +59,7 @@ view Scene(play: game) {
       for gap in crowd.gaps() { <GapMark gap={gap} notes={play.notes}/> }
     }
     for guest in crowd.guests() { <StagedGuest play={play} guest={guest}/> }
+    <HintMarkers play={play}/>
     for gap in play.playback.sparking(holds) { <Spark gap={gap}/> }
     <Badge guest={play.trial.source} is_source={true}/>
     if play.trial.absent is some(absent) { <Badge guest={absent} is_source={false}/> }

@@ -1,0 +1,6 @@
+.marker { fill: none; stroke: var(--brass); stroke-width: 4.5; stroke-linecap: round }
+.marker > circle { fill: #1c1114e8; stroke-width: 3; animation: beckon 1.4s ease-in-out infinite }
+.held { stroke: var(--good); stroke-width: 3 }
+.query { stroke: var(--bad) }
+
+@keyframes beckon { 50% { transform: scale(1.18) } }
