@@ -14,14 +14,27 @@ import ./trial { Trial }
 const candidates_per_trial = 16
 const max_rounds = 60
 
-pub data Recipe { crowd: Crowd, longest: Int, effort: Effort }
+// In choosing a trial, each route to weigh counts for as much as settling this many gaps.
+const gaps_per_route = 5
+
+// A puzzle can be solved with the recipe's effort. At some point it makes the player weigh at least
+// `min_routes` routes at once.
+pub data Recipe { crowd: Crowd, longest: Int, effort: Effort, min_routes: Int }
 
 pub fn compose(recipe: Recipe, seed: Int) -> Puzzle {
   var rng = random.new(seed)
   loop {
     secret = secrets.join_hands(recipe.crowd, recipe.longest, edit rng)
     clues = choose_clues(recipe, secret, edit rng) else continue
-    trials = without_spares(clues, recipe).map(clue => clue.trial)
+    needed = without_spares(clues, recipe)
+    if is_solvable(needed, recipe.crowd, Effort {
+      ..recipe.effort,
+      routes: recipe.min_routes - 1,
+    }) {
+      continue
+    }
+
+    trials = needed.map(clue => clue.trial)
     if Puzzle.of(recipe.crowd, secret, trials, recipe.effort) is some(puzzle) { return puzzle }
   }
 }
@@ -40,7 +53,7 @@ fn choose_clues(recipe: Recipe, secret: Holds, edit rng: Rng) -> List<Clue>? {
       candidates.push(Clue.observe(trial_near(gap, recipe.crowd, secret, edit rng), secret))
     }
 
-    best = most_telling(candidates, known, recipe.effort) else continue
+    best = most_telling(candidates, known, recipe) else continue
     if rival.find_rival(best, clues, known, recipe.crowd, secret) is none { return none }
     clues.push(best)
   }
@@ -76,14 +89,15 @@ fn trial_near(gap: Gap, crowd: Crowd, secret: Holds, edit rng: Rng) -> Trial {
   }
 }
 
-// The clue that leaves the fewest gaps open.
-fn most_telling(candidates: [Clue], known: Notes, effort: Effort) -> Clue? {
+// The clue that leaves the fewest gaps open, with a preference for those that take some thought.
+fn most_telling(candidates: [Clue], known: Notes, recipe: Recipe) -> Clue? {
   scored = candidates.filter_map(clue => {
-    deduction = try deduce.deduce_from(clue, known, effort)
-    (clue, deduce.with_findings(known, deduction.findings).open_gaps().size)
+    deduction = try deduce.deduce_from(clue, known, recipe.effort)
+    left_open = deduce.with_findings(known, deduction.findings).open_gaps().size
+    (clue, left_open - gaps_per_route * min(deduction.routes.size, recipe.min_routes))
   })
 
-  scored.min_by(((_, left_open)) => left_open).map(((clue, _)) => clue)
+  scored.min_by(((_, score)) => score).map(((clue, _)) => clue)
 }
 
 // Drops each clue that the solver can do without. The late ones go first, since they're the
@@ -92,10 +106,12 @@ fn without_spares(clues: [Clue], recipe: Recipe) -> List<Clue> {
   var kept: List<Clue> = clues
   for i in reverse 0..clues.size {
     others = kept[..i] + kept[i + 1..]
-    if deduce.solve(others, Notes(recipe.crowd), recipe.effort).open_gaps().is_empty() {
-      kept = others
-    }
+    if is_solvable(others, recipe.crowd, recipe.effort) { kept = others }
   }
 
   kept
+}
+
+fn is_solvable(clues: [Clue], crowd: Crowd, effort: Effort) -> Bool {
+  deduce.solve(clues, Notes(crowd), effort).open_gaps().is_empty()
 }

@@ -16,13 +16,20 @@ fn follow_hints(puzzle: Puzzle, start: Notes) -> List<Reason> {
   reasons
 }
 
-test "every act can be solved by reasoning alone, with at most six routes to a step" {
+fn routes_in(reason: Reason) -> Int {
+  :follows(_, routes) = reason else panic("the hint isn't a deduction")
+  routes.size
+}
+
+test "every act can be solved by reasoning alone, and the later rooms take more of it" {
   set_time_limit(120s)
-  for act in each(Room.lessons, Room.parlor, Room.salon, Room.hall).acts() {
+  (room, fewest, most) =
+    each((Room.lessons, 1, 1), (Room.parlor, 1, 3), (Room.salon, 2, 4), (Room.hall, 3, 6))
+  for act in room.acts() {
     puzzle = act.puzzle()
-    for reason in follow_hints(puzzle, Notes(puzzle.crowd)) {
-      expect reason is :follows(_, routes) and routes.size <= 6
-    }
+    hardest_step =
+      follow_hints(puzzle, Notes(puzzle.crowd)).map(reason => routes_in(reason)).max() else 0
+    expect fewest <= hardest_step <= most
   }
 }
 

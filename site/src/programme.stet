@@ -38,12 +38,13 @@ pub fn Act.next(self) -> Act? {
 }
 
 pub fn Act.puzzle(self) -> Puzzle {
-  (size, longest, effort) = match @room {
+  (size, longest, min_routes, effort) = match @room {
     :lessons => return lessons.puzzle(@number)
-    :parlor => (4, 6, Effort { routes: 3, steps: 60 })
-    :salon => (5, 9, Effort { routes: 4, steps: 100 })
-    :hall => (6, 12, Effort { routes: 6, steps: 150 })
+    :parlor => (4, 6, 1, Effort { routes: 3, steps: 60 })
+    :salon => (5, 9, 2, Effort { routes: 4, steps: 100 })
+    :hall => (6, 12, 3, Effort { routes: 6, steps: 150 })
   }
 
-  compose.compose(Recipe { crowd: Crowd { rows: size, columns: size }, longest, effort }, @number)
+  crowd = Crowd { rows: size, columns: size }
+  compose.compose(Recipe { crowd, longest, effort, min_routes }, @number)
 }
