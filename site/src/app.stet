@@ -30,8 +30,8 @@ view Theater(act: Act) {
       :previous_trial => @play.turn_page(-1)
       :replay => @play.perform([@play.trial])
       :hint => @play.ask_for_hint()
-      :undo => @play.undo()
-      :redo => @play.redo()
+      :undo => @play.marking.undo()
+      :redo => @play.marking.redo()
       :help => @dialog = :help
     }
   }

@@ -13,7 +13,7 @@ pub helper dragging(play: game) {
   pub fn press(event: PointerEvent) {
     if event.button != 0 { return }
     @stroke = guest_under(event).map(guest => Stroke { pointer: event.id, at: guest })
-    play.begin_stroke()
+    play.marking.begin_stroke()
   }
 
   pub fn move(event: PointerEvent) {
@@ -26,7 +26,7 @@ pub helper dragging(play: game) {
       moved.mark = mark
 
       // Parting hands leaves the crosses alone.
-      if mark == :held or play.notes.holds.has(gap) { play.extend_stroke(gap, mark) }
+      if mark == :held or play.notes.holds.has(gap) { play.marking.extend_stroke(gap, mark) }
     }
 
     @stroke = Stroke { ..moved, at: guest }

@@ -34,7 +34,7 @@ view GapButton(play: game, gap: Gap, is_current: Bool, on.focus) {
   live mark = play.notes.mark_at(gap)
 
   fn toggle_cross() {
-    play.mark(gap, if @mark == :apart { :blank } else { :apart })
+    play.marking.mark(gap, if @mark == :apart { :blank } else { :apart })
   }
 
   middle = layout.middle_of(gap)
@@ -48,7 +48,7 @@ view GapButton(play: game, gap: Gap, is_current: Bool, on.focus) {
     style.--y={middle.y}
     aria-label="{name_of(grid.first_guest(gap))} and {name_of(grid.second_guest(gap))}"
     aria-description={describe(@mark)}
-    on.click={play.mark(gap, next_mark(@mark))}
+    on.click={play.marking.mark(gap, next_mark(@mark))}
     on.contextmenu.prevent={toggle_cross()}
     on.keydown={if event.key == "x" { toggle_cross() }}
     on.focus={on.focus()}

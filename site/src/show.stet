@@ -50,13 +50,13 @@ view Tools(play: game) {
     <button class="ghost" disabled={play.is_solved} on.click={play.ask_for_hint()}>
       <Icon name={icons.lightbulb}/><span>"Hint"</span>
     </button>
-    <button class="ghost" disabled={not play.can_undo} on.click={play.undo()}>
+    <button class="ghost" disabled={not play.marking.can_undo} on.click={play.marking.undo()}>
       <Icon name={icons.undo_2}/><span>"Undo"</span>
     </button>
-    <button class="ghost" disabled={not play.can_redo} on.click={play.redo()}>
+    <button class="ghost" disabled={not play.marking.can_redo} on.click={play.marking.redo()}>
       <Icon name={icons.redo_2}/><span>"Redo"</span>
     </button>
-    <button class="ghost" disabled={not play.has_marks} on.click={play.clear()}>
+    <button class="ghost" disabled={not play.marking.has_marks} on.click={play.marking.clear()}>
       <Icon name={icons.eraser}/><span>"Clear"</span>
     </button>
   </div>
