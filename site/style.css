@@ -62,3 +62,27 @@ body {
 dialog { border: 3px double var(--dull-brass); color: var(--paper); background: #26151a }
 dialog > header { display: flex; align-items: center; justify-content: space-between }
 dialog h2 { margin: 0; font-size: 1.6rem; font-variant: small-caps; color: var(--brass) }
+
+/* A clear button over the stage. Its place and size are in the stage's units, which the stage's
+   --width and --height turn into percentages. */
+.hotspot {
+  position: absolute;
+  left: calc(var(--x) / var(--width) * 100%);
+  top: calc(var(--y) / var(--height) * 100%);
+  width: calc(var(--across) / var(--width) * 100%);
+  height: calc(var(--down) / var(--height) * 100%);
+  min-width: 0;
+  min-height: 0;
+  padding: 0;
+  translate: -50% -50%;
+  border-radius: 40%;
+  background: none;
+  cursor: pointer;
+  touch-action: manipulation;
+}
+
+.hotspot:focus-visible { outline: 3px solid var(--paper); outline-offset: -3px }
+
+@media (hover: hover) {
+  .hotspot:hover { background: #ffffff26 }
+}

@@ -38,6 +38,7 @@ view Theater(act: Act) {
 
   <div
     class="page dark"
+    on.keydown.escape={@play.cancel_call()}
     on.keydown={if @listener.press(event, help.commands) is some(id) { run(id) }}
   >
     <title>"{act.title()} · Who Was Holding Hands"</title>

@@ -2,8 +2,15 @@
 import json { Json }
 import ./grid { Crowd, Gap }
 import ./notes { Notes }
+import ./trial { Trial }
 
-pub data Attempt { held: List<Gap> = [], apart: List<Gap> = [], was_solved: Bool = false }
+pub data Attempt {
+  held: List<Gap> = [],
+  apart: List<Gap> = [],
+  own_trials: List<Trial> = [],
+  was_solved: Bool = false,
+}
+
 pub Attempt is Json
 
 // Saved text may have been edited, so each mark goes through the same rules as a click.

@@ -11,7 +11,7 @@ pub helper dragging(play: game) {
   var stroke: Stroke? = none
 
   pub fn press(event: PointerEvent) {
-    if event.button != 0 { return }
+    if event.button != 0 or play.call is not none { return }
     @stroke = guest_under(event).map(guest => Stroke { pointer: event.id, at: guest })
     play.marking.begin_stroke()
   }

@@ -3,7 +3,11 @@ import ./helpers { click_each, mark_of, tally }
 
 with test_tabs
 
-fn point_to(tab: BrowserTab, name: Str) { tab.hover(css("[data-name={name}] .body")) }
+fn point_to(tab: BrowserTab, name: Str) {
+  names = ["Ada", "Basil", "Clara", "Gus", "Hattie", "Ivor", "Mabel", "Ned", "Opal"]
+  at = names.find(name) else panic("there's no such guest")
+  tab.point_at(css(".scene"), F64(70 + at % 3 * 120), F64(76 + at / 3 * 132))
+}
 
 fn drag_through(tab: BrowserTab, names: [Str]) {
   point_to(tab, names[0])

@@ -12,6 +12,7 @@ pub view Finale(play: game, act: Act) {
     <p class="summary">
       "It was {wording.describe_groups(play.groups)}. No other handholds fit every trial."
     </p>
+    <p>"Click any guest to give them a tingle."</p>
     <div class="row">
       if act.next() is some(next) {
         <a class="button primary" href="?act={next.id()}">

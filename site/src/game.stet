@@ -1,5 +1,7 @@
 // The state of one act as it's being played.
+import ./attempt { Attempt }
 import ./clue { Clue }
+import ./grid { Guest }
 import ./groups
 import ./hint { Hint, hint_for }
 import ./notes { Notes }
@@ -12,6 +14,11 @@ import ./trial { Trial }
 
 const pause_between_trials = 400ms
 
+const max_own_trials = 3
+
+// How far the player has got in calling a trial of their own.
+pub type Call = choosing_source | choosing_absent(source: Guest)
+
 pub helper game(act: Act) {
   pub live puzzle = act.puzzle()
   pub live crowd = @puzzle.crowd
@@ -20,6 +27,11 @@ pub helper game(act: Act) {
   pub live notes = @marking.notes
   pub live is_solved = @puzzle.is_solved_by(@notes.holds)
   pub live groups = groups.groups_in(@notes.holds, @crowd)
+
+  // The notebook has the puzzle's own trials, and then any that the player has called.
+  pub live own_clues = @attempt.own_trials.map(trial => Clue.observe(trial, @puzzle.secret))
+  pub live calls_left = max_own_trials - @own_clues.size
+  live clues = @puzzle.clues + @own_clues
 
   // The trial that's on the stage, with what really happened in it.
   pub var trial: Trial = @puzzle.clues[0].trial
@@ -37,14 +49,14 @@ pub helper game(act: Act) {
 
   // Moves forward or back through the notebook, and wraps round at its ends.
   pub fn turn_page(by_pages: Int) {
-    clues = @puzzle.clues
-    at = clues.find(@clue) else 0
-    stage_trial(clues[(at + by_pages).floor_mod(clues.size)].trial)
+    at = @clues.find(@clue) else 0
+    stage_trial(@clues[(at + by_pages).floor_mod(@clues.size)].trial)
   }
 
   pub action perform(trials: List<Trial>) {
     restart if running
 
+    @call = none
     for trial in trials {
       @trial = trial
       await @playback.run()
@@ -55,6 +67,36 @@ pub helper game(act: Act) {
   fn stop_performing() {
     perform.stop()
     @playback.reset()
+    @call = none
+  }
+
+  pub var call: Call? = none
+
+  pub fn begin_call() {
+    stop_performing()
+    @hint = none
+    @call = :choosing_source
+  }
+
+  pub fn cancel_call() { @call = none }
+
+  pub fn choose(guest: Guest) {
+    match @call {
+      some(:choosing_source) => @call = :choosing_absent(guest)
+      some(:choosing_absent(source)) =>
+        finish_call(Trial { source, absent: if guest != source { guest } else { none } })
+      none => if @is_solved { perform([Trial { source: guest }]) }
+    }
+  }
+
+  // A trial that's already in the notebook costs nothing.
+  pub fn finish_call(trial: Trial) {
+    if not @clues.any(clue => clue.trial == trial) {
+      if @calls_left <= 0 { return cancel_call() }
+      progress.save(act, Attempt { ..@attempt, own_trials: @attempt.own_trials + [trial] })
+    }
+
+    perform([trial])
   }
 
   // A hint stays while the player works through it, and goes when they do anything else.
@@ -62,6 +104,7 @@ pub helper game(act: Act) {
   pub live hinted = if @hint is some(hint) { hint.outstanding(@notes) } else { [] }
 
   pub fn ask_for_hint() {
+    cancel_call()
     @hint = hint_for(@puzzle, @notes)
     if @hint?.reason is some(:follows(index, _)) { stage_trial(@puzzle.clues[index].trial) }
   }

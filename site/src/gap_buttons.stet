@@ -42,7 +42,7 @@ view GapButton(play: game, gap: Gap, is_current: Bool, on.focus) {
   <button
     id="gap-{gap}"
     tabindex={if is_current { 0 } else { -1 }}
-    class="plain gap"
+    class="plain hotspot gap"
     class.sideways={grid.is_sideways(gap)}
     style.--x={middle.x}
     style.--y={middle.y}

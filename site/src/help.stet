@@ -49,6 +49,7 @@ pub view Help(on.close) {
       "Crosses are only for your own use."
     </p>
     <p>"A trial can agree with wrong marks. You've won when they all agree at once."</p>
+    <p>"If you're stuck, ask for a hint, or call a trial of your own. You never need to guess."</p>
     <div class="wide-only">
       <h3>"Keys"</h3>
       <p>

@@ -1,23 +1,45 @@
 // The strip above the stage, which says what happens in the chosen trial.
 import icons { Icon }
-import ./game { game }
+import ./game { Call, game }
+import ./trial { Trial }
 import ./wording
 
 pub view Lecturer(play: game) {
-  standing = play.clue.standing(play.notes)
-
   <div class="lecturer">
     <Machine is_turning={play.playback.is_playing}/>
     <div class="caption" aria-live="polite">
-      <p class="setup">{wording.describe_trial(play.trial)}</p>
-      <p class="outcome outcome-{standing.name}">
-        {wording.describe_outcome(play.clue, play.ripple.counts(), standing)}
-      </p>
+      if play.call is some(call) { <Prompt call={call}/> } else { <Caption play={play}/> }
     </div>
-    <button class="replay" on.click={play.perform([play.trial])}>
-      <Icon name={icons.zap}/>"Replay"
-    </button>
+    if play.call is some(:choosing_absent(source)) {
+      <button class="primary" on.click={play.finish_call(Trial { source })}>"Nobody"</button>
+    }
+    if play.call is none {
+      <button class="replay" on.click={play.perform([play.trial])}>
+        <Icon name={icons.zap}/>"Replay"
+      </button>
+    } else {
+      <button class="ghost" on.click={play.cancel_call()}>"Cancel"</button>
+    }
   </div>
+}
+
+view Caption(play: game) {
+  standing = play.clue.standing(play.notes)
+
+  <p class="setup">{wording.describe_trial(play.trial)}</p>
+  <p class="outcome outcome-{standing.name}">
+    {wording.describe_outcome(play.clue, play.ripple.counts(), standing)}
+  </p>
+}
+
+view Prompt(call: Call) {
+  <p class="setup">
+    match call {
+      :choosing_source => "Who gets the tingle?"
+      :choosing_absent(_) => "And who steps out?"
+    }
+  </p>
+  <p class="outcome">"Choose a guest."</p>
 }
 
 // A Wimshurst machine, with its disk, its two jars and its spark gap.

@@ -32,6 +32,28 @@
 .trial-explained .standing { background: #27703a }
 .trial-contradicted .standing { background: #b93226 }
 
+.call {
+  display: flex;
+  flex-direction: column;
+  align-items: center;
+  justify-content: center;
+  gap: 2px;
+  width: 100%;
+  height: 100%;
+  min-height: 92px;
+  padding: 8px 12px;
+  border: 2px dashed var(--dull-brass);
+  border-radius: 5px;
+  color: var(--brass);
+  font-size: 0.9rem;
+  line-height: 1.15;
+  text-align: center;
+  white-space: normal;
+  cursor: pointer;
+}
+
+.call:hover { border-color: var(--brass) }
+
 /* On a phone the cards are one strip, which keeps them close to the stage. */
 @media (max-width: 859px) {
   .trials { display: flex; margin: -6px -12px; padding: 8px 12px; overflow-x: auto }

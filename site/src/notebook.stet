@@ -1,4 +1,5 @@
 // A card for each trial, which puts that trial on the stage.
+import icons { Icon }
 import ./clue { Clue, Standing }
 import ./game { game }
 import ./sketch { Sketch }
@@ -14,6 +15,18 @@ pub view Notebook(play: game) {
   <ol class="trials" aria-label="Trials">
     for i, clue in play.puzzle.clues key i {
       <li><Card play={play} clue={clue} title="Trial {i + 1}"/></li>
+    }
+    for i, clue in play.own_clues key i {
+      <li><Card play={play} clue={clue} title="Extra {i + 1}"/></li>
+    }
+    if play.calls_left > 0 and not play.is_solved {
+      <li>
+        <button class="plain call" aria-label="Call your own trial" on.click={play.begin_call()}>
+          <Icon name={icons.hand}/>
+          "Call your own trial"
+          <small>"{play.calls_left} left"</small>
+        </button>
+      </li>
     }
   </ol>
 }

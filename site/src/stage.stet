@@ -7,6 +7,7 @@ import ./game { game }
 import ./gap_buttons { GapButtons }
 import ./grid { Gap, Guest }
 import ./groups { Group }
+import ./guest_buttons { GuestButtons }
 import ./hint_card { HintMarkers }
 import ./layout { margin, place_of, row_height, row_middle }
 import ./notes { Notes }
@@ -18,7 +19,11 @@ pub view Stage(play: game) {
   <div class="stage-room">
     <div class="stage" class.solved={play.is_solved} style.--width={size.x} style.--height={size.y}>
       <Scene play={play}/>
-      if not play.is_solved { <GapButtons play={play}/> }
+      if play.is_solved or play.call is not none {
+        <GuestButtons play={play}/>
+      } else {
+        <GapButtons play={play}/>
+      }
     </div>
   </div>
 }
@@ -61,25 +66,33 @@ view Scene(play: game) {
     for guest in crowd.guests() { <StagedGuest play={play} guest={guest}/> }
     <HintMarkers play={play}/>
     for gap in play.playback.sparking(holds) { <Spark gap={gap}/> }
-    <Badge guest={play.trial.source} is_source={true}/>
-    if play.trial.absent is some(absent) { <Badge guest={absent} is_source={false}/> }
-    for row in 0..crowd.rows {
-      <Dial
-        place={layout.dial_place(row, crowd)}
-        seen={play.clue.counts[row]}
-        marked={play.playback.shown.count_in_row(row)}
-      />
+    match play.call {
+      none => <TrialOnStage play={play}/>
+      some(:choosing_source) => {}
+      some(:choosing_absent(source)) => <Badge guest={source} is_source={true}/>
     }
   </svg>
 }
 
+view TrialOnStage(play: game) {
+  <Badge guest={play.trial.source} is_source={true}/>
+  if play.trial.absent is some(absent) { <Badge guest={absent} is_source={false}/> }
+  for row in 0..play.crowd.rows {
+    <Dial
+      place={layout.dial_place(row, play.crowd)}
+      seen={play.clue.counts[row]}
+      marked={play.playback.shown.count_in_row(row)}
+    />
+  }
+}
+
 view StagedGuest(play: game, guest: Guest) {
-  live has_jumped = play.playback.shown.reaches(guest)
+  live has_jumped = play.call is none and play.playback.shown.reaches(guest)
   place = place_of(guest)
 
   <g
     class="guest"
-    class.absent={play.trial.absent == guest}
+    class.absent={play.call is none and play.trial.absent == guest}
     class.jumped={@has_jumped}
     data-name={cast.name_of(guest)}
     transform="translate({place.x} {place.y})"

@@ -1,9 +1,11 @@
 // What happens in a trial: who feels the tingle, how soon, and how many jump in each row.
+import json { Json }
 import ./grid { Gap, Guest, Line, floor_size, guest_at, guest_count }
 import ./holds { Holds }
 
 // One guest gets the tingle, and another may have stepped out.
 pub data Trial { source: Guest, absent: Guest? = none } where absent != source
+pub Trial is Json
 
 // How many guests jumped in each row, from the top.
 pub type Counts = [Int; floor_size]

@@ -1,0 +1,59 @@
+import test_tabs { css, open_tab, wait }
+import ./helpers { caption, choose_trial, click_each, dials, jumpers, solve_first_lesson }
+
+with test_tabs
+
+const call = "Call your own trial"
+
+// In lesson 2, Clara-Basil-Hattie-Gus-Ada is one chain and Mabel-Ned-Opal-Ivor is another.
+const lesson = "/?act=lessons-2"
+
+test "the player's own trial is run on the secret, and stays in the notebook" {
+  tab = open_tab(lesson)
+  click_each(tab, [call, "Choose Ada"])
+  expect caption(tab) == "And who steps out? Choose a guest." and dials(tab) == ("", "")
+  tab.click("Choose Basil")
+  expect caption(tab).starts_with("Ada gets the tingle while Basil steps out. 3 guests jumped.")
+  expect dials(tab).0 == "1 2 0" and tab.is_visible("2 left")
+  tab.reload()
+  choose_trial(tab, 5)
+  expect dials(tab).0 == "1 2 0" and tab.texts(css("[aria-pressed=true] b")) == ["Extra 1"]
+}
+
+test "nobody steps out if the player says so, or chooses the same guest twice" {
+  tab = open_tab(lesson)
+  click_each(tab, [call, "Choose Ivor", each("Nobody", "Choose Ivor")])
+  expect caption(tab).starts_with("Ivor gets the tingle. 4 guests jumped.")
+}
+
+test "a call that's abandoned, or that repeats a trial, costs nothing" {
+  tab = open_tab(lesson)
+  click_each(tab, [call, "Choose Mabel"])
+  match each(0..5) {
+    0 => tab.click("Cancel")
+    1 => tab.press("escape")
+    2 => choose_trial(tab, 2)
+    3 => tab.click("Hint")
+    else => tab.click("Nobody")
+  }
+
+  expect tab.is_visible("3 left") and tab.is_visible("Ada and Basil")
+}
+
+test "there are three calls to an act, and Clear doesn't bring them back" {
+  tab = open_tab(lesson)
+  for name in ["Ada", "Basil", "Gus"] { click_each(tab, [call, "Choose {name}", "Nobody"]) }
+  click_each(tab, ["Ada and Basil", "Clear"])
+  expect tab.count(css(".trial")) == 7 and not tab.is_visible(call)
+}
+
+test "once the act is solved, any guest can be given a tingle" {
+  tab = open_tab("/")
+  tab.click("Mute")
+  solve_first_lesson(tab)
+  tab.click("Choose Ivor")
+  wait(700ms)
+  expect jumpers(tab) == ["Ivor"]
+  wait(1s)
+  expect jumpers(tab) == ["Hattie", "Ivor", "Opal"] and tab.count(css(".trial")) == 3
+}
