@@ -55,6 +55,10 @@ body {
 .placard p { margin: 4px 0 10px; line-height: 1.35 }
 .placard .row { --gap: 8px }
 
+@media (max-width: 859px) {
+  .placard { font-size: 0.9rem }
+}
+
 .sketches { display: flex; flex-wrap: wrap; gap: 8px; margin-bottom: 10px }
 .sketches figure { width: 108px; margin: 0; padding: 6px; border-radius: 5px; background: var(--paper) }
 .sketches figcaption { margin: 0; font-size: 0.8rem; text-align: center; color: var(--ink) }

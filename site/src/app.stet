@@ -1,6 +1,7 @@
 // The page's frame, with its dialogs and its keys.
 import icons { Icon }
 import router
+import site
 import widgets/shortcuts
 import widgets/toasts
 import ./game { game }
@@ -10,6 +11,9 @@ import ./programme { Act }
 import ./progress
 import ./show { Show }
 import ./sound
+
+// The site works in any folder.
+const config = site.Config { base: "./" }
 
 type Dialog = programme | help
 

@@ -40,3 +40,17 @@ test "an address picks the act, and one that makes no sense gives the first" {
   expect open_tab("/?act=parlor-2").count(css(".guest")) == 16
   expect open_tab("/?act=parlor-99").is_visible("Lesson 1")
 }
+
+test "the largest act fits a small phone, with a hint showing" {
+  tab = open_tab("/?act=hall-1")
+  tab.resize(340, 700)
+  tab.click("Hint")
+  expect not tab.overflows_horizontally(css("html"))
+}
+
+test "the whole stage and its tools fit a laptop's window" {
+  tab = open_tab("/?act=hall-1")
+  tab.resize(1280, 680)
+  (stage, tools) = (tab.bounding_box(css(".stage")), tab.bounding_box(css(".tools")))
+  expect stage.y + stage.height <= tools.y and tools.y + tools.height <= 680.0
+}

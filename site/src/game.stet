@@ -29,9 +29,14 @@ pub helper game(act: Act) {
   pub live groups = groups.groups_in(@notes.holds, @crowd)
 
   // The notebook has the puzzle's own trials, and then any that the player has called.
-  pub live own_clues = @attempt.own_trials.map(trial => Clue.observe(trial, @puzzle.secret))
+  live own_clues = @attempt.own_trials.map(trial => Clue.observe(trial, @puzzle.secret))
   pub live calls_left = max_own_trials - @own_clues.size
-  live clues = @puzzle.clues + @own_clues
+  pub live clues = @puzzle.clues + @own_clues
+
+  pub fn title_of(clue: Clue) -> Text {
+    if @puzzle.clues.find(clue) is some(index) { return "Trial {index + 1}" }
+    if @own_clues.find(clue) is some(index) { "Extra {index + 1}" } else { "Just for fun" }
+  }
 
   // The trial that's on the stage, with what really happened in it.
   pub var trial: Trial = @puzzle.clues[0].trial
@@ -41,6 +46,8 @@ pub helper game(act: Act) {
   pub live ripple = @trial.ripple(@notes.holds)
 
   pub live playback = replay(@ripple)
+
+  pub fn shows_jumping(guest: Guest) -> Bool { @call is none and @playback.shown.reaches(guest) }
 
   pub fn stage_trial(trial: Trial) {
     stop_performing()

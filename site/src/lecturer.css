@@ -1,6 +1,7 @@
-.lecturer { display: flex; align-items: center; gap: 14px; min-height: 64px }
+.lecturer { display: flex; align-items: center; gap: 14px; min-height: 66px }
 .caption { flex: 1; line-height: 1.25 }
 .caption p { margin: 0 }
+.eyebrow { display: block; font-size: 0.72rem; letter-spacing: 0.12em; text-transform: uppercase; color: var(--brass) }
 .setup { font-size: 1.25rem }
 .outcome { color: #d8c7a6; font-style: italic }
 .outcome-explained { color: var(--good) }
@@ -24,7 +25,7 @@
 
 /* There's room for the longest caption, so that the stage doesn't move under a finger. */
 @media (max-width: 859px) {
-  .lecturer { height: 84px; font-size: 0.9rem }
+  .lecturer { height: 92px; font-size: 0.9rem }
   .setup { font-size: 1rem }
   .machine { display: none }
 }

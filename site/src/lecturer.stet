@@ -26,6 +26,7 @@ pub view Lecturer(play: game) {
 view Caption(play: game) {
   standing = play.clue.standing(play.notes)
 
+  <small class="eyebrow">{play.title_of(play.clue)}</small>
   <p class="setup">{wording.describe_trial(play.trial)}</p>
   <p class="outcome outcome-{standing.name}">
     {wording.describe_outcome(play.clue, play.ripple.counts(), standing)}

@@ -13,12 +13,7 @@ table label_for(standing: Standing) -> Str {
 
 pub view Notebook(play: game) {
   <ol class="trials" aria-label="Trials">
-    for i, clue in play.puzzle.clues key i {
-      <li><Card play={play} clue={clue} title="Trial {i + 1}"/></li>
-    }
-    for i, clue in play.own_clues key i {
-      <li><Card play={play} clue={clue} title="Extra {i + 1}"/></li>
-    }
+    for i, clue in play.clues key i { <li><Card play={play} clue={clue}/></li> }
     if play.calls_left > 0 and not play.is_solved {
       <li>
         <button class="plain call" aria-label="Call your own trial" on.click={play.begin_call()}>
@@ -31,7 +26,7 @@ pub view Notebook(play: game) {
   </ol>
 }
 
-view Card(play: game, clue: Clue, title: Str) {
+view Card(play: game, clue: Clue) {
   live standing = clue.standing(play.notes)
 
   <button
@@ -39,7 +34,9 @@ view Card(play: game, clue: Clue, title: Str) {
     aria-pressed={play.trial == clue.trial}
     on.click={play.stage_trial(clue.trial)}
   >
-    <span class="heading"><b>{title}</b> <span class="standing">{label_for(@standing)}</span></span>
+    <span class="heading">
+      <b>{play.title_of(clue)}</b> <span class="standing">{label_for(@standing)}</span>
+    </span>
     <span class="sr-only">"{describe_trial(clue.trial)} {describe_counts(clue, play.crowd)}"</span>
     <Sketch crowd={play.crowd} holds={play.notes.holds} trial={clue.trial} counts={clue.counts}/>
   </button>

@@ -26,6 +26,7 @@ test "choosing a card puts its trial on the stage" {
   expect tab.attribute(css(".guest.absent"), "data-name") == "Ada"
   expect tab.texts(css(".scene .name")) == ["Clara", "Ada"]
   expect tab.texts(css(".trial[aria-pressed=true] b")) == ["Trial 4"]
+  expect tab.texts(css(".eyebrow")) == ["Trial 4"]
 }
 
 test "the tingle follows the player's marks, and stops at whoever stepped out" {

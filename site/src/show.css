@@ -16,7 +16,8 @@ h2 { margin: 0; font-size: 1.35rem; color: var(--brass) }
   .show { max-width: 620px; width: 100%; margin-inline: auto }
   .theater, .desk { display: contents }
   .billing { order: -1; font-size: 0.9rem }
-  .footlights { order: 1; font-size: 0.9rem }
+  .footlights { order: 1; flex-direction: column-reverse; font-size: 0.9rem }
+  .tools button { padding-inline: 10px }
 }
 
 @media (min-width: 860px) {

@@ -12,7 +12,7 @@
 .guest { transition: opacity 0.3s }
 .absent { opacity: 0.25; filter: grayscale(1) }
 .halo { opacity: 0; transition: opacity 0.25s }
-.jumped .halo { opacity: 1 }
+.lit { opacity: 1 }
 
 .spark { fill: #fffbd0; stroke: var(--spark); stroke-width: 2; animation: flash 0.4s ease-out both }
 
@@ -23,7 +23,7 @@
 }
 
 .name {
-  font-size: 18px;
+  font-size: 17px;
   font-weight: bold;
   text-anchor: middle;
   fill: var(--paper);

@@ -57,6 +57,17 @@ view Scene(play: game) {
         rx="12"
       />
     }
+    for guest in crowd.guests() {
+      place = place_of(guest)
+      <circle
+        class="halo"
+        class.lit={play.shows_jumping(guest)}
+        cx={place.x}
+        cy={place.y}
+        r="68"
+        fill="url(#glow)"
+      />
+    }
     for group in play.groups key group.members[0] {
       if group.shape != :alone { <Ribbon group={group}/> }
     }
@@ -87,7 +98,7 @@ view TrialOnStage(play: game) {
 }
 
 view StagedGuest(play: game, guest: Guest) {
-  live has_jumped = play.call is none and play.playback.shown.reaches(guest)
+  live has_jumped = play.shows_jumping(guest)
   place = place_of(guest)
 
   <g
@@ -98,7 +109,6 @@ view StagedGuest(play: game, guest: Guest) {
     transform="translate({place.x} {place.y})"
   >
     <title>{cast.name_of(guest)}</title>
-    <circle class="halo" r="64" fill="url(#glow)"/>
     <g class="cheer" style.--order={grid.row_of(guest) + grid.column_of(guest)}>
       <Figure
         guest={guest}
@@ -119,7 +129,7 @@ view Badge(guest: Guest, is_source: Bool) {
     } else {
       <g transform="scale(1.3)"><AbsentSign/></g>
     }
-    <text class="name" y="57">{cast.name_of(guest)}</text>
+    <text class="name" y="51">{cast.name_of(guest)}</text>
   </g>
 }
 
