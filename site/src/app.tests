@@ -54,3 +54,18 @@ test "the whole stage and its tools fit a laptop's window" {
   (stage, tools) = (tab.bounding_box(css(".stage")), tab.bounding_box(css(".tools")))
   expect stage.y + stage.height <= tools.y and tools.y + tools.height <= 680.0
 }
+
+test "a right click crosses a gap out, and another clears it" {
+  tab = open_tab("/")
+  tab.right_click("Ada and Basil")
+  expect mark_of(tab, "Ada and Basil") == "not holding hands"
+  tab.right_click("Ada and Basil")
+  expect mark_of(tab, "Ada and Basil") == "not marked"
+}
+
+test "nothing that's clicked or pressed at random breaks the page" {
+  set_time_limit(120s)
+  tab = open_tab(each("/", "/?act=lessons-3", "/?act=parlor-4"))
+  tab.click("Mute")
+  tab.run_random_steps(80)
+}

@@ -12,6 +12,7 @@ pub helper dragging(play: game) {
 
   pub fn press(event: PointerEvent) {
     if event.button != 0 or play.call is not none { return }
+    if @stroke is some(stroke) and stroke.pointer != event.id { return }
     @stroke = guest_under(event).map(guest => Stroke { pointer: event.id, at: guest })
     play.marking.begin_stroke()
   }

@@ -61,3 +61,14 @@ test "a finger can drag on a phone" {
   tab.finger_up()
   expect mark_of(tab, "Ada and Gus") == "holding hands"
 }
+
+test "a second finger doesn't disturb a drag" {
+  tab = open_tab("/?act=lessons-2")
+  tab.finger_down(css(".scene"), 70.0, 76.0)
+  tab.finger_down(css(".scene"), 310.0, 340.0, finger: 2)
+  tab.finger_move(css(".scene"), 190.0, 340.0, finger: 2)
+  tab.finger_up(finger: 2)
+  tab.finger_move(css(".scene"), 190.0, 76.0)
+  tab.finger_up()
+  expect tab.attribute(css(".ribbon"), "points") == "70,76 190,76"
+}
