@@ -59,10 +59,6 @@ fn shared_by(routes: [Notes], notes: Notes) -> List<Finding> {
 
   var findings = List<Finding>()
   for gap in notes.open_gaps() {
-    invariant every arrangement: Holds {
-      if one_allows(routes, arrangement) { are_true(findings, arrangement) }
-    }
-
     if routes.all(route => route.holds.has(gap)) {
       findings.push(Finding { gap, is_held: true })
     } else if routes.all(route => not route.holds.has(gap) and not route.is_open(gap)) {

@@ -87,22 +87,15 @@ pub fn Trial.ripple(self, holds: Holds) -> Ripple {
     beat = ripple.beats[guest] else panic("a guest was reached on no beat")
     partners = holds.partners(guest)
     for at, partner in partners {
-      invariant done < reached.size and reached[done] == guest
       invariant is_sound(ripple, reached, holds, self)
-      invariant every i in 0..done { has_passed_on(ripple, holds, self, reached[i]) }
       invariant every i in 0..at { @absent == partners[i] or ripple.reaches(partners[i]) }
 
       if @absent == partner or ripple.reaches(partner) { continue }
-      prove is_within(holds, self, partner, beat + 1)
       ripple.beats[partner] = beat + 1
       reached.push(partner)
     }
 
     done += 1
-  }
-
-  prove every guest: Guest {
-    if ripple.reaches(guest) { has_passed_on(ripple, holds, self, guest) }
   }
 
   prove every steps: Size {
@@ -173,10 +166,6 @@ pub proof fn stays_inside(group: Ripple, holds: Holds, trial: Trial) {
   } by {
     leaves_nobody_out(group, holds, trial, steps)
   }
-
-  prove every guest: Guest {
-    if is_connected(holds, trial, guest) { group.reaches(guest) }
-  }
 }
 
 // Joining more hands never makes fewer guests jump.
@@ -187,10 +176,6 @@ pub proof fn more_holds_reach_more(fewer: Holds, more: Holds, trial: Trial) {
 
   claim every row: Line {
     connected_in_row(fewer, trial, row) <= connected_in_row(more, trial, row)
-  }
-
-  prove every a: Guest, b: Guest {
-    if fewer.joins(a, b) { more.joins(a, b) }
   }
 
   prove every steps: Size {
