@@ -69,3 +69,11 @@ test "nothing that's clicked or pressed at random breaks the page" {
   tab.click("Mute")
   tab.run_random_steps(80)
 }
+
+test "the stage stays put when the caption gets longer" {
+  tab = open_tab("/?act=lessons-3")
+  tab.resize(each(390, 880, 1200), 900)
+  before = tab.bounding_box(css(".stage"))
+  click_each(tab, ["Ada and Gus", "Gus and Hattie", "Hattie and Ivor"])
+  expect tab.bounding_box(css(".stage")) == before
+}

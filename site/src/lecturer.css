@@ -24,8 +24,11 @@
 .replay:hover { background: #14536c }
 
 /* There's room for the longest caption, so that the stage doesn't move under a finger. */
-@media (max-width: 859px) {
+@media (max-width: 1199px) {
   .lecturer { height: 92px; font-size: 0.9rem }
   .setup { font-size: 1rem }
+}
+
+@media (max-width: 859px) {
   .machine { display: none }
 }
