@@ -16,7 +16,7 @@ test "the player's own trial is run on the secret, and stays in the notebook" {
   expect caption(tab).starts_with("Ada gets the tingle while Basil steps out. 3 guests jumped.")
   expect dials(tab).0 == "1 2 0" and tab.is_visible("2 left")
   tab.reload()
-  choose_trial(tab, 5)
+  tab.press("p")
   expect dials(tab).0 == "1 2 0" and tab.texts(css("[aria-pressed=true] b")) == ["Extra 1"]
 }
 

@@ -24,6 +24,9 @@ test "choosing a card puts its trial on the stage" {
   expect caption(tab).starts_with("Clara gets the tingle while Ada steps out. 4 guests jumped.")
   expect dials(tab) == ("2 2 0", "1 0 0")
   expect tab.attribute(css(".guest.absent"), "data-name") == "Ada"
+  expect tab.count(css(".badge-of-trial[transform='translate(310 76)'] .source-sign")) == 1
+  expect tab.count(css(".badge-of-trial[transform='translate(70 76)'] .absent-sign")) == 1
+  expect tab.texts(css(".dial[transform='translate(422 340)'] .seen")) == ["0"]
   expect tab.texts(css(".scene .name")) == ["Clara", "Ada"]
   expect tab.texts(css(".trial[aria-pressed=true] b")) == ["Trial 4"]
   expect tab.texts(css(".eyebrow")) == ["Trial 4"]
@@ -38,6 +41,8 @@ test "the tingle follows the player's marks, and stops at whoever stepped out" {
     == "M8 40L24 40M24 40L40 40M40 24L40 40"
   choose_trial(tab, 2)
   expect jumpers(tab) == ["Mabel", "Ned"]
+  expect tab.count(css(".trials li:nth-child(2) .reached")) == 1
+  expect tab.count(css(".trials li:nth-child(2) [transform^='translate(8 40)'] .reached")) == 1
   expect standings(tab) == ["agrees", "agrees", "to do", "to do"]
 }
 

@@ -30,4 +30,9 @@ test "an act is the same puzzle every time" {
   expect puzzle.secret
     == holds.Holds.along([[0, 1, 2], [3, 9, 8], [6, 7, 13, 12, 6], [18, 19, 20, 14], [15, 21]])
   expect puzzle.clues.map(clue => clue.trial.source) == [3, 14, 12, 1, 12, 15]
+
+  sources = [Room.salon, Room.hall].map(
+    room => Act { room, number: 1 }.puzzle().clues.map(clue => clue.trial.source)
+  )
+  expect sources == [[14, 22, 9, 18, 26, 13, 10, 1], [30, 4, 23, 7, 19, 32, 19, 9]]
 }

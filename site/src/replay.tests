@@ -16,6 +16,8 @@ test "the guests jump one after another, and the dials count them" {
   expect jumpers(tab) == ["Mabel"] and tab.count(css(".spark")) == 0
   wait(320ms)
   expect jumpers(tab) == ["Mabel", "Ned"] and dials(tab).1 == "0 0 2"
+  expect tab.count(css(".startled")) == 2 and tab.count(css(".jumped .startled")) == 2
+  expect tab.count(css(".halo.lit")) == 2 and tab.count(css(".halo.lit[cy='340']")) == 2
   expect tab.count(css(".spark")) == 1
     and tab.count(css("[transform='translate(130 354)'] .spark")) == 1
   wait(640ms)
