@@ -1,3 +1,5 @@
+import test_tabs { css, open_blank_tab }
+import ./cast
 import ./holds
 
 test "each act has an id of its own, and leads to the next" {
@@ -35,4 +37,61 @@ test "an act is the same puzzle every time" {
     room => Act { room, number: 1 }.puzzle().clues.map(clue => clue.trial.source)
   )
   expect sources == [[14, 22, 9, 18, 26, 13, 10, 1], [30, 4, 23, 7, 19, 32, 19, 9]]
+}
+
+// People's saved marks belong to these puzzles, so a change to this file strands their work. Each
+// line has an act's id, the gaps that are held in its secret, and its trials. In `13/14:002`, guest
+// 13 gets the tingle, 14 steps out, and the rows' counts are 0, 0 and 2.
+const pinned_acts: Str = embed "pinned_acts.txt"
+
+data Pin { held: Text, trials: List<Text> }
+
+fn pin_of(act: Act) -> Pin {
+  for line in pinned_acts.lines() {
+    [id, held, trials] = line.split_text(" | ").list() else panic("a pin is malformed")
+    if id == act.id() {
+      return Pin { held, trials: trials.words().map(word => Text(word)) }
+    }
+  }
+
+  panic("the act isn't pinned")
+}
+
+test "every act has the secret and the trials that were pinned for it" {
+  set_time_limit(120s)
+  for act in each(Room.all).acts() {
+    puzzle = act.puzzle()
+    trials = puzzle.clues.map(clue => {
+      absent = if clue.trial.absent is some(guest) { "/{guest}" } else { "" }
+      counts = clue.counts[..puzzle.crowd.rows].map(count => "{count}").join("")
+      "{clue.trial.source}{absent}:{counts}"
+    })
+
+    expect Pin { held: puzzle.secret.gaps().map(gap => "{gap}").join(","), trials } == pin_of(act)
+  }
+}
+
+fn name_at(number: Str) -> Text {
+  cast.name_of(number.to_int() else panic("that's not a guest"))
+}
+
+// What a pinned trial's card says to a screen reader.
+fn card_for(pinned: Str) -> Text {
+  (guests, some(counts)) = pinned.cut(':') else panic("a trial has no counts")
+  (source, absent) = guests.cut('/')
+  stepping_out = if absent is some(guest) { " while {name_at(guest)} steps out" } else { "" }
+  rows = counts.bytes.map(digit => "{Char(digit)}").join(", ")
+  "{name_at(source)} gets the tingle{stepping_out}. Jumped, by row: {rows}."
+}
+
+// Only a page test runs the JavaScript that players get.
+test "on the page, every act shows its pinned trials, and its saved answer wins" with test_tabs {
+  set_time_limit(120s)
+  act = each(all_acts())
+  pin = pin_of(act)
+  tab = open_blank_tab()
+  tab.store(:local, "progress", `{"attempts":{"` + act.id() + `":{"held":[` + pin.held + "]}}}")
+  tab.visit("/?act={act.id()}")
+  expect tab.texts(css(".trial .sr-only")) == pin.trials.map(trial => card_for(trial))
+  expect tab.is_visible("Bravo!")
 }
