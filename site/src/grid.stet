@@ -41,6 +41,28 @@ pub spec fn are_neighbors(a: Guest, b: Guest) -> Bool {
   (row_of(a) - row_of(b)).abs() + (column_of(a) - column_of(b)).abs() == 1
 }
 
+// Whether this is the gap between these two, taken in either order.
+pub spec fn lies_between(gap: Gap, a: Guest, b: Guest) -> Bool {
+  (first_guest(gap) == a and second_guest(gap) == b)
+    or (first_guest(gap) == b and second_guest(gap) == a)
+}
+
+// Each pair of neighbors has exactly one gap, and nobody else has any. So a claim about every gap
+// is about every handhold that there could be, and counts none twice.
+pub proof fn neighbors_have_one_gap(a: Guest, b: Guest) {
+  claim are_neighbors(a, b) == any gap: Gap { lies_between(gap, a, b) }
+  claim every gap: Gap, other: Gap {
+    if lies_between(gap, a, b) and lies_between(other, a, b) { gap == other }
+  }
+
+  prove if are_neighbors(a, b) { gap_between(a, b) is some(gap) and lies_between(gap, a, b) }
+}
+
+// Each place on the floor has its own guest.
+pub proof fn places_have_one_guest(row: Line, column: Line, guest: Guest) {
+  claim (guest_at(row, column) == guest) == (row_of(guest) == row and column_of(guest) == column)
+}
+
 pub fn touches(gap: Gap, guest: Guest) -> Bool {
   first_guest(gap) == guest or second_guest(gap) == guest
 }
@@ -64,6 +86,9 @@ pub fn gaps_around(guest: Guest) -> List<Gap> {
 
 // This is none unless the two are neighbors.
 pub fn gap_between(a: Guest, b: Guest) -> Gap? {
+  claim (result is none) == not are_neighbors(a, b)
+  claim if result is some(gap) { lies_between(gap, a, b) }
+
   gaps_around(a).first_where(gap => across(gap, a) == b)
 }
 
@@ -93,6 +118,8 @@ pub fn Crowd.has_gap(self, gap: Gap) -> Bool {
 }
 
 pub fn Crowd.guests(self) -> List<Guest> {
+  claim every guest: Guest { result.has(guest) == @has_guest(guest) }
+
   var guests = List<Guest>()
   for guest in 0..guest_count {
     if @has_guest(guest) { guests.push(guest) }
@@ -102,6 +129,8 @@ pub fn Crowd.guests(self) -> List<Guest> {
 }
 
 pub fn Crowd.gaps(self) -> List<Gap> {
+  claim every gap: Gap { result.has(gap) == @has_gap(gap) }
+
   var gaps = List<Gap>()
   for gap in 0..gap_count {
     if @has_gap(gap) { gaps.push(gap) }

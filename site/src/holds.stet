@@ -44,6 +44,15 @@ pub spec fn Holds.joins(self, a: Guest, b: Guest) -> Bool {
   any gap: Gap { @has(gap) and touches(gap, a) and across(gap, a) == b }
 }
 
+// A handhold is between two neighbors, and goes both ways. The gap between them stands for it.
+pub proof fn handholds_join_neighbors(holds: Holds, a: Guest, b: Guest) {
+  claim holds.joins(a, b) == holds.joins(b, a)
+  claim holds.joins(a, b) == (grid.gap_between(a, b) is some(gap) and holds.has(gap))
+  claim if holds.joins(a, b) { grid.are_neighbors(a, b) }
+
+  grid.neighbors_have_one_gap(a, b)
+}
+
 // The guests whose hands this one holds.
 pub fn Holds.partners(self, guest: Guest) -> List<Guest> {
   claim every other: Guest { result.has(other) == @joins(guest, other) }
@@ -75,6 +84,8 @@ pub fn Holds.part(edit self, gap: Gap) {
 
 // The gaps across which hands are held.
 pub fn Holds.gaps(self) -> List<Gap> {
+  claim every gap: Gap { result.has(gap) == @has(gap) }
+
   var gaps = List<Gap>()
   for gap in 0..gap_count {
     if @has(gap) { gaps.push(gap) }
