@@ -3,6 +3,8 @@ import json { Json }
 import ./grid { Gap, Guest, Line, floor_size, guest_at, guest_count }
 import ./holds { Holds }
 
+part proofs/trial
+
 // One guest gets the tingle, and another may have stepped out.
 pub data Trial { source: Guest, absent: Guest? = none } where absent != source
 pub Trial is Json
@@ -24,6 +26,12 @@ pub spec fn is_connected(holds: Holds, trial: Trial, guest: Guest) -> Bool {
   any steps: Size { is_within(holds, trial, guest, steps) }
 }
 
+// Whether the shortest way from the source to the guest crosses this many handholds.
+pub spec fn is_at_distance(holds: Holds, trial: Trial, guest: Guest, distance: Size) -> Bool {
+  is_within(holds, trial, guest, distance)
+    and every fewer in 0..distance { not is_within(holds, trial, guest, fewer) }
+}
+
 pub spec fn connected_in_row(holds: Holds, trial: Trial, row: Line) -> Int {
   range_list(0, floor_size).count(column => is_connected(holds, trial, guest_at(row, column)))
 }
@@ -34,12 +42,22 @@ pub data Ripple { beats: [Size?; guest_count] }
 
 pub fn Ripple.reaches(self, guest: Guest) -> Bool { @beats[guest] is not none }
 
-// Everyone who has been given a beat is connected to the source, and is on the list.
-spec fn is_sound(ripple: Ripple, reached: [Guest], holds: Holds, trial: Trial) -> Bool {
-  ripple.reaches(trial.source) and every guest: Guest {
-    if ripple.beats[guest] is some(beat) {
-      is_within(holds, trial, guest, beat) and reached.has(guest)
-    }
+// This is only of use for a guest who's reached.
+pub fn Ripple.beat_of(self, guest: Guest) -> Size { @beats[guest] else 0 }
+
+// The guest holds the hand of someone who jumped on the beat before.
+pub spec fn is_passed_to(ripple: Ripple, holds: Holds, guest: Guest) -> Bool {
+  any other: Guest {
+    holds.joins(other, guest)
+      and ripple.reaches(other)
+      and ripple.beat_of(other) + 1 == ripple.beat_of(guest)
+  }
+}
+
+// The source jumps first, and everyone else gets the tingle from someone.
+pub spec fn spreads_by_hand(ripple: Ripple, holds: Holds, trial: Trial) -> Bool {
+  ripple.beats[trial.source] == 0 and every guest: Guest {
+    if ripple.reaches(guest) and guest != trial.source { is_passed_to(ripple, holds, guest) }
   }
 }
 
@@ -50,20 +68,6 @@ pub spec fn has_passed_on(ripple: Ripple, holds: Holds, trial: Trial, guest: Gue
   }
 }
 
-// Once everyone who was reached has passed the tingle on, nobody connected has been left out.
-proof fn leaves_nobody_out(ripple: Ripple, holds: Holds, trial: Trial, steps: Size) {
-  require ripple.reaches(trial.source)
-  require every guest: Guest {
-    if ripple.reaches(guest) { has_passed_on(ripple, holds, trial, guest) }
-  }
-
-  claim every guest: Guest {
-    if is_within(holds, trial, guest, steps) { ripple.reaches(guest) }
-  }
-
-  if steps > 0 { leaves_nobody_out(ripple, holds, trial, steps - 1) }
-}
-
 pub fn Trial.ripple(self, holds: Holds) -> Ripple {
   // A trial reaches exactly the guests who are still connected to its source.
   claim every guest: Guest { result.reaches(guest) == is_connected(holds, self, guest) }
@@ -71,6 +75,12 @@ pub fn Trial.ripple(self, holds: Holds) -> Ripple {
   // Whoever has stepped out feels nothing.
   claim if @absent is some(absent) { not result.reaches(absent) }
 
+  // A guest's beat is their distance from the source, by the shortest way that's left.
+  claim every guest: Guest {
+    if result.beats[guest] is some(beat) { is_at_distance(holds, self, guest, beat) }
+  }
+
+  claim spreads_by_hand(result, holds, self)
   claim result.reaches(@source)
   claim every guest: Guest {
     if result.reaches(guest) { has_passed_on(result, holds, self, guest) }
@@ -81,13 +91,17 @@ pub fn Trial.ripple(self, holds: Holds) -> Ripple {
   var reached: List<Guest> = [@source], done: Size = 0
   while done < reached.size {
     invariant done <= reached.size and is_sound(ripple, reached, holds, self)
-    invariant every i in 0..done { has_passed_on(ripple, holds, self, reached[i]) }
+    invariant is_queue(ripple, reached, done) and spreads_by_hand(ripple, holds, self)
+    invariant every i in 0..done { is_prompt(ripple, holds, self, reached[i]) }
 
     guest = reached[done]
     beat = ripple.beats[guest] else panic("a guest was reached on no beat")
     partners = holds.partners(guest)
     for at, partner in partners {
       invariant is_sound(ripple, reached, holds, self)
+      invariant done < reached.size and reached[done] == guest and ripple.beats[guest] == beat
+      invariant is_queue(ripple, reached, done) and spreads_by_hand(ripple, holds, self)
+      invariant every i in 0..done { is_prompt(ripple, holds, self, reached[i]) }
       invariant every i in 0..at { @absent == partners[i] or ripple.reaches(partners[i]) }
 
       if @absent == partner or ripple.reaches(partner) { continue }
@@ -100,10 +114,12 @@ pub fn Trial.ripple(self, holds: Holds) -> Ripple {
 
   prove every steps: Size {
     every guest: Guest {
-      if is_within(holds, self, guest, steps) { ripple.reaches(guest) }
+      if is_within(holds, self, guest, steps) {
+        ripple.reaches(guest) and ripple.beat_of(guest) <= steps
+      }
     }
   } by {
-    leaves_nobody_out(ripple, holds, self, steps)
+    nobody_is_late(ripple, holds, self, steps)
   }
 
   ripple
@@ -111,6 +127,10 @@ pub fn Trial.ripple(self, holds: Holds) -> Ripple {
 
 // The ripple as it stands on a beat.
 pub fn Ripple.until(self, now: Int) -> Ripple {
+  claim every guest: Guest {
+    result.beats[guest] == if @beat_of(guest) <= now { @beats[guest] } else { none }
+  }
+
   var shown = self
   for edit beat in shown.beats {
     if (beat else 0) > now { beat = none }
@@ -119,7 +139,13 @@ pub fn Ripple.until(self, now: Int) -> Ripple {
   shown
 }
 
-pub fn Ripple.last_beat(self) -> Int { @beats.filter_map(beat => beat).max() else 0 }
+pub fn Ripple.last_beat(self) -> Int {
+  // A replay goes on until everyone has jumped, and no longer.
+  claim every guest: Guest { @beat_of(guest) <= result }
+  claim any guest: Guest { @beat_of(guest) == result }
+
+  @beats.filter_map(beat => beat).max() else 0
+}
 
 pub fn Ripple.count_in_row(self, row: Line) -> Int {
   claim result == range_list(0, floor_size).count(column => @reaches(guest_at(row, column)))
@@ -189,16 +215,4 @@ pub proof fn more_holds_reach_more(fewer: Holds, more: Holds, trial: Trial) {
   prove every guest: Guest {
     if is_connected(fewer, trial, guest) { is_connected(more, trial, guest) }
   }
-}
-
-proof fn stays_within(fewer: Holds, more: Holds, trial: Trial, steps: Size) {
-  require every a: Guest, b: Guest {
-    if fewer.joins(a, b) { more.joins(a, b) }
-  }
-
-  claim every guest: Guest {
-    if is_within(fewer, trial, guest, steps) { is_within(more, trial, guest, steps) }
-  }
-
-  if steps > 0 { stays_within(fewer, more, trial, steps - 1) }
 }
