@@ -78,7 +78,7 @@ fn opening_clues(crowd: Crowd, secret: Holds, edit rng: Rng) -> List<Clue> {
 // in it, so that the choice doesn't give a handhold away.
 fn trial_near(gap: Gap, crowd: Crowd, secret: Holds, edit rng: Rng) -> Trial {
   side = if rng.chance(0.5) { grid.first_guest(gap) } else { grid.second_guest(gap) }
-  members = groups.group_of(side, secret, crowd).members
+  members = groups.group_of(side, secret).members
   source = members[rng.below(members.size)]
   if rng.chance(0.2) { return Trial { source } }
 

@@ -53,6 +53,22 @@ pub proof fn handholds_join_neighbors(holds: Holds, a: Guest, b: Guest) {
   grid.neighbors_have_one_gap(a, b)
 }
 
+// The rule of two hands, as it bears on guests and not on gaps.
+pub proof fn nobody_has_three_partners(holds: Holds, guest: Guest, a: Guest, b: Guest, c: Guest) {
+  claim if holds.joins(guest, a) and holds.joins(guest, b) and holds.joins(guest, c) {
+    a == b or b == c or a == c
+  }
+}
+
+pub proof fn two_partners_fill_both_hands(holds: Holds, guest: Guest) {
+  claim holds.has_free_hand(guest)
+    == not any a: Guest, b: Guest { a != b and holds.joins(guest, a) and holds.joins(guest, b) }
+
+  prove every gap: Gap {
+    if holds.has(gap) and touches(gap, guest) { holds.joins(guest, across(gap, guest)) }
+  }
+}
+
 // The guests whose hands this one holds.
 pub fn Holds.partners(self, guest: Guest) -> List<Guest> {
   claim every other: Guest { result.has(other) == @joins(guest, other) }

@@ -194,6 +194,26 @@ pub proof fn stays_inside(group: Ripple, holds: Holds, trial: Trial) {
   }
 }
 
+// Whoever is connected to the source is on the same side as it of any line that no handhold
+// crosses.
+pub proof fn stays_among(guests: [Guest], holds: Holds, trial: Trial) {
+  require every a: Guest, b: Guest {
+    if holds.joins(a, b) { guests.has(a) == guests.has(b) }
+  }
+
+  claim every guest: Guest {
+    if is_connected(holds, trial, guest) { guests.has(guest) == guests.has(trial.source) }
+  }
+
+  prove every steps: Size {
+    every guest: Guest {
+      if is_within(holds, trial, guest, steps) { guests.has(guest) == guests.has(trial.source) }
+    }
+  } by {
+    stays_among_for(guests, holds, trial, steps)
+  }
+}
+
 // Joining more hands never makes fewer guests jump.
 pub proof fn more_holds_reach_more(fewer: Holds, more: Holds, trial: Trial) {
   require every gap: Gap {

@@ -70,3 +70,15 @@ proof fn stays_within(fewer: Holds, more: Holds, trial: Trial, steps: Size) {
 
   if steps > 0 { stays_within(fewer, more, trial, steps - 1) }
 }
+
+proof fn stays_among_for(guests: [Guest], holds: Holds, trial: Trial, steps: Size) {
+  require every a: Guest, b: Guest {
+    if holds.joins(a, b) { guests.has(a) == guests.has(b) }
+  }
+
+  claim every guest: Guest {
+    if is_within(holds, trial, guest, steps) { guests.has(guest) == guests.has(trial.source) }
+  }
+
+  if steps > 0 { stays_among_for(guests, holds, trial, steps - 1) }
+}
