@@ -31,7 +31,37 @@ pub fn Clue.is_explained_by(self, arrangement: Holds) -> Bool {
 // A clue is settled when the notes explain it, however their open gaps turn out.
 pub type Verdict = contradicted | settled | turns_on(Gap)
 
+pub spec fn Clue.is_settled_by(self, notes: Notes) -> Bool {
+  @fits(notes.holds) and every arrangement: Holds {
+    if notes.allows(arrangement) { @fits(arrangement) }
+  }
+}
+
+// Whether the marks already make more jump in some row than really did.
+pub spec fn Clue.is_exceeded_by(self, notes: Notes) -> Bool {
+  any row: Line { connected_in_row(notes.holds, @trial, row) > @counts[row] }
+}
+
+// Whether the gap is open, and would take the tingle from a guest who jumps to someone new.
+pub spec fn leads_onward(gap: Gap, notes: Notes, trial: Trial) -> Bool {
+  (first, second) = (grid.first_guest(gap), grid.second_guest(gap))
+  notes.is_open(gap)
+    and is_connected(notes.holds, trial, first) != is_connected(notes.holds, trial, second)
+    and trial.absent != first
+    and trial.absent != second
+}
+
+pub spec fn is_hemmed_in(notes: Notes, trial: Trial) -> Bool {
+  every gap: Gap { not leads_onward(gap, notes, trial) }
+}
+
 pub fn Clue.judge(self, notes: Notes) -> Verdict {
+  claim if result == :settled { @is_settled_by(notes) }
+
+  // It's left undecided just while the tingle has somewhere to go, and hasn't gone too far.
+  claim (result is :turns_on(_)) == not (@is_exceeded_by(notes) or is_hemmed_in(notes, @trial))
+  claim if result is :turns_on(gap) { leads_onward(gap, notes, @trial) }
+
   // A clue is only called contradicted if there's no way of finishing the notes that explains it.
   claim every arrangement: Holds {
     if result == :contradicted and notes.allows(arrangement) { not @fits(arrangement) }
@@ -65,6 +95,8 @@ pub type Standing = unexplained | explained | contradicted
 
 pub fn Clue.standing(self, notes: Notes) -> Standing {
   claim (result == :explained) == @fits(notes.holds)
+  claim (result == :contradicted)
+    == (not @fits(notes.holds) and (@is_exceeded_by(notes) or is_hemmed_in(notes, @trial)))
   claim every arrangement: Holds {
     if result == :contradicted and notes.allows(arrangement) { not @fits(arrangement) }
   }
@@ -85,6 +117,13 @@ fn has_too_many(counts: Counts, limits: Counts) -> Bool {
 
 // An open gap across which the tingle might go on to someone new.
 fn way_onward(notes: Notes, trial: Trial, ripple: Ripple) -> Gap? {
+  claim if result is some(gap) {
+    notes.is_open(gap)
+      and ripple.reaches(grid.first_guest(gap)) != ripple.reaches(grid.second_guest(gap))
+      and (ripple.reaches(grid.first_guest(gap)) or trial.absent != grid.first_guest(gap))
+      and (ripple.reaches(grid.second_guest(gap)) or trial.absent != grid.second_guest(gap))
+  }
+
   claim if result is none {
     every guest: Guest, gap: Gap {
       if ripple.reaches(guest) and grid.touches(gap, guest) and notes.is_open(gap) {

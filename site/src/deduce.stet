@@ -1,13 +1,45 @@
 // Reasons as a person would: it takes one trial, lists the routes that the tingle could have taken,
 // and marks whatever they all agree on. It never sees the secret, and it never guesses.
-import ./clue { Clue, all_fit }
-import ./grid { Gap }
+import ./clue { Clue, all_fit, leads_onward }
+import ./grid { Gap, first_guest, second_guest }
 import ./holds { Holds }
 import ./notes { Notes }
+import ./trial { Trial, crosses_every_handhold, is_connected, more_holds_reach_more }
+
+part proofs/deduce
 
 // How hard to think about one trial: how many routes to keep in mind, and how many steps to take in
 // looking for them.
 pub data Effort { routes: Int, steps: Int }
+
+// A route keeps the marks that were given, and accounts for the clue. The only handholds that it
+// adds are between guests who jump.
+pub spec fn is_route(route: Notes, clue: Clue, notes: Notes) -> Bool {
+  route.builds_on(notes)
+    and clue.is_settled_by(route)
+    and adds_only_jumpers(route.holds, notes, clue.trial)
+}
+
+pub spec fn adds_only_jumpers(route: Holds, notes: Notes, trial: Trial) -> Bool {
+  every gap: Gap {
+    if route.has(gap) and not notes.holds.has(gap) {
+      is_connected(route, trial, first_guest(gap)) and is_connected(route, trial, second_guest(gap))
+    }
+  }
+}
+
+// For any two of these, one has a handhold where the other has a cross.
+pub spec fn are_exclusive(routes: [Notes]) -> Bool {
+  every j in 0..routes.size {
+    every i in 0..j { disagree(routes[i], routes[j]) }
+  }
+}
+
+pub spec fn disagree(a: Notes, b: Notes) -> Bool {
+  any gap: Gap {
+    (a.holds.has(gap) and b.is_apart[gap]) or (a.is_apart[gap] and b.holds.has(gap))
+  }
+}
 
 // Each way of adding to the notes that settles the clue, or none if that takes too much effort.
 pub fn routes_for(clue: Clue, notes: Notes, effort: Effort) -> List<Notes>? {
@@ -18,6 +50,11 @@ pub fn routes_for(clue: Clue, notes: Notes, effort: Effort) -> List<Notes>? {
     }
   }
 
+  // None is made up, and none is counted twice.
+  claim if result is some(found) {
+    (every route in found { is_route(route, clue, notes) }) and are_exclusive(found)
+  }
+
   var routes = List<Notes>(), pending: List<Notes> = [notes]
   for _ in 0..effort.steps {
     invariant every arrangement: Holds {
@@ -26,14 +63,23 @@ pub fn routes_for(clue: Clue, notes: Notes, effort: Effort) -> List<Notes>? {
       }
     }
 
+    invariant every route in routes { is_route(route, clue, notes) }
+    invariant every route in pending { is_begun(route, notes, clue.trial) }
+    invariant are_exclusive(routes) and are_exclusive(pending)
+    invariant every found in routes {
+      every other in pending { disagree(found, other) }
+    }
+
     if routes.size > effort.routes { return none }
     route = pending.pop() else return routes
     match clue.judge(route) {
       :contradicted => continue
       :settled => routes.push(route)
       :turns_on(gap) => {
-        pending.push(route.deciding(gap, false))
-        pending.push(route.deciding(gap, true))
+        (parted, joined) = (route.deciding(gap, false), route.deciding(gap, true))
+        proof forks(route, gap, parted, joined, notes, clue.trial)
+        pending.push(parted)
+        pending.push(joined)
       }
     }
   }

@@ -18,6 +18,15 @@ test "every route that gives the counts is listed" {
   expect routes.map(route => route.holds) == [Holds.along([[6, 0, 1]]), Holds.along([[0, 1, 7]])]
 }
 
+// The tingle has no need of the handhold that closes a ring, so the ring isn't a fifth route.
+test "four guests in a square can all be reached by four routes" {
+  square = Notes(Crowd { rows: 2, columns: 2 })
+  clue = Clue.observe(Trial { source: 0 }, Holds.along([[0, 1, 7, 6, 0]]))
+  routes = routes_for(clue, square, plenty) else panic("too hard")
+  chains: List<List<Guest>> = [[6, 0, 1, 7], [1, 0, 6, 7], [0, 6, 7, 1], [0, 1, 7, 6]]
+  expect routes.map(route => route.holds) == chains.map(chain => Holds.along([chain]))
+}
+
 test "only what all the routes share is marked" {
   deduction = deduce_from(observe(0, none), blank, plenty) else panic("nothing was found")
   expect deduction.findings == [

@@ -16,6 +16,13 @@ pub spec fn Notes.allows(self, arrangement: Holds) -> Bool {
   }
 }
 
+// Whether these notes have every mark that the earlier ones had.
+pub spec fn Notes.builds_on(self, earlier: Notes) -> Bool {
+  every gap: Gap {
+    earlier.mark_at(gap) == :blank or @mark_at(gap) == earlier.mark_at(gap)
+  }
+}
+
 // All that's known at first is that nobody holds hands outside the crowd.
 pub fn Notes.new(crowd: Crowd) -> Notes {
   claim every gap: Gap {
@@ -75,6 +82,12 @@ pub fn Notes.deciding(self, gap: Gap, is_held: Bool) -> Notes {
   claim every arrangement: Holds {
     if @allows(arrangement) and arrangement.has(gap) == is_held { result.allows(arrangement) }
   }
+
+  claim if @is_open(gap) {
+    result.mark_at(gap) == if is_held { Mark.held } else { Mark.apart }
+  }
+
+  claim every other: Gap { other == gap or result.mark_at(other) == @mark_at(other) }
 
   var notes = self
   notes.set(gap, if is_held { :held } else { :apart })

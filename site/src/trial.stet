@@ -80,6 +80,8 @@ pub fn Trial.ripple(self, holds: Holds) -> Ripple {
     if result.beats[guest] is some(beat) { is_at_distance(holds, self, guest, beat) }
   }
 
+  claim never panics
+  claim terminates
   claim spreads_by_hand(result, holds, self)
   claim result.reaches(@source)
   claim every guest: Guest {
@@ -93,6 +95,8 @@ pub fn Trial.ripple(self, holds: Holds) -> Ripple {
     invariant done <= reached.size and is_sound(ripple, reached, holds, self)
     invariant is_queue(ripple, reached, done) and spreads_by_hand(ripple, holds, self)
     invariant every i in 0..done { is_prompt(ripple, holds, self, reached[i]) }
+    invariant is_short(ripple, reached)
+    decreases guest_count - done
 
     guest = reached[done]
     beat = ripple.beats[guest] else panic("a guest was reached on no beat")
@@ -102,6 +106,7 @@ pub fn Trial.ripple(self, holds: Holds) -> Ripple {
       invariant done < reached.size and reached[done] == guest and ripple.beats[guest] == beat
       invariant is_queue(ripple, reached, done) and spreads_by_hand(ripple, holds, self)
       invariant every i in 0..done { is_prompt(ripple, holds, self, reached[i]) }
+      invariant is_short(ripple, reached)
       invariant every i in 0..at { @absent == partners[i] or ripple.reaches(partners[i]) }
 
       if @absent == partner or ripple.reaches(partner) { continue }
@@ -214,10 +219,28 @@ pub proof fn stays_among(guests: [Guest], holds: Holds, trial: Trial) {
   }
 }
 
+// Of two guests who hold hands and have both stayed in, both jump or neither does.
+pub proof fn crosses_every_handhold(holds: Holds, trial: Trial, gap: Gap) {
+  require holds.has(gap)
+  require trial.absent != grid.first_guest(gap) and trial.absent != grid.second_guest(gap)
+
+  claim is_connected(holds, trial, grid.first_guest(gap))
+    == is_connected(holds, trial, grid.second_guest(gap))
+
+  prove holds.joins(grid.first_guest(gap), grid.second_guest(gap))
+  prove holds.joins(grid.second_guest(gap), grid.first_guest(gap))
+  prove trial.ripple(holds).reaches(grid.first_guest(gap))
+    == trial.ripple(holds).reaches(grid.second_guest(gap))
+}
+
 // Joining more hands never makes fewer guests jump.
 pub proof fn more_holds_reach_more(fewer: Holds, more: Holds, trial: Trial) {
   require every gap: Gap {
     if fewer.has(gap) { more.has(gap) }
+  }
+
+  claim every guest: Guest {
+    if is_connected(fewer, trial, guest) { is_connected(more, trial, guest) }
   }
 
   claim every row: Line {

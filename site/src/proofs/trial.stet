@@ -82,3 +82,9 @@ proof fn stays_among_for(guests: [Guest], holds: Holds, trial: Trial, steps: Siz
 
   if steps > 0 { stays_among_for(guests, holds, trial, steps - 1) }
 }
+
+// Nobody is on the list twice, so neither it nor a beat can outgrow the floor.
+spec fn is_short(ripple: Ripple, reached: [Guest]) -> Bool {
+  reached.size == ripple.beats.count(beat => beat is not none)
+    and every i in 0..reached.size { ripple.beat_of(reached[i]) <= i }
+}
