@@ -1,9 +1,9 @@
 // Reasons as a person would: it takes one trial, lists the routes that the tingle could have taken,
 // and marks whatever they all agree on. It never sees the secret, and it never guesses.
 import ./clue { Clue, all_fit, leads_onward }
-import ./grid { Gap, first_guest, second_guest }
+import ./grid { Gap, first_guest, gap_count, second_guest }
 import ./holds { Holds }
-import ./notes { Notes }
+import ./notes { Mark, Notes }
 import ./trial { Trial, crosses_every_handhold, is_connected, more_holds_reach_more }
 
 part proofs/deduce
@@ -93,8 +93,19 @@ spec fn one_allows(routes: [Notes], arrangement: Holds) -> Bool {
 
 pub data Finding { gap: Gap, is_held: Bool }
 
+pub fn Finding.mark(self) -> Mark {
+  if @is_held { :held } else { :apart }
+}
+
 pub spec fn are_true(findings: [Finding], arrangement: Holds) -> Bool {
   every finding in findings { arrangement.has(finding.gap) == finding.is_held }
+}
+
+// Whether these are about gaps that are still open, with at most one for each.
+pub spec fn are_news(findings: [Finding], notes: Notes) -> Bool {
+  (every finding in findings { notes.is_open(finding.gap) }) and every j in 0..findings.size {
+    every i in 0..j { findings[i].gap < findings[j].gap }
+  }
 }
 
 // The open gaps on which every route agrees.
@@ -103,8 +114,14 @@ fn shared_by(routes: [Notes], notes: Notes) -> List<Finding> {
     if one_allows(routes, arrangement) { are_true(result, arrangement) }
   }
 
+  claim are_news(result, notes)
+  claim every route in routes { are_true(result, route.holds) }
+
   var findings = List<Finding>()
-  for gap in notes.open_gaps() {
+  for gap in 0..gap_count {
+    invariant are_news(findings, notes) and every finding in findings { finding.gap < gap }
+
+    if not notes.is_open(gap) { continue }
     if routes.all(route => route.holds.has(gap)) {
       findings.push(Finding { gap, is_held: true })
     } else if routes.all(route => not route.holds.has(gap) and not route.is_open(gap)) {
@@ -115,7 +132,33 @@ fn shared_by(routes: [Notes], notes: Notes) -> List<Finding> {
   findings
 }
 
-pub data Deduction { routes: List<Notes>, findings: List<Finding> }
+pub data Deduction { routes: List<Holds>, findings: List<Finding> }
+
+// Whether these are the routes that the tingle could have taken, as a player would count them.
+pub spec fn are_the_routes(routes: [Holds], clue: Clue, notes: Notes) -> Bool {
+  are_real(routes, clue, notes) and are_distinct(routes) and are_all(routes, clue, notes)
+}
+
+pub spec fn are_real(routes: [Holds], clue: Clue, notes: Notes) -> Bool {
+  every route in routes {
+    notes.allows(route) and clue.fits(route) and adds_only_jumpers(route, notes, clue.trial)
+  }
+}
+
+pub spec fn are_distinct(routes: [Holds]) -> Bool {
+  every j in 0..routes.size {
+    every i in 0..j { routes[i] != routes[j] }
+  }
+}
+
+// Any arrangement that fits the marks and the clue has all the handholds of one of the routes.
+pub spec fn are_all(routes: [Holds], clue: Clue, notes: Notes) -> Bool {
+  every arrangement: Holds {
+    if notes.allows(arrangement) and clue.fits(arrangement) {
+      any route in routes { arrangement.includes(route) }
+    }
+  }
+}
 
 // What one clue adds to the notes. It's none if that's nothing, or takes too much effort.
 pub fn deduce_from(clue: Clue, notes: Notes, effort: Effort) -> Deduction? {
@@ -127,10 +170,19 @@ pub fn deduce_from(clue: Clue, notes: Notes, effort: Effort) -> Deduction? {
     }
   }
 
+  claim if result is some(deduction) {
+    are_the_routes(deduction.routes, clue, notes)
+      and (every route in deduction.routes { are_true(deduction.findings, route) })
+      and deduction.findings.size > 0
+      and are_news(deduction.findings, notes)
+  }
+
   routes = try routes_for(clue, notes, effort)
   findings = shared_by(routes, notes)
   if routes.is_empty() or findings.is_empty() { return none }
-  Deduction { routes, findings }
+  drawn = routes.map(route => route.holds)
+  proof survive_drawing(routes, drawn, clue, notes)
+  Deduction { routes: drawn, findings }
 }
 
 pub fn with_findings(notes: Notes, findings: [Finding]) -> Notes {

@@ -1,9 +1,11 @@
 // The next step for a player who's stuck.
-import ./deduce { Effort, Finding, are_true }
+import ./deduce { Effort, Finding, are_news, are_the_routes, are_true }
 import ./grid { Crowd, Gap, gap_count }
 import ./holds { Holds }
-import ./notes { Notes }
+import ./notes { Mark, Notes }
 import ./puzzle { Puzzle }
+
+part hint/marking
 
 // This is well above what any act is composed for.
 const effort = Effort { routes: 12, steps: 2000 }
@@ -11,6 +13,15 @@ const effort = Effort { routes: 12, steps: 2000 }
 pub type Reason = mistake | follows(clue_index: Int, routes: List<Holds>) | given_away
 
 pub data Hint { reason: Reason, findings: List<Finding> }
+
+// If a hint draws routes, they're those of the trial that it names, and they all bear it out.
+pub spec fn Hint.is_well_argued(self, puzzle: Puzzle, notes: Notes) -> Bool {
+  if @reason is :follows(index, routes) {
+    0 <= index < puzzle.clues.size
+      and are_the_routes(routes, puzzle.clues[index], notes)
+      and every route in routes { are_true(@findings, route) }
+  }
+}
 
 pub fn hint_for(puzzle: Puzzle, notes: Notes) -> Hint? {
   // A hint never misleads, whatever the player has marked.
@@ -20,7 +31,19 @@ pub fn hint_for(puzzle: Puzzle, notes: Notes) -> Hint? {
   claim (result is some(hint) and hint.reason == :mistake) == not notes.allows(puzzle.secret)
 
   // There's always one until the act is solved.
-  claim if result is none { notes.holds == puzzle.secret }
+  claim (result is none) == (notes.holds == puzzle.secret)
+
+  claim if result is some(hint) { hint.is_well_argued(puzzle, notes) }
+
+  // It's about a wrong mark, or else about gaps that are still open.
+  claim if result is some(hint) {
+    hint.findings.size > 0
+      and if hint.reason == :mistake {
+        every finding in hint.findings { is_denied(finding, notes) }
+      } else {
+        are_news(hint.findings, notes)
+      }
+  }
 
   secret = puzzle.secret
   if first_mistake(notes, secret) is some(gap) {
@@ -34,6 +57,7 @@ pub fn hint_for(puzzle: Puzzle, notes: Notes) -> Hint? {
 
 fn first_mistake(notes: Notes, secret: Holds) -> Gap? {
   claim (result is none) == notes.allows(secret)
+  claim if result is some(gap) { is_wrong_at(gap, notes, secret) }
 
   for gap in 0..gap_count {
     wrong_mark = if secret.has(gap) { notes.is_apart[gap] } else { notes.holds.has(gap) }
@@ -58,50 +82,28 @@ fn easiest_step(puzzle: Puzzle, notes: Notes) -> Hint? {
       and if notes.allows(puzzle.secret) { are_true(hint.findings, puzzle.secret) }
   }
 
+  claim if result is some(hint) {
+    hint.is_well_argued(puzzle, notes) and hint.findings.size > 0 and are_news(hint.findings, notes)
+  }
+
   var easiest: Hint? = none, fewest = Int.max_value()
   for i, clue in puzzle.clues {
     deduction = deduce.deduce_from(clue, notes, effort) else continue
     if deduction.routes.size >= fewest { continue }
     fewest = deduction.routes.size
-    routes = deduction.routes.map(route => route.holds)
-    easiest = Hint { reason: :follows(i, routes), findings: deduction.findings }
+    easiest = Hint { reason: :follows(i, deduction.routes), findings: deduction.findings }
   }
 
   easiest
 }
 
-// What the player has still to mark. A cross is left out if the hint's handholds would fill the
-// hands beside it anyway.
-pub fn Hint.outstanding(self, notes: Notes) -> List<Finding> {
-  if @reason == :mistake {
-    return @findings.filter(
-      finding => notes.mark_at(finding.gap) == if finding.is_held { :apart } else { :held }
-    )
+// Each hint circles something, and taking it marks all of that. It only ever corrects the notes, so
+// hints lead to the secret from anywhere.
+pub proof fn every_hint_helps(puzzle: Puzzle, notes: Notes) {
+  claim if hint_for(puzzle, notes) returns some(hint) {
+    not hint.outstanding(notes).is_empty()
+      and hint.taken(notes) != notes
+      and only_corrects(hint.findings, notes, hint.taken(notes), puzzle.secret)
+      and hint.outstanding(hint.taken(notes)).is_empty()
   }
-
-  joined = deduce.with_findings(notes, @findings.filter(finding => finding.is_held))
-  @findings.filter(finding => {
-    is_marked_held = notes.holds.has(finding.gap)
-    if finding.is_held { not is_marked_held } else { is_marked_held or joined.is_open(finding.gap) }
-  })
-}
-
-// A hint is only worth showing while there's more of it to mark, and nothing else has changed.
-pub fn Hint.outlasts(self, before: Notes, after: Notes, crowd: Crowd) -> Bool {
-  changed = crowd.gaps().filter(gap => before.mark_at(gap) != after.mark_at(gap))
-  changed.all(gap => @findings.any(finding => finding.gap == gap))
-    and not @outstanding(after).is_empty()
-}
-
-// The notes once the hint is taken. Crosses go first, since they may free a hand.
-pub fn Hint.taken(self, notes: Notes) -> Notes {
-  var marked = notes
-  for finding in @outstanding(notes).sorted_by(finding => finding.is_held) {
-    marked.set(
-      finding.gap,
-      if @reason == :mistake { :blank } else if finding.is_held { :held } else { :apart },
-    )
-  }
-
-  marked
 }

@@ -43,3 +43,25 @@ test "hints lead out of any muddle" (marks: List<(Gap, Mark)>) {
 
   expect not follow_hints(parlor, notes).has(:given_away)
 }
+
+// It takes two clicks to cross a gap out, and the first of them joins hands there.
+test "a hint that's half marked by hand is finished by taking it" {
+  set_time_limit(120s)
+  for act in each(Room.lessons, Room.parlor).acts() {
+    puzzle = act.puzzle()
+    var notes = Notes(puzzle.crowd)
+    while hint_for(puzzle, notes) is some(hint) {
+      for finding in hint.findings {
+        for mark in [Mark.held, Mark.apart] {
+          var begun = copy notes
+          begun.set(finding.gap, mark)
+          taken = hint.taken(begun)
+          expect hint.outstanding(taken) == []
+          expect hint_for(puzzle, taken)?.reason != :mistake
+        }
+      }
+
+      notes = hint.taken(notes)
+    }
+  }
+}

@@ -62,3 +62,13 @@ test "a hint can be dismissed, and there are none once the act is solved" {
   for _ in 0..3 { click_each(tab, ["Hint", "Mark it for me"]) }
   expect tab.is_visible("Bravo!") and tab.is_disabled("Hint")
 }
+
+// The wrong handhold fills Ned's hands, which mustn't hide the cross between him and Hattie.
+test "taking a hint finishes it, even after a wrong mark on one of its circles" {
+  tab = open_tab("/")
+  click_each(tab, ["Hint", "Mark it for me", "Hint", "Ned and Opal"])
+  expect tab.count(css(".marker[transform='translate(190 274)'] .apart")) == 1
+  tab.click("Mark it for me")
+  expect mark_of(tab, "Ned and Opal") == "not holding hands"
+  expect mark_of(tab, "Hattie and Ned") == "not holding hands" and advice(tab) == []
+}

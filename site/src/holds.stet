@@ -28,6 +28,12 @@ pub fn Holds.new() -> Holds {
 
 pub fn Holds.has(self, gap: Gap) -> Bool { @is_held[gap] }
 
+pub spec fn Holds.includes(self, other: Holds) -> Bool {
+  every gap: Gap {
+    if other.has(gap) { @has(gap) }
+  }
+}
+
 pub fn Holds.has_free_hand(self, guest: Guest) -> Bool {
   claim result == not any a: Gap, b: Gap {
     a != b and @has(a) and @has(b) and touches(a, guest) and touches(b, guest)

@@ -26,3 +26,16 @@ proof fn forks(route: Notes, gap: Gap, parted: Notes, joined: Notes, notes: Note
   more_holds_reach_more(route.holds, joined.holds, trial)
   crosses_every_handhold(joined.holds, trial, gap)
 }
+
+// A route is drawn without its crosses, and what's true of the routes stays true of the drawings.
+proof fn survive_drawing(routes: [Notes], drawn: [Holds], clue: Clue, notes: Notes) {
+  require drawn.size == routes.size and every i in 0..routes.size { drawn[i] == routes[i].holds }
+  require are_exclusive(routes) and every route in routes { is_route(route, clue, notes) }
+  require every arrangement: Holds {
+    if notes.allows(arrangement) and clue.fits(arrangement) { one_allows(routes, arrangement) }
+  }
+
+  claim are_real(drawn, clue, notes)
+  claim are_distinct(drawn)
+  claim are_all(drawn, clue, notes)
+}
