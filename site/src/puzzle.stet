@@ -21,6 +21,9 @@ pub type Puzzle {
     if other.is_within(@crowd) and all_fit(@clues, other) { other == @secret }
   }
 
+  // There's a trial to put on the stage, and no trial names anyone from outside the crowd.
+  claim @clues.size >= 1 and every clue in @clues { clue.trial.is_among(@crowd) }
+
   // Each trial separates the secret from a rival that the trials before it had left standing.
   claim @rivals.size == @clues.size
   claim every i in 0..@clues.size { separates(@clues[i], @rivals[i], @clues[..i], @crowd) }
@@ -28,7 +31,15 @@ pub type Puzzle {
 // This is none unless every trial has a purpose, and together they give away the whole secret to
 // someone who makes that much effort.
 pub fn Puzzle.of(crowd: Crowd, secret: Holds, trials: [Trial], effort: Effort) -> Puzzle? {
+  claim if result is some(puzzle) {
+    puzzle.crowd == crowd
+      and puzzle.secret == secret
+      and puzzle.clues.size == trials.size
+      and every i in 0..trials.size { puzzle.clues[i].trial == trials[i] }
+  }
+
   if not secret.is_within(crowd) { return none }
+  if trials.is_empty() or not trials.all(trial => trial.is_among(crowd)) { return none }
   clues = trials.map(trial => Clue.observe(trial, secret))
   var rivals = List<Holds>(), known = Notes(crowd)
   for i, clue in clues {

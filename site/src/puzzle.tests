@@ -18,6 +18,11 @@ test "a secret has to stay inside the crowd" {
   expect Puzzle.of(square, Holds.along([[0, 1, 7, 6, 0], [2, 3]]), either_way, effort) is none
 }
 
+test "a puzzle needs a trial, and its trials can only name the crowd's own guests" {
+  expect Puzzle.of(Crowd { rows: 1, columns: 1 }, Holds(), [], effort) is none
+  expect Puzzle.of(square, ring, [Trial { source: 0, absent: 2 }] + either_way, effort) is none
+}
+
 test "of all the arrangements of four guests, only the secret solves the puzzle" {
   puzzle = Puzzle.of(square, ring, either_way, effort) else panic("the puzzle was refused")
   for choice in 0..16 {

@@ -1,6 +1,6 @@
 // What happens in a trial: who feels the tingle, how soon, and how many jump in each row.
 import json { Json }
-import ./grid { Gap, Guest, Line, floor_size, guest_at, guest_count }
+import ./grid { Crowd, Gap, Guest, Line, floor_size, guest_at, guest_count }
 import ./holds { Holds }
 
 part proofs/trial
@@ -8,6 +8,10 @@ part proofs/trial
 // One guest gets the tingle, and another may have stepped out.
 pub data Trial { source: Guest, absent: Guest? = none } where absent != source
 pub Trial is Json
+
+pub fn Trial.is_among(self, crowd: Crowd) -> Bool {
+  crowd.has_guest(@source) and crowd.has_guest(@absent else @source)
+}
 
 // How many guests jumped in each row, from the top.
 pub type Counts = [Int; floor_size]
