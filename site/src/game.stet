@@ -1,5 +1,4 @@
 // The state of one act as it's being played.
-import ./attempt { Attempt }
 import ./clue { Clue }
 import ./grid { Guest }
 import ./groups
@@ -14,28 +13,25 @@ import ./trial { Trial }
 
 const pause_between_trials = 400ms
 
-const max_own_trials = 3
-
 // How far the player has got in calling a trial of their own.
 pub type Call = choosing_source | choosing_absent(source: Guest)
 
 pub helper game(act: Act) {
   pub live puzzle = act.puzzle()
   pub live crowd = @puzzle.crowd
-  live attempt = progress.attempt_at(act)
   pub live marking = pencil(act, @crowd, on.write: keep(value))
   pub live notes = @marking.notes
   pub live is_solved = @puzzle.is_solved_by(@notes.holds)
   pub live groups = groups.groups_in(@notes.holds, @crowd)
 
   // The notebook has the puzzle's own trials, and then any that the player has called.
-  live own_clues = @attempt.own_trials.map(trial => Clue.observe(trial, @puzzle.secret))
-  pub live calls_left = max_own_trials - @own_clues.size
-  pub live clues = @puzzle.clues + @own_clues
+  live logbook = progress.attempt_at(act).logbook(@puzzle)
+  pub live calls_left = @logbook.calls_left()
+  pub live clues = @logbook.clues()
 
   pub fn title_of(clue: Clue) -> Text {
     if @puzzle.clues.find(clue) is some(index) { return "Trial {index + 1}" }
-    if @own_clues.find(clue) is some(index) { "Extra {index + 1}" } else { "Just for fun" }
+    if @logbook.extras.find(clue.trial) is some(index) { "Extra {index + 1}" } else { "Just for fun" }
   }
 
   // The trial that's on the stage, with what really happened in it.
@@ -96,14 +92,8 @@ pub helper game(act: Act) {
     }
   }
 
-  // A trial that's already in the notebook costs nothing.
   pub fn finish_call(trial: Trial) {
-    if not @clues.any(clue => clue.trial == trial) {
-      if @calls_left <= 0 { return cancel_call() }
-      progress.save(act, Attempt { ..@attempt, own_trials: @attempt.own_trials + [trial] })
-    }
-
-    perform([trial])
+    if progress.save_call(act, @puzzle, trial) { perform([trial]) } else { cancel_call() }
   }
 
   // A hint stays while the player works through it, and goes when they do anything else.
@@ -131,13 +121,11 @@ pub helper game(act: Act) {
   fn keep(changed: Notes) {
     stop_performing()
     if @hint is some(hint) and not hint.outlasts(@notes, changed, @crowd) { @hint = none }
-    var updated = @attempt.with_notes(changed, @crowd)
     if @puzzle.is_solved_by(changed.holds) {
-      updated.was_solved = true
       @hint = none
       sound.fanfare()
     }
 
-    progress.save(act, updated)
+    progress.save_marks(act, @puzzle, changed)
   }
 }

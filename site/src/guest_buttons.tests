@@ -1,4 +1,4 @@
-import test_tabs { css, open_tab, wait }
+import test_tabs { BrowserTab, css, open_blank_tab, open_tab, wait }
 import ./helpers { caption, choose_trial, click_each, dials, jumpers, solve_first_lesson }
 
 with test_tabs
@@ -42,9 +42,61 @@ test "a call that's abandoned, or that repeats a trial, costs nothing" {
 
 test "there are three calls to an act, and Clear doesn't bring them back" {
   tab = open_tab(lesson)
+  tab.set_storage_full(each(false, true))
   for name in ["Ada", "Basil", "Gus"] { click_each(tab, [call, "Choose {name}", "Nobody"]) }
   click_each(tab, ["Ada and Basil", "Clear"])
   expect tab.count(css(".trial")) == 7 and not tab.is_visible(call)
+}
+
+// Who gets the tingle in each of the cards after the puzzle's own.
+fn extras(tab: BrowserTab) -> List<Text> {
+  (titles, cards) = (tab.texts(css(".trial b")), tab.texts(css(".trial .sr-only")))
+  first = titles.find("Extra 1") else return []
+  cards[first..].map(card => Text(card.cut(' ').0))
+}
+
+fn saved_calls(act: Str, sources: [Int]) -> Text {
+  trials = sources.map(source => "\{\"source\":{source}}").join(",")
+  `{"attempts":{"` + act + `":{"own_trials":[` + trials + "]}}}"
+}
+
+test "saved trials go through the same rules as a call" {
+  tab = open_blank_tab()
+
+  // Guest 35 is June, who isn't in the parlor.
+  tab.store(:local, "progress", saved_calls("parlor-1", [0, 1, 1, 35, 2, 6]))
+  tab.visit("/?act=parlor-1")
+  expect tab.texts(css(".trial b"))[6..] == ["Extra 1", "Extra 2", "Extra 3"]
+  expect extras(tab) == ["Ada", "Basil", "Clara"] and not tab.is_visible(call)
+  tab.press("p")
+  expect caption(tab).starts_with("Clara gets the tingle. 3 guests jumped.")
+  expect dials(tab).0 == "3 0 0 0"
+}
+
+test "two tabs that call at the same time share the three calls" {
+  (first, second) = (open_tab(lesson), open_tab(lesson))
+  for name in ["Ada", "Basil"] { click_each(first, [call, "Choose {name}", "Nobody"]) }
+  click_each(first, [call, "Choose Gus"])
+  click_each(second, [call, "Choose Ivor"])
+  first.click("Nobody")
+  second.click("Nobody")
+  expect extras(first) == ["Ada", "Basil", "Gus"] and extras(second) == extras(first)
+  expect caption(second).starts_with("Mabel gets the tingle.")
+}
+
+test "a tab that hasn't heard of the last calls can't make more, or give them back" {
+  tab = open_tab(lesson)
+  tab.store(:local, "progress", saved_calls("lessons-2", [0, 1, 6]), is_heard: false)
+  expect tab.is_visible("3 left")
+  if each(true, false) {
+    click_each(tab, [call, "Choose Ivor", "Nobody"])
+  } else {
+    tab.click("Ada and Basil")
+  }
+
+  expect caption(tab).starts_with("Mabel gets the tingle.")
+  tab.reload()
+  expect extras(tab) == ["Ada", "Basil", "Gus"]
 }
 
 test "once the act is solved, any guest can be given a tingle" {

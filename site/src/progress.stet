@@ -2,7 +2,10 @@
 import json { Json }
 import storage
 import ./attempt { Attempt }
+import ./notes { Notes }
 import ./programme { Act }
+import ./puzzle { Puzzle }
+import ./trial { Trial }
 
 data Progress { attempts: Map<Text, Attempt> = Map(), latest_act: Text = "" }
 Progress is Json
@@ -17,9 +20,22 @@ pub var opening_act = Act.from_id(@saved.value.latest_act) else programme.first_
 
 pub fn attempt_at(act: Act) -> Attempt { @saved.value.attempts.get(act.id()) else Attempt {} }
 
-pub fn save(act: Act, attempt: Attempt) {
+// Each change is made to the newest attempt, which this tab may not have heard of. Otherwise it
+// could give back calls that another tab has used.
+pub fn save_marks(act: Act, puzzle: Puzzle, notes: Notes) {
   @saved.change(progress => {
-    progress.attempts[act.id()] = copy attempt
-    progress.latest_act = act.id()
+    edit attempt = progress.work_on(act)
+    attempt = attempt.with_notes(notes, puzzle.crowd)
+    if puzzle.is_solved_by(notes.holds) { attempt.was_solved = true }
   })
+}
+
+// Returns whether the player may now see the trial.
+pub fn save_call(act: Act, puzzle: Puzzle, trial: Trial) -> Bool {
+  @saved.change(progress => progress.work_on(act).call(trial, puzzle))
+}
+
+fn Progress.work_on(edit self, act: Act) -> edit Attempt {
+  @latest_act = act.id()
+  @attempts.get_or_insert(act.id(), Attempt {})
 }
