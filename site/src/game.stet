@@ -34,9 +34,11 @@ pub helper game(act: Act) {
     if @logbook.extras.find(clue.trial) is some(index) { "Extra {index + 1}" } else { "Just for fun" }
   }
 
-  // The trial that's on the stage, with what really happened in it.
-  pub var trial: Trial = @puzzle.clues[0].trial
-  pub live clue = Clue.observe(@trial, @puzzle.secret)
+  // The trial that's on the stage, with what really happened in it. That may not be the chosen one,
+  // since a trial that's just for fun has to go once the act is no longer solved.
+  var chosen: Trial = @puzzle.clues[0].trial
+  pub live clue = @logbook.on_stage(@chosen, @notes.holds)
+  pub live trial = @clue.trial
 
   // What would happen in it if the player's marks were right.
   pub live ripple = @trial.ripple(@notes.holds)
@@ -47,7 +49,7 @@ pub helper game(act: Act) {
 
   pub fn stage_trial(trial: Trial) {
     stop_performing()
-    @trial = trial
+    @chosen = trial
   }
 
   // Moves forward or back through the notebook, and wraps round at its ends.
@@ -61,7 +63,7 @@ pub helper game(act: Act) {
 
     @call = none
     for trial in trials {
-      @trial = trial
+      @chosen = trial
       await @playback.run()
       await sleep(pause_between_trials)
     }
@@ -119,7 +121,7 @@ pub helper game(act: Act) {
   }
 
   fn keep(changed: Notes) {
-    stop_performing()
+    stage_trial(@trial)
     if @hint is some(hint) and not hint.outlasts(@notes, changed, @crowd) { @hint = none }
     if @puzzle.is_solved_by(changed.holds) {
       @hint = none

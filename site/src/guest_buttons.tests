@@ -109,3 +109,31 @@ test "once the act is solved, any guest can be given a tingle" {
   wait(1s)
   expect jumpers(tab) == ["Hattie", "Ivor", "Opal"] and tab.count(css(".trial")) == 3
 }
+
+test "a trial that's just for fun leaves the stage once the act is no longer solved" {
+  tab = open_tab("/")
+  tab.click("Mute")
+  solve_first_lesson(tab)
+  tab.click("Choose Ivor")
+  expect tab.texts(css(".eyebrow")) == ["Just for fun"] and dials(tab).0 == "0 2 1"
+  match each(0..3) {
+    0 => tab.click("Clear")
+    1 => tab.click("Undo")
+    else => open_tab("/").click("Clear")
+  }
+
+  for _ in 0..2 {
+    expect tab.texts(css(".eyebrow")) == ["Trial 1"] and dials(tab).0 == "3 0 0"
+    expect tab.texts(css(".trial[aria-pressed=true] b")) == ["Trial 1"]
+    wait(5s)
+  }
+}
+
+test "a trial that was just for fun doesn't come back when the act is solved again" {
+  tab = open_tab("/")
+  tab.click("Mute")
+  solve_first_lesson(tab)
+  click_each(tab, ["Choose Ivor", "Clear"])
+  solve_first_lesson(tab)
+  expect tab.is_visible("Bravo!") and tab.texts(css(".eyebrow")) == ["Trial 1"]
+}

@@ -1,6 +1,7 @@
 // The trials whose results the player has been told: the puzzle's own, and the extras that they've
 // called. There's no way to make a logbook that breaks the rules below.
 import ./clue { Clue, all_fit }
+import ./holds { Holds }
 import ./puzzle { Puzzle }
 import ./trial { Trial }
 
@@ -82,4 +83,16 @@ pub fn Logbook.clues(self) -> List<Clue> {
   claim all_fit(result, @puzzle.secret)
 
   @puzzle.clues + @extras.map(trial => Clue.observe(trial, @puzzle.secret))
+}
+
+// What the stage shows when the player has chosen this trial, and has made this guess.
+pub fn Logbook.on_stage(self, chosen: Trial, guess: Holds) -> Clue {
+  // Until the act is solved, it gives away no result that isn't in the logbook.
+  claim guess == @puzzle.secret or @has(result.trial)
+
+  claim if guess == @puzzle.secret or @has(chosen) { result.trial == chosen }
+  claim result.fits(@puzzle.secret)
+
+  is_allowed = @has(chosen) or @puzzle.is_solved_by(guess)
+  if is_allowed { Clue.observe(chosen, @puzzle.secret) } else { @puzzle.clues[0] }
 }
