@@ -2,7 +2,7 @@
 import json { Json }
 import ./grid { Crowd, Gap }
 import ./logbook { Logbook }
-import ./notes { Notes }
+import ./notes { Mark, Notes }
 import ./puzzle { Puzzle }
 import ./trial { Trial }
 
@@ -15,11 +15,52 @@ pub data Attempt {
 
 pub Attempt is Json
 
+// Whether this lists just the marks that these notes have inside the crowd.
+pub spec fn Attempt.records(self, notes: Notes, crowd: Crowd) -> Bool {
+  every gap: Gap {
+    if crowd.has_gap(gap) {
+      @held.has(gap) == notes.holds.has(gap) and @apart.has(gap) == notes.is_apart[gap]
+    }
+  }
+}
+
 // Saved text may have been edited, so each mark goes through the same rules as a click.
 pub fn Attempt.notes(self, crowd: Crowd) -> Notes {
+  // Whatever was saved, no handhold can be made or suggested outside the crowd.
+  claim every gap: Gap { crowd.has_gap(gap) or result.mark_at(gap) == :apart }
+
+  // Marks are read back as they were saved.
+  claim every saved: Notes, gap: Gap {
+    if @records(saved, crowd) and crowd.has_gap(gap) { result.mark_at(gap) == saved.mark_at(gap) }
+  }
+
   var notes = Notes(crowd)
-  for gap in @apart { notes.set(gap, :apart) }
-  for gap in @held {
+  for at, gap in @apart {
+    invariant every other: Gap {
+      notes.mark_at(other)
+        == if crowd.has_gap(other) and not @apart[..at].has(other) {
+          Mark.blank
+        } else {
+          Mark.apart
+        }
+    }
+
+    notes.set(gap, :apart)
+  }
+
+  for at, gap in @held {
+    invariant every other: Gap { crowd.has_gap(other) or notes.mark_at(other) == :apart }
+    invariant every saved: Notes, other: Gap {
+      if @records(saved, crowd) and crowd.has_gap(other) {
+        notes.holds.has(other) == @held[..at].has(other)
+          and notes.is_apart[other] == saved.is_apart[other]
+      }
+    }
+
+    prove every saved: Notes {
+      if @records(saved, crowd) { saved.holds.includes(notes.holds) }
+    }
+
     if crowd.has_gap(gap) { notes.set(gap, :held) }
   }
 
@@ -27,6 +68,11 @@ pub fn Attempt.notes(self, crowd: Crowd) -> Notes {
 }
 
 pub fn Attempt.with_notes(take self, notes: Notes, crowd: Crowd) -> Attempt {
+  claim result.records(notes, crowd)
+
+  // Marking neither gives back a call nor forgets a win.
+  claim result.own_trials == old @own_trials and result.was_solved == old @was_solved
+
   apart = crowd.gaps().filter(gap => notes.mark_at(gap) == :apart)
   Attempt { ..self, held: notes.holds.gaps(), apart }
 }

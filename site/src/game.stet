@@ -31,7 +31,11 @@ pub helper game(act: Act) {
 
   pub fn title_of(clue: Clue) -> Text {
     if @puzzle.clues.find(clue) is some(index) { return "Trial {index + 1}" }
-    if @logbook.extras.find(clue.trial) is some(index) { "Extra {index + 1}" } else { "Just for fun" }
+    if @logbook.extras.find(clue.trial) is some(index) {
+      "Extra {index + 1}"
+    } else {
+      "Just for fun"
+    }
   }
 
   // The trial that's on the stage, with what really happened in it. That may not be the chosen one,

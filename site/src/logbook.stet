@@ -12,14 +12,14 @@ pub type Logbook { pub readonly puzzle: Puzzle, pub readonly extras: List<Trial>
   claim @extras.size <= 3
 
   // An extra names only the crowd's own guests, and repeats no other trial.
-  claim every trial in @extras { trial.is_among(@puzzle.crowd) and not is_set_by(@puzzle, trial) }
+  claim every trial in @extras {
+    trial.is_among(@puzzle.crowd) and not is_set_by(@puzzle, trial)
+  }
   claim every j in 0..@extras.size {
     every i in 0..j { @extras[i] != @extras[j] }
   }
 
-fn is_set_by(puzzle: Puzzle, trial: Trial) -> Bool {
-  puzzle.clues.any(clue => clue.trial == trial)
-}
+fn is_set_by(puzzle: Puzzle, trial: Trial) -> Bool { puzzle.clues.any(clue => clue.trial == trial) }
 
 // Saved text may have been edited, so each trial goes through the same rules as a call.
 pub fn Logbook.new(puzzle: Puzzle, saved: [Trial]) -> Logbook {
@@ -41,6 +41,7 @@ pub fn Logbook.new(puzzle: Puzzle, saved: [Trial]) -> Logbook {
     invariant every i in 0..at {
       logbook.has(saved[i]) or not saved[i].is_among(puzzle.crowd) or logbook.extras.size == 3
     }
+
     invariant every earlier: Logbook {
       if earlier.puzzle == puzzle and earlier.extras == saved { logbook.extras == saved[..at] }
     }
