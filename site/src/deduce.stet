@@ -63,6 +63,7 @@ pub fn routes_for(clue: Clue, notes: Notes, effort: Effort) -> List<Notes>? {
       }
     }
 
+    // A route is only kept once it settles the clue.
     invariant every route in routes { is_route(route, clue, notes) }
     invariant every route in pending { is_begun(route, notes, clue.trial) }
     invariant are_exclusive(routes) and are_exclusive(pending)

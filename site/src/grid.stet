@@ -54,8 +54,6 @@ pub proof fn neighbors_have_one_gap(a: Guest, b: Guest) {
   claim every gap: Gap, other: Gap {
     if lies_between(gap, a, b) and lies_between(other, a, b) { gap == other }
   }
-
-  prove if are_neighbors(a, b) { gap_between(a, b) is some(gap) and lies_between(gap, a, b) }
 }
 
 // Each place on the floor has its own guest.

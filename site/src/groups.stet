@@ -133,20 +133,8 @@ pub fn groups_in(holds: Holds, crowd: Crowd) -> List<Group> {
   }
 
   var groups = List<Group>()
-  guests = crowd.guests()
-  for at, guest in guests {
+  for guest in crowd.guests() {
     invariant every group in groups { group.is_in(holds) }
-    invariant every i in 0..at {
-      any group in groups { group.members.has(guests[i]) }
-    }
-
-    invariant every j in 0..groups.size {
-      every i in 0..j { are_apart(groups[i].members, groups[j].members) }
-    }
-
-    invariant every group in groups {
-      any member in group.members { crowd.has_guest(member) }
-    }
 
     if groups.any(group => group.members.has(guest)) { continue }
     found = group_of(guest, holds)

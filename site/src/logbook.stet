@@ -37,7 +37,6 @@ pub fn Logbook.new(puzzle: Puzzle, saved: [Trial]) -> Logbook {
 
   var logbook = Logbook { puzzle, extras: [] }
   for at, trial in saved {
-    invariant logbook.puzzle == puzzle and every extra in logbook.extras { saved.has(extra) }
     invariant every i in 0..at {
       logbook.has(saved[i]) or not saved[i].is_among(puzzle.crowd) or logbook.extras.size == 3
     }

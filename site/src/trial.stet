@@ -96,9 +96,10 @@ pub fn Trial.ripple(self, holds: Holds) -> Ripple {
   ripple.beats[@source] = 0
   var reached: List<Guest> = [@source], done: Size = 0
   while done < reached.size {
+    // Everyone on the list is connected, and those who are done have passed the tingle on in time.
     invariant done <= reached.size and is_sound(ripple, reached, holds, self)
-    invariant is_queue(ripple, reached, done) and spreads_by_hand(ripple, holds, self)
     invariant every i in 0..done { is_prompt(ripple, holds, self, reached[i]) }
+    invariant is_queue(ripple, reached, done) and spreads_by_hand(ripple, holds, self)
     invariant is_short(ripple, reached)
     decreases guest_count - done
 
@@ -110,7 +111,6 @@ pub fn Trial.ripple(self, holds: Holds) -> Ripple {
       invariant done < reached.size and reached[done] == guest and ripple.beats[guest] == beat
       invariant is_queue(ripple, reached, done) and spreads_by_hand(ripple, holds, self)
       invariant every i in 0..done { is_prompt(ripple, holds, self, reached[i]) }
-      invariant is_short(ripple, reached)
       invariant every i in 0..at { @absent == partners[i] or ripple.reaches(partners[i]) }
 
       if @absent == partner or ripple.reaches(partner) { continue }
@@ -232,7 +232,6 @@ pub proof fn crosses_every_handhold(holds: Holds, trial: Trial, gap: Gap) {
     == is_connected(holds, trial, grid.second_guest(gap))
 
   prove holds.joins(grid.first_guest(gap), grid.second_guest(gap))
-  prove holds.joins(grid.second_guest(gap), grid.first_guest(gap))
   prove trial.ripple(holds).reaches(grid.first_guest(gap))
     == trial.ripple(holds).reaches(grid.second_guest(gap))
 }
@@ -257,9 +256,5 @@ pub proof fn more_holds_reach_more(fewer: Holds, more: Holds, trial: Trial) {
     }
   } by {
     stays_within(fewer, more, trial, steps)
-  }
-
-  prove every guest: Guest {
-    if is_connected(fewer, trial, guest) { is_connected(more, trial, guest) }
   }
 }

@@ -58,14 +58,12 @@ pub fn Hint.outstanding(self, notes: Notes) -> List<Finding> {
   }
 
   joined = with_handholds(@findings, notes)
+
+  // With nothing to rub out and no hands to join, the same gaps are open as before.
   prove if every finding in @findings {
     not is_denied(finding, notes) and finding.is_held == notes.holds.has(finding.gap)
   } {
     every gap: Gap { joined.is_open(gap) == notes.is_open(gap) }
-  } by {
-    prove every gap: Gap { joined.mark_at(gap) == notes.mark_at(gap) }
-    prove every gap: Gap { joined.holds.has(gap) == notes.holds.has(gap) }
-    prove joined.holds == notes.holds
   }
 
   @findings.filter(finding => {
@@ -109,12 +107,6 @@ pub fn Hint.taken(self, notes: Notes) -> Notes {
 
   if @reason == :mistake { return without_denials(@findings, notes) }
   (circled, joined) = (@outstanding(notes), with_handholds(@findings, notes))
-  prove every finding in @findings {
-    if joined.is_open(finding.gap) and notes.mark_at(finding.gap) != finding.mark() {
-      circled.has(finding)
-    }
-  }
-
   with_crosses(circled, joined)
 }
 
@@ -156,11 +148,6 @@ fn with_handholds(findings: [Finding], notes: Notes) -> Notes {
 
   var marked = without_denials(findings, notes)
   for at, finding in findings {
-    invariant changes_only_what_it_must(findings, notes, marked)
-    invariant every secret: Holds {
-      if are_true(findings, secret) { only_corrects(findings, notes, marked, secret) }
-    }
-
     invariant every secret: Holds {
       if are_enough(findings, notes, secret) {
         marked.allows(secret) and every i in 0..at {

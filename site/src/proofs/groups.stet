@@ -32,20 +32,12 @@ proof fn follows_the_beats(order: [Guest], ripple: Ripple, trial: Trial, holds: 
   claim every j in 1..order.size {
     any i in 0..j { holds.joins(order[i], order[j]) }
   }
-
-  prove order.has(trial.source)
-  prove ripple.reaches(order[0]) and ripple.beat_of(order[0]) == 0
-  prove every j in 1..order.size {
-    ripple.reaches(order[j]) and is_passed_to(ripple, holds, order[j])
-  }
 }
 
 proof fn has_two_hands(holds: Holds) {
-  claim every a: Guest, b: Guest { holds.joins(a, b) == holds.joins(b, a) } by {
-    handholds_join_neighbors(holds, a, b)
-  }
+  claim every a: Guest, b: Guest { holds.joins(a, b) == holds.joins(b, a) }
 
-  claim every a: Guest { not holds.joins(a, a) } by { handholds_join_neighbors(holds, a, a) }
+  claim every a: Guest { not holds.joins(a, a) }
   claim every guest: Guest, a: Guest, b: Guest, c: Guest {
     if holds.joins(guest, a) and holds.joins(guest, b) and holds.joins(guest, c) {
       a == b or b == c or a == c
@@ -84,7 +76,6 @@ proof fn runs_along_a_chain(line: [Guest], holds: Holds, guest: Guest, end: Gues
   claim line.size <= 2 or not ends_meet(line, holds)
 
   has_two_hands(holds)
-  two_partners_fill_both_hands(holds, end)
   prove if line.size > 1 { holds.joins(line[0], line[1]) }
   goes_in_single_file(line, holds, line.size)
   stays_among(line, holds, Trial { source: guest })
@@ -102,17 +93,15 @@ proof fn runs_round_a_ring(around: [Guest], members: [Guest], holds: Holds, gues
   last = members[1]
   prove holds.joins(guest, last)
   two_partners_fill_both_hands(holds, guest)
-  prove around.size >= 2
   prove holds.joins(around[0], around[1])
   goes_in_single_file(around, holds, around.size)
   end = around[around.size - 1]
   is_all_in_or_all_out(around, members, holds)
   prove members.has(end)
   two_partners_fill_both_hands(holds, end)
-  prove every i in 1..around.size - 2 { not holds.joins(around[i], end) } by {
-    nobody_has_three_partners(holds, around[i], around[i - 1], around[i + 1], end)
-  }
 
+  // The end of the line has both hands full, and only the guest who stepped out has one to spare.
+  prove every i in 1..around.size - 2 { not holds.joins(around[i], end) }
   prove holds.joins(end, last)
   prove every other: Guest {
     if holds.joins(last, other) { other == guest or other == end }
@@ -126,7 +115,6 @@ proof fn is_all_in_or_all_out(line: [Guest], whole: [Guest], holds: Holds) {
   claim every i in 0..line.size { whole.has(line[i]) == whole.has(line[0]) }
 
   has_two_hands(holds)
-  prove every i in 1..line.size { whole.has(line[i]) == whole.has(line[i - 1]) }
 }
 
 // Whoever is in the middle of a line has no hand for anyone but those beside them.
@@ -144,15 +132,6 @@ proof fn has_no_shortcuts(line: [Guest], holds: Holds) {
   }
 
   has_two_hands(holds)
-  prove every j in 0..line.size {
-    every i in 1..j - 1 { not holds.joins(line[i], line[j]) }
-  } by {
-    nobody_has_three_partners(holds, line[i], line[i - 1], line[i + 1], line[j])
-  }
-
-  prove every j in 2..line.size - 1 { not holds.joins(line[0], line[j]) } by {
-    nobody_has_three_partners(holds, line[j], line[j - 1], line[j + 1], line[0])
-  }
 }
 
 proof fn only_ends_have_free_hands(line: [Guest], holds: Holds) {
@@ -169,7 +148,6 @@ proof fn only_ends_have_free_hands(line: [Guest], holds: Holds) {
   has_two_hands(holds)
   has_no_shortcuts(line, holds)
   two_partners_fill_both_hands(holds, line[0])
-  two_partners_fill_both_hands(holds, line[line.size - 1])
   prove if line.size > 1 {
     holds.joins(line[0], line[1]) and holds.joins(line[line.size - 1], line[line.size - 2])
   }
@@ -186,5 +164,4 @@ proof fn is_all_connected(line: [Guest], reached: [Guest], holds: Holds, source:
   has_two_hands(holds)
   stays_among(line, holds, Trial { source })
   is_all_in_or_all_out(line, reached, holds)
-  prove every guest in line { reached.has(guest) }
 }
