@@ -86,6 +86,9 @@ pub fn Attempt.call(edit self, trial: Trial, puzzle: Puzzle) -> Bool {
   claim identical(self, Attempt { ..old self, own_trials: @own_trials })
   claim @own_trials.size <= 3
 
+  // A trial is shown just when it's one of the puzzle's, or has been saved as a call.
+  claim result == (@own_trials.has(trial) or any clue in puzzle.clues { clue.trial == trial })
+
   var logbook = @logbook(puzzle)
   is_shown = logbook.call(trial)
   @own_trials = logbook.extras

@@ -10,6 +10,10 @@ pub data Trial { source: Guest, absent: Guest? = none } where absent != source
 pub Trial is Json
 
 pub fn Trial.is_among(self, crowd: Crowd) -> Bool {
+  claim result == every guest: Guest {
+    if guest == @source or guest == @absent { crowd.has_guest(guest) }
+  }
+
   crowd.has_guest(@source) and crowd.has_guest(@absent else @source)
 }
 
