@@ -18,7 +18,10 @@ There are three lessons, and sixty puzzles with 16, 25 or 36 guests. None needs 
 - **Replay** sends the tingle along your marks, a guest at a time.
 - You've won when every trial agrees with your marks. Crosses are optional.
 - **Hint** draws the routes that the tingle could have taken in one trial, and circles what they
-  share. You may also call three trials of your own in each act.
+  share. A route leaves out a handhold that would only close a ring, since the tingle doesn't need it.
+- You may call three trials of your own in each act. A repeat costs nothing, and Clear doesn't bring
+  them back. Once an act is solved you can tingle anyone for fun. If it stops being solved, the stage
+  goes back from such a trial to Trial 1.
 - Press `?` for the keys. Your work is kept in the browser, and each act has its own address.
 
 The page is written in Stet, whose pages are experimental. It has been tried only in Chromium.
@@ -29,38 +32,58 @@ These are proved for every arrangement and trial, by `stet prove`. The files are
 
 | Rule | Where |
 |-|-|
-| Nobody has more than two handholds, whether in the secret, in a rival or in your marks. A handhold is between two neighbors. | holds.stet, grid.stet |
-| A trial reaches exactly the guests who are still connected to its source, and a row's count is how many of those stand in it. Whoever steps out feels nothing. | trial.stet |
-| The same handholds return after each trial: one arrangement gives all of a puzzle's counts. | puzzle.stet |
-| No other arrangement of that crowd gives them, so marks win just when they match the secret. | puzzle.stet, deduce.stet |
+| Nobody has more than two handholds, whether in the secret, in a rival or in your marks. | holds.stet |
+| A handhold is between two neighbors, side by side or one behind the other. Each pair of neighbors has exactly one gap, so "every arrangement" leaves none out. | grid.stet, holds.stet |
+| A trial reaches exactly the guests who are still connected to its source, and a row's count is how many of those stand in it. The source jumps too. Whoever steps out feels nothing. | trial.stet |
+| A guest's beat is their distance from the source, by the shortest way that's left. A ripple that's stopped on a beat has just those who have jumped by then. | trial.stet |
+| Every guest is in exactly one group, which has everyone who's connected to them. Its members are in order along their handholds, and it's a ring just when none has a free hand. | groups.stet |
+| The same handholds return after each trial: one arrangement gives all of a puzzle's counts, and those of your own trials. No trial in the notebook names anyone outside the crowd. | puzzle.stet, logbook.stet |
+| No other arrangement of that crowd gives the puzzle's counts, so marks win just when they match the secret. | puzzle.stet, deduce.stet |
 | Each of a puzzle's trials separates the secret from a competing arrangement that fits all the trials before it. | puzzle.stet, rival.stet |
-| A trial is judged to agree with your marks just when they give its counts. It's judged to clash only if no further marks could put that right. | clue.stet |
-| What a hint finds is true of the secret. It speaks of a mistake just when you've made one, and there's always a hint until you've won. | hint.stet |
+| A trial is judged to agree with your marks just when they give its counts. Otherwise it's judged to clash just when too many jump in a row, or the tingle has nowhere left to go. No further marks could put that right. | clue.stet |
+| What a hint finds is true of the secret. It speaks of a mistake just when you've made one, and there's a hint just until you've won. | hint.stet |
+| Each route in a hint keeps to your marks, gives the trial's counts and bears the hint out. No two are the same, and any arrangement that fits your marks and that trial contains one of them. | deduce.stet, hint.stet |
+| A new hint circles something. Taking it changes only what's circled, adds no wrong mark and rubs out no right one. It rubs out the mistake, or else settles every gap that the hint is about, even if you've marked some of those wrongly by hand. | hint.stet, hint/marking.stet |
+| The notebook has at most three trials of your own, with no repeats, whatever was saved. A new one is accepted while you have a call left. | logbook.stet |
+| Until an act is solved, the trial that's picked for the stage is one from the notebook. | logbook.stet |
+| Marks and calls are read back from a saved attempt as they were put in it. No saved mark can join hands outside the crowd. | attempt.stet, logbook.stet |
+
+### Where the proofs stop
 
 The code that makes up puzzles isn't proved. Instead each puzzle is checked as it's made, and is
 thrown away unless the solver settles every gap and each trial has a rival. What's proved is that a
 puzzle which passes that check keeps the rules above.
 
+A claim is about the calls that return. Only a trial's ripple is also proved to end without a panic.
+
+No claim covers a view or a handler. So it's proved what the rules give, and only tested that the
+page asks them the right questions and draws their answers.
+
 These are only tested:
 
-- That each of the 63 acts does yield a puzzle, that hints solve it by reasoning about one trial at
-  a time, and that the later rooms have more routes to weigh.
-- The order in which guests jump, and the sorting of groups into chains and rings.
-- Everything on the page: what's drawn and said, which of a hint's findings are circled and marked,
-  your own trials, dragging, keys, undo and saving.
+- That each of the 63 acts does yield a puzzle, and the same one as before. Every act's secret,
+  trials and counts are pinned, both in native code and in the page's JavaScript.
+- That hints solve each act by reasoning about one trial at a time, without giving a handhold away,
+  and that the later rooms have more routes to weigh.
+- That what's saved survives its trip through JSON and the browser, and that two tabs share their
+  marks and calls. Browsers have no lock on storage, so of two saves within a few milliseconds, one
+  may be lost.
+- Everything on the page: what's drawn and said, the replay's timing and sparks, dragging, keys and
+  undo. game.tests plays a lesson at random beside a plain model, and compares the marks, dials,
+  cards and counts of chains and rings after each step.
 
 The sound, and how the animations look, have no tests.
 
 ## The code
 
-The rules are in the files above, with notes.stet and groups.stet, and have no vars or views.
-secrets.stet and compose.stet make a puzzle from an act's number, and programme.stet lists the acts.
-The state is in game.stet, pencil.stet, replay.stet, dragging.stet and progress.stet. The views start
-from app.stet, and each has its styles beside it.
+The rules are in the files above, with notes.stet, and have no vars or views. Their longer lemmas are
+in site/src/proofs. secrets.stet and compose.stet make a puzzle from an act's number, and
+programme.stet lists the acts. The state is in game.stet, pencil.stet, replay.stet, dragging.stet and
+progress.stet. The views start from app.stet, and each has its styles beside it.
 
-Only marks are saved, and the puzzle is made afresh when its act opens. So a change to how puzzles
-are composed puts people's saved marks on different puzzles. A test pins one act from each room, to
-catch that.
+Marks and calls are saved, but the puzzle is made afresh when its act opens. So a change to how
+puzzles are composed puts people's saved marks on different puzzles. site/src/pinned_acts.txt has
+every act, to catch that. If its tests fail, mend the code and not that file.
 
 The page uses Stet's look, dialog, toasts, shortcuts, icons and extra/undo. It leaves these:
 
