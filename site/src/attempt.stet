@@ -77,14 +77,24 @@ pub fn Attempt.with_notes(take self, notes: Notes, crowd: Crowd) -> Attempt {
   Attempt { ..self, held: notes.holds.gaps(), apart }
 }
 
-pub fn Attempt.logbook(self, puzzle: Puzzle) -> Logbook { Logbook(puzzle, @own_trials) }
+pub fn Attempt.logbook(self, puzzle: Puzzle) -> Logbook {
+  claim result.puzzle == puzzle and every trial in result.extras { @own_trials.has(trial) }
+  claim every saved: Logbook {
+    if saved.puzzle == puzzle and saved.extras == @own_trials { result.extras == saved.extras }
+  }
+
+  Logbook(puzzle, @own_trials)
+}
 
 // Returns whether the player may now see the trial.
 pub fn Attempt.call(edit self, trial: Trial, puzzle: Puzzle) -> Bool {
   // No call is ever given back, and the marks are left alone.
   claim every extra in (old self).logbook(puzzle).extras { @own_trials.has(extra) }
   claim identical(self, Attempt { ..old self, own_trials: @own_trials })
-  claim @own_trials.size <= 3
+
+  // What's saved is read back whole, and a call isn't refused while there's one left.
+  claim @own_trials.size <= 3 and @logbook(puzzle).extras == @own_trials
+  claim result or not trial.is_among(puzzle.crowd) or (old self).logbook(puzzle).extras.size == 3
 
   // A trial is shown just when it's one of the puzzle's, or has been saved as a call.
   claim result == (@own_trials.has(trial) or any clue in puzzle.clues { clue.trial == trial })
