@@ -60,3 +60,17 @@ test "the game can be played when nothing can be saved" {
   click_each(tab, ["Ada and Basil", "Ned and Opal"])
   expect tally(tab)[0] == "2 open chains"
 }
+
+// A tab that's frozen, or in the back/forward cache, misses what the others save.
+test "a tab that hasn't heard of another's marks doesn't rub them out" {
+  tab = open_tab("/?act=lessons-2")
+
+  // Mabel holds Ned's hand, and Ivor doesn't hold Clara's.
+  missed = `{"attempts":{"lessons-2":{"held":[10],"apart":[32]}}}`
+  tab.store(:local, "progress", missed, is_heard: false)
+  tab.click("Ada and Basil")
+  tab.reload()
+  expect mark_of(tab, "Ada and Basil") == "holding hands"
+  expect mark_of(tab, "Mabel and Ned") == "holding hands"
+  expect mark_of(tab, "Clara and Ivor") == "not holding hands"
+}
