@@ -2,7 +2,7 @@
 import json { Json }
 import ./grid { Crowd, Gap }
 import ./logbook { Logbook }
-import ./notes { Mark, Notes }
+import ./notes { Mark, Notes, is_kept_or_refused }
 import ./puzzle { Puzzle }
 import ./trial { Trial }
 
@@ -67,7 +67,41 @@ pub fn Attempt.notes(self, crowd: Crowd) -> Notes {
   notes
 }
 
-pub fn Attempt.with_notes(take self, notes: Notes, crowd: Crowd) -> Attempt {
+// The player turned the marks that they had seen into the changed ones. What's saved may be newer
+// than what they had seen.
+pub fn Attempt.mark(edit self, seen: Notes, changed: Notes, puzzle: Puzzle) {
+  spec before = (old self).notes(puzzle.crowd)
+
+  // No mark is touched but those that the player changed.
+  claim every gap: Gap {
+    if seen.mark_at(gap) == changed.mark_at(gap) {
+      @notes(puzzle.crowd).mark_at(gap) == before.mark_at(gap)
+    }
+  }
+
+  // Each change is kept, unless it would give someone a third handhold.
+  claim every gap: Gap {
+    if puzzle.crowd.has_gap(gap) and seen.mark_at(gap) != changed.mark_at(gap) {
+      is_kept_or_refused(gap, changed, @notes(puzzle.crowd))
+    }
+  }
+
+  // None is refused if the player had seen the newest marks.
+  claim every gap: Gap {
+    if seen == before and puzzle.crowd.has_gap(gap) {
+      @notes(puzzle.crowd).mark_at(gap) == changed.mark_at(gap)
+    }
+  }
+
+  // A win is recorded just when the saved marks are the secret. No win or call is forgotten.
+  claim @was_solved == (old @was_solved or @notes(puzzle.crowd).holds == puzzle.secret)
+  claim @own_trials == old @own_trials
+
+  self = @with_notes(changed, puzzle.crowd)
+  if puzzle.is_solved_by(@notes(puzzle.crowd).holds) { @was_solved = true }
+}
+
+fn Attempt.with_notes(take self, notes: Notes, crowd: Crowd) -> Attempt {
   claim result.records(notes, crowd)
 
   // Marking neither gives back a call nor forgets a win.

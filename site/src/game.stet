@@ -132,6 +132,6 @@ pub helper game(act: Act) {
       sound.fanfare()
     }
 
-    progress.save_marks(act, @puzzle, changed)
+    progress.save_marks(act, @puzzle, @notes, changed)
   }
 }

@@ -94,6 +94,12 @@ pub fn Notes.deciding(self, gap: Gap, is_held: Bool) -> Notes {
   notes
 }
 
+// Whether the notes have the mark that was wanted here, or else have no hand free for it.
+pub spec fn is_kept_or_refused(gap: Gap, wanted: Notes, notes: Notes) -> Bool {
+  notes.mark_at(gap) == wanted.mark_at(gap)
+    or (wanted.holds.has(gap) and not notes.holds.can_join(gap))
+}
+
 // Clicking a gap goes round the marks in this order.
 pub table next_mark(mark: Mark) -> Mark {
   :blank => :held

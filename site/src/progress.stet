@@ -22,12 +22,8 @@ pub fn attempt_at(act: Act) -> Attempt { @saved.value.attempts.get(act.id()) els
 
 // Each change is made to the newest attempt, which this tab may not have heard of. Otherwise it
 // could give back calls that another tab has used.
-pub fn save_marks(act: Act, puzzle: Puzzle, notes: Notes) {
-  @saved.change(progress => {
-    edit attempt = progress.work_on(act)
-    attempt = attempt.with_notes(notes, puzzle.crowd)
-    if puzzle.is_solved_by(notes.holds) { attempt.was_solved = true }
-  })
+pub fn save_marks(act: Act, puzzle: Puzzle, seen: Notes, changed: Notes) {
+  @saved.change(progress => progress.work_on(act).mark(seen, changed, puzzle))
 }
 
 // Returns whether the player may now see the trial.
