@@ -1,6 +1,7 @@
 // What's saved of someone's work on one act.
 import json { Json }
 import ./grid { Crowd, Gap }
+import ./holds { fewer_holds_leave_room }
 import ./logbook { Logbook }
 import ./notes { Mark, Notes, is_kept_or_refused }
 import ./puzzle { Puzzle }
@@ -97,8 +98,12 @@ pub fn Attempt.mark(edit self, seen: Notes, changed: Notes, puzzle: Puzzle) {
   claim @was_solved == (old @was_solved or @notes(puzzle.crowd).holds == puzzle.secret)
   claim @own_trials == old @own_trials
 
-  self = @with_notes(changed, puzzle.crowd)
-  if puzzle.is_solved_by(@notes(puzzle.crowd).holds) { @was_solved = true }
+  merged = @notes(puzzle.crowd).with_changes(seen, changed, puzzle.crowd)
+  self = @with_notes(merged, puzzle.crowd)
+  prove every gap: Gap { @notes(puzzle.crowd).mark_at(gap) == merged.mark_at(gap) }
+  prove if seen == before { changed.holds.includes(merged.holds) }
+  proof fewer_holds_leave_room(merged.holds, changed.holds)
+  if puzzle.is_solved_by(merged.holds) { @was_solved = true }
 }
 
 fn Attempt.with_notes(take self, notes: Notes, crowd: Crowd) -> Attempt {

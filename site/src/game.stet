@@ -127,11 +127,10 @@ pub helper game(act: Act) {
   fn keep(changed: Notes) {
     stage_trial(@trial)
     if @hint is some(hint) and not hint.outlasts(@notes, changed, @crowd) { @hint = none }
-    if @puzzle.is_solved_by(changed.holds) {
+    progress.save_marks(act, @puzzle, @notes, changed)
+    if @is_solved {
       @hint = none
       sound.fanfare()
     }
-
-    progress.save_marks(act, @puzzle, @notes, changed)
   }
 }

@@ -86,6 +86,15 @@ pub fn Holds.can_join(self, gap: Gap) -> Bool {
   not @has(gap) and @has_free_hand(first_guest(gap)) and @has_free_hand(second_guest(gap))
 }
 
+// Letting go of other hands never gets in the way of a handhold.
+pub proof fn fewer_holds_leave_room(fewer: Holds, more: Holds) {
+  claim every gap: Gap {
+    if more.includes(fewer) and (more.has(gap) or more.can_join(gap)) {
+      fewer.has(gap) or fewer.can_join(gap)
+    }
+  }
+}
+
 // Returns false, and does nothing, if the hands are already joined or either guest has none free.
 pub fn Holds.join(edit self, gap: Gap) -> ignorable Bool {
   claim result == old @can_join(gap)

@@ -21,7 +21,7 @@ pub var opening_act = Act.from_id(@saved.value.latest_act) else programme.first_
 pub fn attempt_at(act: Act) -> Attempt { @saved.value.attempts.get(act.id()) else Attempt {} }
 
 // Each change is made to the newest attempt, which this tab may not have heard of. Otherwise it
-// could give back calls that another tab has used.
+// could rub out another tab's marks, or give back calls that it has used.
 pub fn save_marks(act: Act, puzzle: Puzzle, seen: Notes, changed: Notes) {
   @saved.change(progress => progress.work_on(act).mark(seen, changed, puzzle))
 }

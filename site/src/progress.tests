@@ -74,3 +74,16 @@ test "a tab that hasn't heard of another's marks doesn't rub them out" {
   expect mark_of(tab, "Mabel and Ned") == "holding hands"
   expect mark_of(tab, "Clara and Ivor") == "not holding hands"
 }
+
+test "a mark from a tab that's behind can win the act, but can't take a third hand" {
+  tab = open_tab("/")
+  tab.click("Mute")
+  missed = `{"attempts":{"lessons-1":{"held":[0,1,6,10,36]}}}`
+  tab.store(:local, "progress", missed, is_heard: false)
+  (pair, wins) = each(("Ivor and Opal", true), ("Basil and Hattie", false))
+  tab.click(pair)
+  expect tally(tab)[0] == "3 open chains" and tab.is_visible("Bravo!") == wins
+  if not wins { expect mark_of(tab, pair) == "not marked" }
+  tab.click("Programme")
+  expect tab.texts(css(".score"))[0] == if wins { "1 of 3 solved" } else { "0 of 3 solved" }
+}
