@@ -87,3 +87,14 @@ test "a mark from a tab that's behind can win the act, but can't take a third ha
   tab.click("Programme")
   expect tab.texts(css(".score"))[0] == if wins { "1 of 3 solved" } else { "0 of 3 solved" }
 }
+
+test "work on another act in another tab doesn't take away Undo or a hint" {
+  (tab, other) = (open_tab("/?act=lessons-2"), open_tab("/?act=lessons-1"))
+  click_each(tab, ["Mabel and Ned", "Clear", "Hint"])
+  wait(100ms)
+  other.click("Ada and Basil")
+  wait(100ms)
+  expect tab.is_visible("Mark it for me") and tab.is_enabled("Undo")
+  tab.click("Undo")
+  expect mark_of(tab, "Mabel and Ned") == "holding hands"
+}
