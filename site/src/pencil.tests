@@ -1,0 +1,90 @@
+// Uses Undo and Redo at random while another tab is busy, beside a plain model.
+import test_tabs { css, open_tab, wait }
+import ./helpers { click_each, mark_of }
+
+with test_tabs
+
+const lesson = "/?act=lessons-2"
+
+// These two share no guest, so no mark on them is refused.
+const pairs: List<Text> = ["Ada and Basil", "Ned and Opal"]
+const marks: List<Text> = ["not marked", "holding hands", "not holding hands"]
+
+type PairNumber = Int where 0 <= it < 2
+type Here = click(PairNumber) | clear | undo | redo | hint
+type Elsewhere = nothing | marks_this_act(PairNumber) | marks_another_act | calls_a_trial
+type Turns = List<(Here, Elsewhere)> where it.size <= 6
+
+// Each pair's place in `marks`.
+type Marks = [Int; 2]
+
+data Model {
+  now: Marks = [0, 0],
+  earlier: List<Marks> = [],
+  later: List<Marks> = [],
+  has_hint: Bool = false,
+}
+
+fn clicked(before: Marks, number: PairNumber) -> Marks {
+  var after = before
+  after[number] = (after[number] + 1) % marks.size
+  after
+}
+
+fn Model.change_to(edit self, changed: Marks) {
+  self = Model { now: changed, earlier: @earlier + [@now] }
+}
+
+test "Undo, Redo and a hint last until another tab changes this act's marks" (turns: Turns) {
+  set_time_limit(120s)
+  (tab, other) = (open_tab(lesson), open_tab(lesson))
+  other.click("Mute")
+  var model = Model {}
+  for (here, elsewhere) in turns {
+    match here {
+      :click(number) => {
+        tab.click(pairs[number])
+        model.change_to(clicked(model.now, number))
+      }
+      :clear => if model.now != [0, 0] {
+        tab.click("Clear")
+        model.change_to([0, 0])
+      }
+      :undo => if model.earlier.pop() is some(before) {
+        tab.click("Undo")
+        model = Model { now: before, earlier: model.earlier, later: model.later + [model.now] }
+      }
+      :redo => if model.later.pop() is some(after) {
+        tab.click("Redo")
+        model = Model { now: after, earlier: model.earlier + [model.now], later: model.later }
+      }
+      :hint => {
+        tab.click("Hint")
+        model.has_hint = true
+      }
+    }
+
+    // Whether a hint outlasts this tab's own marks is tested in hint_card.tests.
+    if here != :hint { model.has_hint = tab.count(css(".hint")) == 1 }
+    wait(100ms)
+    match elsewhere {
+      :nothing => {}
+      :marks_this_act(number) => {
+        other.click(pairs[number])
+        model = Model { now: clicked(model.now, number) }
+      }
+      :marks_another_act => {
+        other.visit("/?act=lessons-1")
+        other.click(pairs[0])
+        other.visit(lesson)
+      }
+      :calls_a_trial => click_each(other, ["Call your own trial", "Choose Ada", "Nobody"])
+    }
+
+    wait(100ms)
+    expect pairs.map(pair => mark_of(tab, pair)) == model.now.map(mark => marks[mark])
+    expect tab.is_disabled("Undo") == model.earlier.is_empty()
+    expect tab.is_disabled("Redo") == model.later.is_empty()
+    expect (tab.count(css(".hint")) == 1) == model.has_hint
+  }
+}
