@@ -19,7 +19,7 @@ pub type Call = choosing_source | choosing_absent(source: Guest)
 pub helper game(act: Act) {
   pub live puzzle = act.puzzle()
   pub live crowd = @puzzle.crowd
-  pub live marking = pencil(act, @crowd, on.write: keep(value))
+  pub live marking = pencil(act, @crowd, on.write: keep(value), on.outside_change: dismiss_hint())
   pub live notes = @marking.notes
   pub live is_solved = @puzzle.is_solved_by(@notes.holds)
   pub live groups = groups.groups_in(@notes.holds, @crowd)
@@ -117,12 +117,6 @@ pub helper game(act: Act) {
   }
 
   pub fn dismiss_hint() { @hint = none }
-
-  task forget_hint {
-    restart on progress.outside_changes
-
-    @hint = none
-  }
 
   fn keep(changed: Notes) {
     stage_trial(@trial)

@@ -8,7 +8,8 @@ import ./programme { Act }
 import ./progress
 
 // The marks live in what's saved, so whoever hears `on.write` has to save them.
-pub helper pencil(act: Act, crowd: Crowd, on.write: Notes) {
+// `on.outside_change` runs when another tab has changed them.
+pub helper pencil(act: Act, crowd: Crowd, on.write: Notes, on.outside_change) {
   pub live notes = progress.attempt_at(act).notes(crowd)
   pub live has_marks = @notes != Notes(crowd)
 
@@ -19,12 +20,17 @@ pub helper pencil(act: Act, crowd: Crowd, on.write: Notes) {
   // Whether the latest step of the history belongs to a stroke that's still being drawn.
   var is_in_stroke = false
 
+  // What the marks would be if no other tab had changed them.
+  var expected = @notes
+
   // Otherwise Undo would erase what another tab has marked.
   task forget_history {
-    restart on progress.outside_changes
+    run while @notes != @expected
 
     @history.clear()
     @is_in_stroke = false
+    @expected = @notes
+    on.outside_change()
   }
 
   pub fn mark(gap: Gap, mark: Mark) {
@@ -63,6 +69,7 @@ pub helper pencil(act: Act, crowd: Crowd, on.write: Notes) {
 
   fn write(changed: Notes) {
     @is_in_stroke = false
+    @expected = changed
     on.write(changed)
   }
 

@@ -35,9 +35,8 @@ fn Model.change_to(edit self, changed: Marks) {
   self = Model { now: changed, earlier: @earlier + [@now] }
 }
 
-test "Undo, Redo and a hint last until another tab changes this act's marks" (turns: Turns) {
-  set_time_limit(120s)
-  (tab, other) = (open_tab(lesson), open_tab(lesson))
+fn play_out(turns: [(Here, Elsewhere)]) {
+  (tab, other, third) = (open_tab(lesson), open_tab(lesson), open_tab("/?act=lessons-1"))
   other.click("Mute")
   var model = Model {}
   for (here, elsewhere) in turns {
@@ -73,11 +72,7 @@ test "Undo, Redo and a hint last until another tab changes this act's marks" (tu
         other.click(pairs[number])
         model = Model { now: clicked(model.now, number) }
       }
-      :marks_another_act => {
-        other.visit("/?act=lessons-1")
-        other.click(pairs[0])
-        other.visit(lesson)
-      }
+      :marks_another_act => third.click(pairs[0])
       :calls_a_trial => click_each(other, ["Call your own trial", "Choose Ada", "Nobody"])
     }
 
@@ -87,4 +82,16 @@ test "Undo, Redo and a hint last until another tab changes this act's marks" (tu
     expect tab.is_disabled("Redo") == model.later.is_empty()
     expect (tab.count(css(".hint")) == 1) == model.has_hint
   }
+}
+
+test "Undo, Redo and a hint last until another tab changes this act's marks" (turns: Turns) {
+  set_time_limit(120s)
+  play_out(turns)
+}
+
+test "they outlast a call and another act's marks, but not this act's" {
+  play_out([
+    (:click(0), :marks_another_act), (:clear, :calls_a_trial), (:undo, :marks_another_act),
+    (:hint, :calls_a_trial), (:hint, :marks_this_act(1)), (:click(0), :nothing),
+  ])
 }

@@ -10,10 +10,7 @@ import ./trial { Trial }
 data Progress { attempts: Map<Text, Attempt> = Map(), latest_act: Text = "" }
 Progress is Json
 
-// This goes up whenever another tab saves something.
-pub var outside_changes = 0
-
-live saved = storage.slot("progress", Progress {}, on.outside_change: @outside_changes += 1)
+live saved = storage.slot("progress", Progress {})
 
 // The act that was last worked on when the page opened. It stays put while other tabs move on.
 pub var opening_act = Act.from_id(@saved.value.latest_act) else programme.first_act

@@ -69,6 +69,7 @@ test "a tab that hasn't heard of another's marks doesn't rub them out" {
   missed = `{"attempts":{"lessons-2":{"held":[10],"apart":[32]}}}`
   tab.store(:local, "progress", missed, is_heard: false)
   tab.click("Ada and Basil")
+  expect tab.is_disabled("Undo")
   tab.reload()
   expect mark_of(tab, "Ada and Basil") == "holding hands"
   expect mark_of(tab, "Mabel and Ned") == "holding hands"
