@@ -99,3 +99,19 @@ test "work on another act in another tab doesn't take away Undo or a hint" {
   tab.click("Undo")
   expect mark_of(tab, "Mabel and Ned") == "holding hands"
 }
+
+test "one act that can't be read doesn't take the others with it" {
+  tab = open_blank_tab()
+  good = `"lessons-2":{"held":[10],"own_trials":[{"source":0}]},"lessons-3":{"was_solved":true}`
+  damaged = `{"attempts":{"parlor-1":{"own_trials":[{"source":99}]},` + good + "}}"
+  tab.store(:local, "progress", damaged)
+  tab.visit("/?act=lessons-2")
+  tab.click("Ada and Basil")
+  tab.reload()
+  expect mark_of(tab, "Mabel and Ned") == "holding hands" and tab.is_visible("2 left")
+  tab.click("Programme")
+  expect tab.is_visible("Lesson 3, solved")
+
+  // What couldn't be read is still there to be mended.
+  expect tab.stored_keys(:local).any(key => tab.stored(:local, key) == damaged)
+}
