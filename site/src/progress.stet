@@ -10,7 +10,9 @@ import ./trial { Trial }
 data Progress { attempts: Map<Text, Attempt> = Map(), latest_act: Text = "" }
 Progress is Json
 
-live saved = storage.slot("progress", Progress {})
+fn read_progress(text: Str) -> Progress? { json.try_decode<Progress>(text) }
+
+live saved = storage.slot("progress", Progress {}, from_text: read_progress)
 
 // The act that was last worked on when the page opened. It stays put while other tabs move on.
 pub var opening_act = Act.from_id(@saved.value.latest_act) else programme.first_act

@@ -115,3 +115,30 @@ test "one act that can't be read doesn't take the others with it" {
   // What couldn't be read is still there to be mended.
   expect tab.stored_keys(:local).any(key => tab.stored(:local, key) == damaged)
 }
+
+test "every act is read back, whatever has become of the rest" (
+  attempts: List<Attempt>,
+  place: u8,
+  number: Int,
+) {
+  damage = each(
+    "null",
+    "{number}",
+    `"text"`,
+    "[]",
+    `{"held":{}}`,
+    `{"was_solved":7}`,
+    `{"own_trials":[{}]}`,
+    "\{\"apart\":[{number}]}",
+    "\{\"own_trials\":[\{\"source\":1,\"absent\":{number}}]}",
+  )
+
+  var members = List<Text>()
+  for i, attempt in attempts { members.push("\"act-{i}\":{json.encode(attempt)}") }
+  members.insert(place % (members.size + 1), "\"damaged\":{damage}")
+  (latest_json, latest_act) = each((`"act-0"`, "act-0"), ("7", ""))
+  text = "\{\"attempts\":\{{members.join(",")}},\"latest_act\":{latest_json}}"
+  progress = read_progress(text) else Progress {}
+  for i, attempt in attempts { expect progress.attempts.get("act-{i}") == attempt }
+  expect progress.latest_act == latest_act
+}
