@@ -10,7 +10,18 @@ import ./trial { Trial }
 data Progress { attempts: Map<Text, Attempt> = Map(), latest_act: Text = "" }
 Progress is Json
 
-fn read_progress(text: Str) -> Progress? { json.try_decode<Progress>(text) }
+fn read_progress(text: Str) -> Progress? { json.try_decode<Progress>(text) else salvage(text) }
+
+// Each act is read by itself, so that one which is damaged doesn't take the others with it.
+fn salvage(text: Str) -> Progress? {
+  doc = try json.parse_object(text)
+  var progress = Progress { latest_act: doc.at("latest_act").as_text() else "" }
+  for member in try doc.at("attempts").as_object() {
+    progress.attempts[member.name] = json.try_decode<Attempt>(member.value.json()) else continue
+  }
+
+  progress
+}
 
 live saved = storage.slot("progress", Progress {}, from_text: read_progress)
 
