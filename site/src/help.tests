@@ -57,3 +57,10 @@ test "the rules open with a question mark, and close with Escape" {
   tab.press("escape")
   expect not tab.is_visible("Marking")
 }
+
+test "X with Ctrl, Alt or Command is left to the browser" {
+  tab = open_tab("/")
+  tab.click("Ada and Basil")
+  tab.press_in("Ada and Basil", each("ctrl+x", "alt+x", "meta+x"))
+  expect mark_of(tab, "Ada and Basil") == "holding hands"
+}
