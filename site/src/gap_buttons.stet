@@ -1,4 +1,5 @@
 // A button over each gap on the stage.
+import widgets/shortcuts
 import ./arrows
 import ./cast { name_of }
 import ./game { game }
@@ -50,7 +51,7 @@ view GapButton(play: game, gap: Gap, is_current: Bool, on.focus) {
     aria-description={describe(@mark)}
     on.click={play.marking.mark(gap, next_mark(@mark))}
     on.contextmenu.prevent={toggle_cross()}
-    on.keydown={if event.key == "x" { toggle_cross() }}
+    on.keydown={if shortcuts.keys_of(event) == "x" { toggle_cross() }}
     on.focus={on.focus()}
   ></button>
 }
