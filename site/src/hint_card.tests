@@ -72,3 +72,11 @@ test "taking a hint finishes it, even after a wrong mark on one of its circles" 
   expect mark_of(tab, "Ned and Opal") == "not holding hands"
   expect mark_of(tab, "Hattie and Ned") == "not holding hands" and advice(tab) == []
 }
+
+test "a hint comes into view when the notebook has been scrolled down" {
+  tab = open_tab("/?act=hall-6")
+  tab.resize(1280, 680)
+  choose_trial(tab, 13)
+  tab.click("Hint")
+  expect tab.bounding_box(css(".hint")).y >= 0.0
+}
