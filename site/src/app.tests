@@ -1,5 +1,5 @@
-import test_tabs { css, open_tab }
-import ./helpers { click_each, mark_of, tally }
+import test_tabs { css, open_tab, wait }
+import ./helpers { choose_trial, click_each, mark_of, pair_at, tally }
 
 with test_tabs
 
@@ -76,4 +76,30 @@ test "the stage stays put when the caption gets longer" {
   before = tab.bounding_box(css(".stage"))
   click_each(tab, ["Ada and Gus", "Gus and Hattie", "Hattie and Ivor"])
   expect tab.bounding_box(css(".stage")) == before
+}
+
+type Placard = hint | mistake | finale
+
+test "each placard opens inside the window, wherever the notebook was scrolled to" {
+  set_time_limit(120s)
+  (width, height) = each((390, 664), (900, 620), (1280, 680))
+  puzzle = Act { room: :hall, number: 6 }.puzzle()
+  tab = open_tab("/?act=hall-6")
+  tab.resize(width, height)
+  choose_trial(tab, each(1, puzzle.clues.size))
+  match each(Placard.all) {
+    :hint => tab.click("Hint")
+    :mistake => {
+      tab.right_click(pair_at(puzzle.secret.gaps()[0]))
+      tab.press("h")
+    }
+    :finale => {
+      for gap in puzzle.secret.gaps() { tab.click(pair_at(gap)) }
+      wait(1s)
+    }
+  }
+
+  (heading, buttons) =
+    (tab.bounding_box(css(".placard h3")), tab.bounding_box(css(".placard .row")))
+  expect heading.y >= 0.0 and buttons.y + buttons.height <= F64(height)
 }
