@@ -110,6 +110,7 @@ pub helper game(act: Act) {
     cancel_call()
     @hint = hint_for(@puzzle, @notes)
     if @hint?.reason is some(:follows(index, _)) { stage_trial(@puzzle.clues[index].trial) }
+    if @hint is not none { Window.scroll_into_view("hint") }
   }
 
   pub fn take_hint() {

@@ -11,7 +11,7 @@ import ./sketch { Sketch }
 pub view HintCard(play: game, hint: Hint) {
   is_mistake = hint.reason == :mistake
 
-  <section class="placard hint" role="status">
+  <section id="hint" class="placard hint" role="status">
     <h3>
       if is_mistake { "A mark is wrong" } else { "A word from the lecturer" }
     </h3>
