@@ -64,3 +64,11 @@ test "X with Ctrl, Alt or Command is left to the browser" {
   tab.press_in("Ada and Basil", each("ctrl+x", "alt+x", "meta+x"))
   expect mark_of(tab, "Ada and Basil") == "holding hands"
 }
+
+// That's a laptop's window, zoomed to 200%.
+test "the keys are listed in a narrow window too" {
+  tab = open_tab("/")
+  tab.resize(640, 400)
+  tab.press("?")
+  expect tab.is_visible("Keys")
+}
