@@ -72,3 +72,11 @@ test "the keys are listed in a narrow window too" {
   tab.press("?")
   expect tab.is_visible("Keys")
 }
+
+test "the help says the same, and fits, however wide the window is" {
+  tab = open_tab("/")
+  tab.press("?")
+  wide = tab.texts(css(".help"))
+  tab.resize(each(320, 480, 640, 860), 600)
+  expect tab.texts(css(".help")) == wide and not tab.overflows_horizontally(css(".help"))
+}
