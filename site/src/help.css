@@ -17,3 +17,12 @@ p { margin: 6px 0 }
 }
 
 .keys { display: grid; grid-template-columns: 1fr 1fr; column-gap: 28px; font-size: 0.9rem }
+
+@media (max-width: 640px) {
+  .keys { grid-template-columns: 1fr }
+}
+
+/* A phone has no keys, but a narrow window may only have been zoomed in. */
+@media (max-width: 640px) and (pointer: coarse) {
+  .keyboard { display: none }
+}

@@ -50,7 +50,7 @@ pub view Help(on.close) {
     </p>
     <p>"A trial can agree with wrong marks. You've won when they all agree at once."</p>
     <p>"If you're stuck, ask for a hint, or call a trial of your own. You never need to guess."</p>
-    <div class="wide-only">
+    <div class="keyboard">
       <h3>"Keys"</h3>
       <p>
         "Tab to the stage, and then the arrows choose a gap, Space marks it and X crosses it out."

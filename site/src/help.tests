@@ -1,4 +1,4 @@
-import test_tabs { css, open_tab, wait }
+import test_tabs { css, open_blank_tab, open_tab, wait }
 import ./helpers { caption, jumpers, mark_of }
 
 with test_tabs
@@ -79,4 +79,13 @@ test "the help says the same, and fits, however wide the window is" {
   wide = tab.texts(css(".help"))
   tab.resize(each(320, 480, 640, 860), 600)
   expect tab.texts(css(".help")) == wide and not tab.overflows_horizontally(css(".help"))
+}
+
+test "a phone's help leaves the keys out" {
+  tab = open_blank_tab()
+  tab.add_touch_screen()
+  tab.resize(390, 800)
+  tab.visit("/")
+  tab.click("How to play")
+  expect tab.is_visible("Marking") and not tab.is_visible("Keys")
 }
