@@ -89,3 +89,9 @@ test "a phone's help leaves the keys out" {
   tab.click("How to play")
   expect tab.is_visible("Marking") and not tab.is_visible("Keys")
 }
+
+test "the keyboard can find out who a guest is, as the mouse can by pointing" {
+  tab = open_tab("/")
+  tab.press_in("Gus and Hattie", "right")
+  expect tab.texts(css(".scene .name")).sorted() == ["Ada", "Hattie", "Ivor"]
+}
