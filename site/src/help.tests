@@ -1,5 +1,8 @@
 import test_tabs { css, open_blank_tab, open_tab, wait }
-import ./helpers { caption, jumpers, mark_of }
+import ./cast
+import ./grid
+import ./helpers { caption, jumpers, mark_of, pair_at }
+import ./layout
 
 with test_tabs
 
@@ -94,4 +97,24 @@ test "the keyboard can find out who a guest is, as the mouse can by pointing" {
   tab = open_tab("/")
   tab.press_in("Gus and Hattie", "right")
   expect tab.texts(css(".scene .name")).sorted() == ["Ada", "Hattie", "Ivor"]
+}
+
+test "the arrows reach every gap, and each shows its two names where those guests stand" {
+  tab = open_tab("/?act=lessons-3")
+  tab.focus("Ada and Basil")
+  crowd = grid.Crowd { rows: 2, columns: 4 }
+  var visited = Set<grid.Gap>()
+  for key in "right right down right left left left down right right up up left left".words() {
+    tab.press(key)
+    gap = crowd.gaps().first_where(it => tab.is_focused(pair_at(it))) else panic("lost the focus")
+    visited.add(gap)
+    expect tab.texts(css(".in-focus .name")).size == 2
+    for guest in [grid.first_guest(gap), grid.second_guest(gap)] {
+      place = layout.place_of(guest)
+      expect tab.texts(css(".in-focus [transform='translate({place.x} {place.y})'] .name"))
+        == [cast.name_of(guest)]
+    }
+  }
+
+  expect visited.size == crowd.gaps().size
 }
