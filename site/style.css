@@ -86,6 +86,7 @@ dialog h2 { margin: 0; font-size: 1.6rem; font-variant: small-caps; color: var(-
 }
 
 .hotspot:focus-visible { outline: 3px solid var(--paper); outline-offset: -3px }
+.stage:not(:has(.hotspot:focus-visible)) .in-focus { visibility: hidden }
 
 @media (hover: hover) {
   .hotspot:hover { background: #ffffff26 }

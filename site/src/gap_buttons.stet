@@ -14,9 +14,7 @@ table describe(mark: Mark) -> Str {
 }
 
 // The Tab key stops at just one gap, and the arrow keys move between them.
-pub view GapButtons(play: game) {
-  var current: Gap = 0
-
+pub view GapButtons(play: game, edit current: Gap) {
   fn follow_arrow(event: KeyEvent) {
     if event.alt or event.ctrl or event.meta { return }
     next = arrows.gap_after(event.key, @current, play.crowd) else return

@@ -97,6 +97,8 @@ test "the keyboard can find out who a guest is, as the mouse can by pointing" {
   tab = open_tab("/")
   tab.press_in("Gus and Hattie", "right")
   expect tab.texts(css(".scene .name")).sorted() == ["Ada", "Hattie", "Ivor"]
+  tab.press("tab")
+  expect tab.texts(css(".scene .name")) == ["Ada"]
 }
 
 test "the arrows reach every gap, and each shows its two names where those guests stand" {

@@ -14,21 +14,23 @@ import ./notes { Notes }
 import ./signs { AbsentSign, SourceSign }
 
 pub view Stage(play: game) {
+  var current_gap: Gap = 0
   size = layout.stage_size(play.crowd)
+  is_marking = not play.is_solved and play.call is none
 
   <div class="stage-room">
     <div class="stage" class.solved={play.is_solved} style.--width={size.x} style.--height={size.y}>
-      <Scene play={play}/>
-      if play.is_solved or play.call is not none {
-        <GuestButtons play={play}/>
+      <Scene play={play} current_gap={if is_marking { @current_gap } else { none }}/>
+      if is_marking {
+        <GapButtons play={play} current={edit @current_gap}/>
       } else {
-        <GapButtons play={play}/>
+        <GuestButtons play={play}/>
       }
     </div>
   </div>
 }
 
-view Scene(play: game) {
+view Scene(play: game, current_gap: Gap?) {
   live stroke = dragging(play)
   (crowd, holds) = (play.crowd, play.notes.holds)
   size = layout.stage_size(crowd)
@@ -75,6 +77,7 @@ view Scene(play: game) {
       for gap in crowd.gaps() { <GapMark gap={gap} notes={play.notes}/> }
     }
     for guest in crowd.guests() { <StagedGuest play={play} guest={guest}/> }
+    if current_gap is some(gap) { <NamesBeside gap={gap}/> }
     <HintMarkers play={play}/>
     for gap in play.playback.sparking(holds) { <Spark gap={gap}/> }
     match play.call {
@@ -129,8 +132,22 @@ view Badge(guest: Guest, is_source: Bool) {
     } else {
       <g transform="scale(1.3)"><AbsentSign/></g>
     }
-    <text class="name" y="51">{cast.name_of(guest)}</text>
+    <Name guest={guest}/>
   </g>
+}
+
+// These show while the keyboard is on a gap, since it can't point at a guest to ask their name.
+view NamesBeside(gap: Gap) {
+  <g class="in-focus">
+    for guest in [grid.first_guest(gap), grid.second_guest(gap)] {
+      place = place_of(guest)
+      <g transform="translate({place.x} {place.y})"><Name guest={guest}/></g>
+    }
+  </g>
+}
+
+view Name(guest: Guest) {
+  <text class="name" y="37">{cast.name_of(guest)}</text>
 }
 
 view Ribbon(group: Group) {
