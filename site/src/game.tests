@@ -67,6 +67,7 @@ type Step =
   | clear
   | call(Person, Person)
   | card(Person)
+  | turn(is_forward: Bool)
   | replay
   | reload
 
@@ -112,6 +113,12 @@ fn Model.step(edit self, tab: BrowserTab, step: Step) {
     :card(number) => {
       choose_trial(tab, number % @runs.size + 1)
       @staged = @runs[number % @runs.size]
+    }
+    :turn(is_forward) => {
+      tab.press(if is_forward { "n" } else { "p" })
+      order = if is_forward { copy @runs } else { @runs.reversed() }
+      following = order.find(@staged).map(at => order[at + 1..]) else []
+      @staged = following.first() else order[0]
     }
     :replay => tab.click("Replay")
     :reload => {
@@ -176,4 +183,9 @@ test "the page agrees with the model through every call, a win and a fresh start
     :call(6, 7), :call(0, 1), :call(5, 5), :click(7), :click(0), :click(5), :reload, :call(7, 2),
     :card(6), :solve, :call(1, 1), :clear, :click(9), :click(9), :replay, :reload,
   ])
+}
+
+test "the page agrees with the model as the notebook is turned, from a card or from none" {
+  turn = Step.turn(each(true, false))
+  play_out([:call(6, 7), turn, turn, :solve, :call(1, 1), turn, turn])
 }
