@@ -56,9 +56,10 @@ pub helper game(act: Act) {
     @chosen = trial
   }
 
-  // Moves forward or back through the notebook, and wraps round at its ends.
+  // Moves forward or back through the notebook, and wraps round at its ends. A trial that's just
+  // for fun has no card, and counts as lying between the last and the first.
   pub fn turn_page(by_pages: Int) {
-    at = @clues.find(@clue) else 0
+    at = @clues.find(@clue) else if by_pages > 0 { -1 } else { 0 }
     stage_trial(@clues[(at + by_pages).floor_mod(@clues.size)].trial)
   }
 
