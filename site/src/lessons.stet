@@ -28,7 +28,7 @@ const lessons = [
       Trial { source: 2, absent: 0 },
     ],
     advice: [
-      "Trial 1 could have gone two ways, so the lecturer runs it again with Opal stepping out. The tingle can't cross her empty place. Afterward she takes the same hands as before.",
+      "Trial 1 could have gone two ways, so in Trial 2 Ned gets the tingle while Opal steps out. The tingle can't cross her empty place. Afterward she takes the same hands as before.",
       "Click a gap twice to cross it out, when you're sure that nobody held hands there.",
     ],
   },
