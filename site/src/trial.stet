@@ -100,8 +100,10 @@ pub fn Trial.ripple(self, holds: Holds) -> Ripple {
   ripple.beats[@source] = 0
   var reached: List<Guest> = [@source], done: Size = 0
   while done < reached.size {
-    // Everyone on the list is connected, and those who are done have passed the tingle on in time.
+    // Everyone on the list is connected.
     invariant done <= reached.size and is_sound(ripple, reached, holds, self)
+
+    // Those who are done have passed the tingle on in time.
     invariant every i in 0..done { is_prompt(ripple, holds, self, reached[i]) }
     invariant is_queue(ripple, reached, done) and spreads_by_hand(ripple, holds, self)
     invariant is_short(ripple, reached)

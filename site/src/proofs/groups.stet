@@ -148,9 +148,6 @@ proof fn only_ends_have_free_hands(line: [Guest], holds: Holds) {
   has_two_hands(holds)
   has_no_shortcuts(line, holds)
   two_partners_fill_both_hands(holds, line[0])
-  prove if line.size > 1 {
-    holds.joins(line[0], line[1]) and holds.joins(line[line.size - 1], line[line.size - 2])
-  }
 }
 
 proof fn is_all_connected(line: [Guest], reached: [Guest], holds: Holds, source: Guest) {
