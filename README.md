@@ -6,6 +6,21 @@ that you learn is how many jumped in each row. Work out who was holding hands.
 
 There are three lessons, and sixty puzzles with 16, 25 or 36 guests. None needs a guess.
 
+## Questions for the owner
+
+The spec is silent on these. Each says what the page does today, and what it could do instead.
+
+- **Should Clear ask first?** Undo takes it back, but only until you reload, open another act, or
+  mark the same act in another tab. After that the marks are gone. Clear could ask, or keep them.
+- **Should a double click spend a call?** Choosing the same guest twice means that nobody steps out,
+  so a double click uses up one of the three for good. It could take only the Nobody button.
+- **Does the last moment's work have to outlast a crash?** A browser that's killed can lose up to a
+  minute of marks. Stet's `:unsent` storage would keep them, but what's saved would have to move.
+- **Will the page share its site with other pages?** It works in any folder, but saves under the
+  keys "progress" and "sound", which a whole site shares. Another page that uses those would
+  overwrite them. They could have a prefix, and again what's saved would have to move.
+- **Should "Replay every trial" include your own?** It plays only the puzzle's.
+
 ## Playing
 
     stet run --watch    # serves the page at http://127.0.0.1:8080
@@ -22,7 +37,10 @@ There are three lessons, and sixty puzzles with 16, 25 or 36 guests. None needs 
 - You may call three trials of your own in each act. A repeat costs nothing, and Clear doesn't bring
   them back. Once an act is solved you can tingle anyone for fun. If it stops being solved, the stage
   goes back from such a trial to Trial 1.
-- Press `?` for the keys. Your work is kept in the browser, and each act has its own address.
+- Press `?` for the keys. While the keyboard is on a gap, its two guests show their names.
+- Your work is kept in the browser, and each act has its own address. If what's saved for an act is
+  damaged, that act starts afresh and the others are kept.
+- Tabs share their work. When another tab changes an act's marks, that act's Undo, Redo and hint go.
 
 The page is written in Stet, whose pages are experimental. It has been tried only in Chromium.
 
@@ -47,6 +65,7 @@ These are proved for every arrangement and trial, by `stet prove`. The files are
 | The notebook has at most three trials of your own, with no repeats, whatever was saved. A new one is accepted while you have a call left. | logbook.stet |
 | Until an act is solved, the trial that's picked for the stage is one from the notebook. | logbook.stet |
 | Marks and calls are read back from a saved attempt as they were put in it. No saved mark can join hands outside the crowd. | attempt.stet, logbook.stet |
+| Saving your marks touches only the gaps that you changed, even if the attempt has newer marks than you'd seen. Each change is kept, unless those leave no hand free for it. The save records a win when the marks are then the secret, and forgets no win or call. | attempt.stet, notes.stet |
 
 ### Where the proofs stop
 
@@ -65,12 +84,13 @@ These are only tested:
   trials and counts are pinned, both in native code and in the page's JavaScript.
 - That hints solve each act by reasoning about one trial at a time, without giving a handhold away,
   and that the later rooms have more routes to weigh.
-- That what's saved survives its trip through JSON and the browser, and that two tabs share their
-  marks and calls. Browsers have no lock on storage, so of two saves within a few milliseconds, one
-  may be lost.
+- That what's saved survives its trip through JSON and the browser, that a damaged act leaves the
+  others readable, and that two tabs share their marks and calls. Browsers have no lock on storage,
+  so of two saves within a few milliseconds, one may be lost, even if they're for different acts.
 - Everything on the page: what's drawn and said, the replay's timing and sparks, dragging, keys and
   undo. game.tests plays a lesson at random beside a plain model, and compares the marks, dials,
-  cards and counts of chains and rings after each step.
+  cards and counts of chains and rings after each step. pencil.tests does the same for Undo and Redo
+  while other tabs are busy.
 
 The sound, and how the animations look, have no tests.
 
@@ -90,5 +110,5 @@ The page uses Stet's look, dialog, toasts, shortcuts, icons and extra/undo. It l
 - widgets/tabs, for the trial cards. Tabs always have one selected, while the stage can show a trial
   that has no card, and the cards wrap into a grid with a button among them.
 - widgets/list_keys, for the gaps. It moves along one axis, and the gaps form a staggered grid.
-- widgets/tooltips, for the guests' names. Each guest's SVG `<title>` does that job, and doesn't
-  open a panel over the gaps.
+- widgets/tooltips, for the guests' names. Each guest's SVG `<title>` does that job for the mouse,
+  and labels on the stage do it for the keyboard. Neither opens a panel over the gaps.

@@ -10,6 +10,7 @@ import ./trial { Trial }
 data Progress { attempts: Map<Text, Attempt> = Map(), latest_act: Text = "" }
 Progress is Json
 
+// Reading the whole type first keeps it among the saved types that `stet check` watches over.
 fn read_progress(text: Str) -> Progress? { json.try_decode<Progress>(text) else salvage(text) }
 
 // Each act is read by itself, so that one which is damaged doesn't take the others with it.
