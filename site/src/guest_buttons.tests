@@ -26,6 +26,42 @@ test "nobody steps out if the player says so, or chooses the same guest twice" {
   expect caption(tab).starts_with("Ivor gets the tingle. 4 guests jumped.")
 }
 
+const parlor = "/?act=parlor-1"
+
+test "a double click or tap on the guest who gets the tingle doesn't spend a call" {
+  tab = open_blank_tab()
+  is_touch = each(false, true)
+  if is_touch { tab.add_touch_screen() }
+  tab.visit(parlor)
+  tab.click(call)
+  if is_touch {
+    for _ in 0..2 { tab.tap("Choose Ada") }
+  } else {
+    tab.double_click("Choose Ada")
+  }
+
+  expect caption(tab).starts_with("And who steps out?") and tab.count(css(".trial")) == 6
+  expect tab.texts(css(".badge-of-trial")) == ["Ada"] and tab.is_visible("3 left")
+  tab.click("Choose Basil")
+  expect tab.texts(css(".eyebrow")) == ["Extra 1"] and tab.is_visible("2 left")
+  expect caption(tab).starts_with("Ada gets the tingle while Basil steps out.")
+  expect dials(tab).0 == "1 0 0 0"
+}
+
+test "nor does choosing them again by the keyboard, which leaves it to the Nobody button" {
+  tab = open_tab(parlor)
+  tab.click(call)
+  key = each("enter", "space")
+  for _ in 0..3 { tab.press(key) }
+  expect tab.is_focused("Choose Ada") and tab.texts(css(".badge-of-trial")) == ["Ada"]
+  tab.press("escape")
+  tab.reload()
+  expect tab.count(css(".trial")) == 6 and tab.is_visible("3 left")
+  click_each(tab, [call, "Choose Ada", "Nobody"])
+  expect tab.texts(css(".eyebrow")) == ["Extra 1"] and tab.is_visible("2 left")
+  expect dials(tab).0 == "3 0 0 0"
+}
+
 test "a call that's abandoned, or that repeats a trial, costs nothing" {
   tab = open_tab(lesson)
   click_each(tab, [call, "Choose Mabel"])
