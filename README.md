@@ -12,8 +12,6 @@ The spec is silent on these. Each says what the page does today, and what it cou
 
 - **Should Clear ask first?** Undo takes it back, but only until you reload, open another act, or
   mark the same act in another tab. After that the marks are gone. Clear could ask, or keep them.
-- **Should a double click spend a call?** Choosing the same guest twice means that nobody steps out,
-  so a double click uses up one of the three for good. It could take only the Nobody button.
 - **Does the last moment's work have to outlast a crash?** A browser that's killed can lose up to a
   minute of marks. Stet's `:unsent` storage would keep them, but what's saved would have to move.
 - **Will the page share its site with other pages?** It works in any folder, but saves under the
@@ -34,9 +32,11 @@ The spec is silent on these. Each says what the page does today, and what it cou
 - You've won when every trial agrees with your marks. Crosses are optional.
 - **Hint** draws the routes that the tingle could have taken in one trial, and circles what they
   share. A route leaves out a handhold that would only close a ring, since the tingle doesn't need it.
-- You may call three trials of your own in each act. A repeat costs nothing, and Clear doesn't bring
-  them back. Once an act is solved you can tingle anyone for fun. If it stops being solved, the stage
-  goes back from such a trial to Trial 1.
+- You may call three trials of your own in each act. A call is spent only when you've chosen who gets
+  the tingle, and then either a different guest or **Nobody**. Choosing the first guest again does
+  nothing. Cancel, Escape and a repeat of a trial cost nothing, and Clear brings no call back.
+- Once an act is solved you can tingle anyone for fun. If it stops being solved, the stage goes back
+  from such a trial to Trial 1.
 - Press `?` for the keys. While the keyboard is on a gap, its two guests show their names.
 - Your work is kept in the browser, and each act has its own address. If what's saved for an act is
   damaged, that act starts afresh and the others are kept.

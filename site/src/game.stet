@@ -94,7 +94,7 @@ pub helper game(act: Act) {
     match @call {
       some(:choosing_source) => @call = :choosing_absent(guest)
       some(:choosing_absent(source)) =>
-        finish_call(Trial { source, absent: if guest != source { guest } else { none } })
+        if guest != source { finish_call(Trial { source, absent: guest }) }
       none => if @is_solved { perform([Trial { source: guest }]) }
     }
   }

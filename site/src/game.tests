@@ -107,6 +107,7 @@ fn Model.step(edit self, tab: BrowserTab, step: Step) {
     }
     :call(source, absent) => if @runs.size < set_runs.size + 3 {
       click_each(tab, ["Call your own trial", "Choose {names[source]}", "Choose {names[absent]}"])
+      if absent == source { tab.click("Nobody") }
       @staged = Run { source, absent }
       if not @runs.has(@staged) { @runs.push(@staged) }
     }

@@ -7,11 +7,13 @@ const call = "Call your own trial"
 
 // In lesson 2, Clara-Basil-Hattie-Gus-Ada is one chain and Mabel-Ned-Opal-Ivor is another.
 const lesson = "/?act=lessons-2"
+const parlor = "/?act=parlor-1"
 
 test "the player's own trial is run on the secret, and stays in the notebook" {
   tab = open_tab(lesson)
   click_each(tab, [call, "Choose Ada"])
-  expect caption(tab) == "And who steps out? Choose a guest." and dials(tab) == ("", "")
+  expect caption(tab) == "And who steps out? Choose another guest, or Nobody."
+    and dials(tab) == ("", "")
   tab.click("Choose Basil")
   expect caption(tab).starts_with("Ada gets the tingle while Basil steps out. 3 guests jumped.")
   expect dials(tab).0 == "1 2 0" and tab.is_visible("2 left")
@@ -20,13 +22,11 @@ test "the player's own trial is run on the secret, and stays in the notebook" {
   expect dials(tab).0 == "1 2 0" and tab.texts(css("[aria-pressed=true] b")) == ["Extra 1"]
 }
 
-test "nobody steps out if the player says so, or chooses the same guest twice" {
+test "nobody steps out if the player says so" {
   tab = open_tab(lesson)
-  click_each(tab, [call, "Choose Ivor", each("Nobody", "Choose Ivor")])
+  click_each(tab, [call, "Choose Ivor", "Nobody"])
   expect caption(tab).starts_with("Ivor gets the tingle. 4 guests jumped.")
 }
-
-const parlor = "/?act=parlor-1"
 
 test "a double click or tap on the guest who gets the tingle doesn't spend a call" {
   tab = open_blank_tab()
@@ -60,6 +60,17 @@ test "nor does choosing them again by the keyboard, which leaves it to the Nobod
   click_each(tab, [call, "Choose Ada", "Nobody"])
   expect tab.texts(css(".eyebrow")) == ["Extra 1"] and tab.is_visible("2 left")
   expect dials(tab).0 == "3 0 0 0"
+}
+
+// If the stage moved, the second half of a double click could land on another guest.
+test "the second question fits above the stage, which stays put" {
+  tab = open_tab(lesson)
+  tab.resize(each(320, 390, 860, 1200), 900)
+  tab.click(call)
+  before = tab.bounding_box(css(".stage"))
+  tab.click("Choose Ada")
+  expect tab.bounding_box(css(".stage")) == before
+  expect not tab.bounding_box(css(".caption")).overlaps(before)
 }
 
 test "a call that's abandoned, or that repeats a trial, costs nothing" {
@@ -101,7 +112,7 @@ test "saved trials go through the same rules as a call" {
 
   // Guest 35 is June, who isn't in the parlor.
   tab.store(:local, "progress", saved_calls("parlor-1", [0, 1, 1, 35, 2, 6]))
-  tab.visit("/?act=parlor-1")
+  tab.visit(parlor)
   expect tab.texts(css(".trial b"))[6..] == ["Extra 1", "Extra 2", "Extra 3"]
   expect extras(tab) == ["Ada", "Basil", "Clara"] and not tab.is_visible(call)
   tab.press("p")

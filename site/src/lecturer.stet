@@ -34,13 +34,13 @@ view Caption(play: game) {
 }
 
 view Prompt(call: Call) {
-  <p class="setup">
-    match call {
-      :choosing_source => "Who gets the tingle?"
-      :choosing_absent(_) => "And who steps out?"
-    }
-  </p>
-  <p class="outcome">"Choose a guest."</p>
+  (question, answers) = match call {
+    :choosing_source => ("Who gets the tingle?", "Choose a guest.")
+    :choosing_absent(_) => ("And who steps out?", "Choose another guest, or Nobody.")
+  }
+
+  <p class="setup">{question}</p>
+  <p class="outcome">{answers}</p>
 }
 
 // A Wimshurst machine, with its disk, its two jars and its spark gap.
