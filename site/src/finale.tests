@@ -1,4 +1,4 @@
-import test_tabs { css, open_tab, wait }
+import test_tabs { BrowserTab, css, open_tab, wait }
 import ./helpers { choose_trial, click_each, jumpers, pair_at, solve_first_lesson, standings }
 
 with test_tabs
@@ -46,6 +46,48 @@ test "every trial is replayed in turn, until the player chooses one" {
   choose_trial(tab, 1)
   wait(10s)
   expect jumpers(tab) == ["Ada", "Basil", "Clara"]
+}
+
+// Presses "Replay every trial", and lists each trial that's played, with who jumps on each beat.
+fn watch_replay(tab: BrowserTab) -> List<(Text, List<Text>)> {
+  tab.click("Replay every trial")
+  var played = List<(Text, List<Text>)>(), seen = List<Text>(), idle = 0
+
+  // This looks more often than the beats come, and stops once the machine has rested for 3 seconds.
+  while idle < 10 {
+    wait(300ms)
+    if tab.count(css(".machine.turning")) == 0 {
+      idle += 1
+      continue
+    }
+
+    if idle > 0 or played.is_empty() {
+      played.push((tab.texts(css(".eyebrow"))[0], []))
+      (seen, idle) = ([], 0)
+    }
+
+    newcomers = jumpers(tab).filter(name => not seen.has(name))
+    if not newcomers.is_empty() { played[played.size - 1].1.push(newcomers.join(" and ")) }
+    seen.extend(newcomers)
+  }
+
+  played
+}
+
+test "the player's own trials are replayed too, but not one that was just for fun" {
+  tab = open_tab("/")
+  click_each(tab, ["Mute", "Call your own trial", "Choose Ada", "Choose Basil"])
+  click_each(tab, ["Call your own trial", "Choose Ned", "Nobody"])
+  solve_first_lesson(tab)
+  tab.click("Choose Ivor")
+  expect watch_replay(tab) == [
+    ("Trial 1", ["Ada", "Basil", "Clara"]),
+    ("Trial 2", ["Gus", "Mabel", "Ned"]),
+    ("Trial 3", ["Opal", "Ivor", "Hattie"]),
+    ("Extra 1", ["Ada"]),
+    ("Extra 2", ["Ned", "Mabel", "Gus"]),
+  ]
+  expect tab.texts(css(".eyebrow")) == ["Extra 2"] and jumpers(tab) == ["Gus", "Mabel", "Ned"]
 }
 
 test "a trial's rival is shown with the counts that it would have given" {
