@@ -90,6 +90,22 @@ test "the player's own trials are replayed too, but not one that was just for fu
   expect tab.texts(css(".eyebrow")) == ["Extra 2"] and jumpers(tab) == ["Gus", "Mabel", "Ned"]
 }
 
+test "whatever cards the notebook has are replayed once each, in order, from wherever the stage was" {
+  set_time_limit(120s)
+  act = Act { room: :lessons, number: each(1..=3) }
+  tab = open_tab("/?act={act.id()}")
+  tab.click("Mute")
+  for name in ["Hattie", "Basil", "Ivor"][..each(0..=3)] {
+    click_each(tab, ["Call your own trial", "Choose {name}", "Nobody"])
+  }
+
+  for gap in act.puzzle().secret.gaps() { tab.click(pair_at(gap)) }
+  if each(true, false) { tab.click("Choose Clara") } else { tab.press("p") }
+  cards = tab.texts(css(".trial b"))
+  expect watch_replay(tab).map(((title, _)) => title) == cards
+  expect tab.texts(css(".trial[aria-pressed=true] b")) == cards[cards.size - 1..]
+}
+
 test "a trial's rival is shown with the counts that it would have given" {
   tab = open_tab("/")
   solve_first_lesson(tab)
