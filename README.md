@@ -17,7 +17,6 @@ The spec is silent on these. Each says what the page does today, and what it cou
 - **Will the page share its site with other pages?** It works in any folder, but saves under the
   keys "progress" and "sound", which a whole site shares. Another page that uses those would
   overwrite them. They could have a prefix, and again what's saved would have to move.
-- **Should "Replay every trial" include your own?** It plays only the puzzle's.
 
 ## Playing
 
@@ -37,6 +36,8 @@ The spec is silent on these. Each says what the page does today, and what it cou
   nothing. Cancel, Escape and a repeat of a trial cost nothing, and Clear brings no call back.
 - Once an act is solved you can tingle anyone for fun. If it stops being solved, the stage goes back
   from such a trial to Trial 1.
+- **Replay every trial**, on a solved act, plays each card in the notebook once, in order, and leaves
+  the last on the stage. That includes your own trials, but not one that was just for fun.
 - Press `?` for the keys. While the keyboard is on a gap, its two guests show their names.
 - Your work is kept in the browser, and each act has its own address. If what's saved for an act is
   damaged, that act starts afresh and the others are kept.

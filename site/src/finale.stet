@@ -20,7 +20,7 @@ pub view Finale(play: game, act: Act) {
           <Icon name={icons.arrow_right}/>
         </a>
       }
-      <button on.click={play.perform(play.puzzle.clues.map(clue => clue.trial))}>
+      <button on.click={play.perform(play.clues.map(clue => clue.trial))}>
         "Replay every trial"
       </button>
     </div>
