@@ -10,8 +10,6 @@ There are three lessons, and sixty puzzles with 16, 25 or 36 guests. None needs 
 
 The spec is silent on these. Each says what the page does today, and what it could do instead.
 
-- **Should Clear ask first?** Undo takes it back, but only until you reload, open another act, or
-  mark the same act in another tab. After that the marks are gone. Clear could ask, or keep them.
 - **Does the last moment's work have to outlast a crash?** A browser that's killed can lose up to a
   minute of marks. Stet's `:unsent` storage would keep them, but what's saved would have to move.
 - **Will the page share its site with other pages?** It works in any folder, but saves under the
@@ -31,6 +29,8 @@ The spec is silent on these. Each says what the page does today, and what it cou
 - You've won when every trial agrees with your marks. Crosses are optional.
 - **Hint** draws the routes that the tingle could have taken in one trial, and circles what they
   share. A route leaves out a handhold that would only close a ring, since the tingle doesn't need it.
+- **Clear** asks first, and says how many handholds and crosses would go in all. "Keep my marks" has
+  the keyboard, and it and Escape change nothing. "Rub them out" is one step to undo.
 - You may call three trials of your own in each act. A call is spent only when you've chosen who gets
   the tingle, and then either a different guest or **Nobody**. Choosing the first guest again does
   nothing. Cancel, Escape and a repeat of a trial cost nothing, and Clear brings no call back.

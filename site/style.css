@@ -67,6 +67,13 @@ dialog { border: 3px double var(--dull-brass); color: var(--paper); background: 
 dialog > header { display: flex; align-items: center; justify-content: space-between }
 dialog h2 { margin: 0; font-size: 1.6rem; font-variant: small-caps; color: var(--brass) }
 
+/* The question that Clear asks. */
+dialog.confirm p { margin: 8px 0 0; line-height: 1.35; color: #d8c7a6 }
+.confirm-buttons { gap: 12px }
+.confirm-buttons button { border-color: var(--dull-brass); color: var(--paper); background: #0005 }
+.confirm-buttons .danger { background: #b93226 }
+.confirm-buttons button:hover { border-color: var(--paper) }
+
 /* A clear button over the stage. Its place and size are in the stage's units, which the stage's
    --width and --height turn into percentages. */
 .hotspot {

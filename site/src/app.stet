@@ -2,10 +2,12 @@
 import icons { Icon }
 import router
 import site
+import widgets/dialog
 import widgets/shortcuts
 import widgets/toasts
 import ./game { game }
 import ./help { Command, Help }
+import ./pencil
 import ./playbill { Playbill }
 import ./programme { Act }
 import ./progress
@@ -14,6 +16,9 @@ import ./sound
 
 // The site works in any folder.
 const config = site.Config { base: "./" }
+
+// Clear rubs out nothing until the player has said so, whichever control or key it's put on.
+claim before pencil.pencil.clear() { dialog.confirm returned true }
 
 type Dialog = programme | help
 
@@ -59,6 +64,7 @@ view Theater(act: Act) {
     <Show play={@play} act={act}/>
     if @dialog == :programme { <Playbill current={act} on.close={@dialog = none}/> }
     if @dialog == :help { <Help on.close={@dialog = none}/> }
+    <dialog.ConfirmDialog/>
     <toasts.ToastList/>
   </div>
 }

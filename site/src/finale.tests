@@ -29,7 +29,7 @@ test "a ring has to be closed, and a chain has to be left open" {
 test "a solved act can be cleared and played again" {
   tab = open_tab("/")
   solve_first_lesson(tab)
-  tab.click("Clear")
+  click_each(tab, ["Clear", "Rub them out"])
   expect not tab.is_visible("Bravo!") and tab.is_visible("Ada and Basil")
 }
 

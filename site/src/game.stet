@@ -1,4 +1,5 @@
 // The state of one act as it's being played.
+import widgets/dialog
 import ./clue { Clue }
 import ./grid { Guest }
 import ./groups
@@ -93,8 +94,9 @@ pub helper game(act: Act) {
   pub fn choose(guest: Guest) {
     match @call {
       some(:choosing_source) => @call = :choosing_absent(guest)
-      some(:choosing_absent(source)) =>
-        if guest != source { finish_call(Trial { source, absent: guest }) }
+      some(:choosing_absent(source)) => if guest != source {
+        finish_call(Trial { source, absent: guest })
+      }
       none => if @is_solved { perform([Trial { source: guest }]) }
     }
   }
@@ -119,6 +121,20 @@ pub helper game(act: Act) {
   }
 
   pub fn dismiss_hint() { @hint = none }
+
+  pub action ask_to_clear() {
+    restart if running
+
+    is_sure = await dialog.confirm(
+      "Rub out {@marking.mark_count.with_noun("mark", "marks")}?",
+      detail: "Every handhold and cross in this act will go. The trials stay in your notebook.",
+      accept: "Rub them out",
+      decline: "Keep my marks",
+      is_destructive: true,
+    )
+
+    if is_sure { @marking.clear() }
+  }
 
   fn keep(changed: Notes) {
     stage_trial(@trial)

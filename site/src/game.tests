@@ -89,6 +89,8 @@ fn Model.click(edit self, tab: BrowserTab, pair: Pair) {
 fn Model.clear(edit self, tab: BrowserTab) {
   if @held.is_empty() and @crossed.is_empty() { return }
   tab.click("Clear")
+  expect tab.is_visible("Rub out {(@held.size + @crossed.size).with_noun("mark", "marks")}?")
+  tab.click("Rub them out")
   (@held, @crossed) = ([], [])
   if not @runs.has(@staged) { @staged = @runs[0] }
 }

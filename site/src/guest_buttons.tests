@@ -91,7 +91,7 @@ test "there are three calls to an act, and Clear doesn't bring them back" {
   tab = open_tab(lesson)
   tab.set_storage_full(each(false, true))
   for name in ["Ada", "Basil", "Gus"] { click_each(tab, [call, "Choose {name}", "Nobody"]) }
-  click_each(tab, ["Ada and Basil", "Clear"])
+  click_each(tab, ["Ada and Basil", "Clear", "Rub them out"])
   expect tab.count(css(".trial")) == 7 and not tab.is_visible(call)
 }
 
@@ -164,9 +164,9 @@ test "a trial that's just for fun leaves the stage once the act is no longer sol
   tab.click("Choose Ivor")
   expect tab.texts(css(".eyebrow")) == ["Just for fun"] and dials(tab).0 == "0 2 1"
   match each(0..3) {
-    0 => tab.click("Clear")
+    0 => click_each(tab, ["Clear", "Rub them out"])
     1 => tab.click("Undo")
-    else => open_tab("/").click("Clear")
+    else => click_each(open_tab("/"), ["Clear", "Rub them out"])
   }
 
   for _ in 0..2 {
@@ -180,7 +180,7 @@ test "a trial that was just for fun doesn't come back when the act is solved aga
   tab = open_tab("/")
   tab.click("Mute")
   solve_first_lesson(tab)
-  click_each(tab, ["Choose Ivor", "Clear"])
+  click_each(tab, ["Choose Ivor", "Clear", "Rub them out"])
   solve_first_lesson(tab)
   expect tab.is_visible("Bravo!") and tab.texts(css(".eyebrow")) == ["Trial 1"]
 }

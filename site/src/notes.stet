@@ -38,6 +38,14 @@ pub fn Notes.mark_at(self, gap: Gap) -> Mark {
   if @holds.has(gap) { :held } else if @is_apart[gap] { :apart } else { :blank }
 }
 
+pub fn Notes.count_marks(self, crowd: Crowd) -> Int {
+  // Handholds and crosses count alike, but not the gaps that are outside the crowd.
+  claim result
+    == crowd.gaps().count(gap => @holds.has(gap)) + crowd.gaps().count(gap => @is_apart[gap])
+
+  crowd.gaps().count(gap => @mark_at(gap) != :blank)
+}
+
 // Returns false, and does nothing, if the mark would give someone a third handhold.
 pub fn Notes.set(edit self, gap: Gap, mark: Mark) -> ignorable Bool {
   claim result == (mark != :held or old (@holds.has(gap) or @holds.can_join(gap)))

@@ -11,7 +11,7 @@ import ./progress
 // `on.outside_change` runs when another tab has changed them.
 pub helper pencil(act: Act, crowd: Crowd, on.write: Notes, on.outside_change) {
   pub live notes = progress.attempt_at(act).notes(crowd)
-  pub live has_marks = @notes != Notes(crowd)
+  pub live mark_count = @notes.count_marks(crowd)
 
   var history = undo.History<Notes>.new()
   pub live can_undo = @history.can_undo()

@@ -46,7 +46,7 @@ fn play_out(turns: [(Here, Elsewhere)]) {
         model.change_to(clicked(model.now, number))
       }
       :clear => if model.now != [0, 0] {
-        tab.click("Clear")
+        click_each(tab, ["Clear", "Rub them out"])
         model.change_to([0, 0])
       }
       :undo => if model.earlier.pop() is some(before) {

@@ -14,7 +14,8 @@ test "the programme shows what's begun and what's solved, even once it's cleared
   tab = open_tab("/")
   tab.click("Mute")
   solve_first_lesson(tab)
-  click_each(tab, ["Clear", "Programme", "Parlor No. 1", "Ada and Basil", "Programme"])
+  click_each(tab, ["Clear", "Rub them out"])
+  click_each(tab, ["Programme", "Parlor No. 1", "Ada and Basil", "Programme"])
   expect tab.texts(css(".score"))
     == ["1 of 3 solved", "0 of 20 solved", "0 of 20 solved", "0 of 20 solved"]
   expect tab.is_visible("Lesson 1, solved") and tab.is_visible("Parlor No. 1, begun")

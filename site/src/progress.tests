@@ -18,7 +18,7 @@ test "marks outlast a reload, each act has its own, and the page opens at the la
 test "Undo and Redo step through the marks, and through Clear" {
   tab = open_tab("/")
   expect tab.is_disabled("Undo") and tab.is_disabled("Redo") and tab.is_disabled("Clear")
-  click_each(tab, ["Ada and Basil", "Ned and Opal", "Clear"])
+  click_each(tab, ["Ada and Basil", "Ned and Opal", "Clear", "Rub them out"])
   expect tally(tab)[0] == "0 open chains"
   tab.click("Undo")
   expect tally(tab)[0] == "2 open chains"
@@ -91,7 +91,7 @@ test "a mark from a tab that's behind can win the act, but can't take a third ha
 
 test "work on another act in another tab doesn't take away Undo or a hint" {
   (tab, other) = (open_tab("/?act=lessons-2"), open_tab("/?act=lessons-1"))
-  click_each(tab, ["Mabel and Ned", "Clear", "Hint"])
+  click_each(tab, ["Mabel and Ned", "Clear", "Rub them out", "Hint"])
   wait(100ms)
   other.click("Ada and Basil")
   wait(100ms)

@@ -56,7 +56,7 @@ view Tools(play: game) {
     <button class="ghost" disabled={not play.marking.can_redo} on.click={play.marking.redo()}>
       <Icon name={icons.redo_2}/><span>"Redo"</span>
     </button>
-    <button class="ghost" disabled={not play.marking.has_marks} on.click={play.marking.clear()}>
+    <button class="ghost" disabled={play.marking.mark_count == 0} on.click={play.ask_to_clear()}>
       <Icon name={icons.eraser}/><span>"Clear"</span>
     </button>
   </div>
