@@ -31,6 +31,7 @@ The spec is silent on these. Each says what the page does today, and what it cou
   share. A route leaves out a handhold that would only close a ring, since the tingle doesn't need it.
 - **Clear** asks first, and says how many handholds and crosses would go in all. "Keep my marks" has
   the keyboard, and it and Escape change nothing. "Rub them out" is one step to undo.
+  While the question is open, no key, click or drag changes a mark. A double click on Clear only asks.
 - You may call three trials of your own in each act. A call is spent only when you've chosen who gets
   the tingle, and then either a different guest or **Nobody**. Choosing the first guest again does
   nothing. Cancel, Escape and a repeat of a trial cost nothing, and Clear brings no call back.

@@ -20,6 +20,10 @@ pub helper dragging(play: game) {
   pub fn move(event: PointerEvent) {
     var moved = copy @stroke else return
     if moved.pointer != event.id { return }
+
+    // A dialog keeps new presses from the stage, but not a drag that's already under way.
+    if play.is_asking_to_clear { return release(event) }
+
     guest = guest_under(event) else return
     for gap in grid.gaps_from(moved.at, guest) {
       if play.is_solved { break }

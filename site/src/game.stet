@@ -122,6 +122,8 @@ pub helper game(act: Act) {
 
   pub fn dismiss_hint() { @hint = none }
 
+  pub live is_asking_to_clear = ask_to_clear.running
+
   pub action ask_to_clear() {
     restart if running
 

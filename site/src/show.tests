@@ -1,5 +1,5 @@
 // The question that Clear asks.
-import test_tabs { BrowserTab, css, open_tab }
+import test_tabs { BrowserTab, css, open_blank_tab, open_tab, wait }
 import ./helpers { click_each, mark_of, solve_first_lesson }
 
 with test_tabs
@@ -68,4 +68,104 @@ test "the question fits a phone" {
   box = tab.bounding_box(css("dialog"))
   expect box.x >= 0.0 and box.x + box.width <= F64(width)
   expect not tab.overflows_horizontally(css("dialog"))
+}
+
+test "a double click on Clear only asks" {
+  tab = open_tab("/?act=hall-1")
+  tab.resize(each(390, 1280), 800)
+  tab.click("Ada and Basil")
+  tab.double_click("Clear")
+  expect marks(tab) == (1, 0) and question(tab) == "Rub out 1 mark?"
+}
+
+test "it only asks even in a window where an answer opens right under the pointer" {
+  set_time_limit(120s)
+  tab = open_blank_tab()
+  is_touch = each(false, true)
+  if is_touch { tab.add_touch_screen() }
+  tab.resize(390, 800)
+  tab.visit("/?act=hall-1")
+  click_each(tab, ["Ada and Basil", "Clear"])
+
+  // The question is centered, so it moves down half as far as the window grows.
+  offset = tab.bounding_box(css(".tools")).y - tab.bounding_box("Rub them out").y
+  tab.click("Keep my marks")
+  tab.resize(390, 800 + 2 * offset.to_int_clamped(0, 800))
+  clear = tab.bounding_box("Clear")
+  if is_touch {
+    tab.tap("Clear")
+    wait(100ms)
+    answer = tab.bounding_box("Rub them out")
+    tab.finger_down("Rub them out", clear.x + clear.width / 2.0 - answer.x, answer.height / 2.0)
+    tab.finger_up()
+  } else {
+    tab.double_click("Clear")
+  }
+
+  wait(1s)
+  expect marks(tab) == (1, 0) and tab.bounding_box("Rub them out").overlaps(clear)
+  tab.click("Rub them out")
+  expect marks(tab) == (0, 0)
+}
+
+test "no key changes a mark behind the question, wherever the keyboard has got to" {
+  tab = open_tab(parlor)
+  tab.resize(1280, 800)
+  click_each(tab, ["Ada and Basil", "Basil and Clara", "Undo", "Clear"])
+
+  // A click on the question's words or outside it takes the focus off its buttons, and so may Tab.
+  match each(0..5) {
+    0 => tab.click(css("dialog h2"))
+    1 => {
+      tab.point_at(css("dialog"), -200.0, -100.0)
+      tab.pointer_down()
+      tab.pointer_up()
+    }
+    2 => tab.press("tab")
+    3 => for _ in 0..2 { tab.press("tab") }
+    else => tab.press("shift+tab")
+  }
+
+  for key in ["ctrl+z", "ctrl+shift+z", "x", "h"] {
+    tab.press(key)
+    expect marks(tab) == (1, 0)
+      and question(tab) == "Rub out 1 mark?"
+      and tab.count(css(".hint")) == 0
+  }
+}
+
+test "a drag that was under way marks nothing behind the question" {
+  tab = open_tab(parlor)
+  tab.click("Ada and Basil")
+  hattie = tab.bounding_box(css(".guest[data-name=Hattie]"))
+  is_touch = each(false, true)
+  if is_touch {
+    tab.finger_down(css(".scene"), 70.0, 208.0)
+  } else {
+    tab.point_at(css(".scene"), 70.0, 208.0)
+    tab.pointer_down()
+  }
+
+  tab.press_in("Clear", "enter")
+  box = tab.bounding_box(css("dialog"))
+  (x, y) = (hattie.x + hattie.width / 2.0 - box.x, hattie.y + hattie.height / 2.0 - box.y)
+  if is_touch {
+    tab.finger_move(css("dialog"), x, y)
+    tab.finger_up()
+  } else {
+    tab.point_at(css("dialog"), x, y)
+    tab.pointer_up()
+  }
+
+  expect marks(tab) == (1, 0) and question(tab) == "Rub out 1 mark?"
+}
+
+test "a double click on an answer doesn't mark the gap behind it" {
+  tab = open_tab("/?act=hall-1")
+  tab.resize(390, 800)
+  click_each(tab, ["Ada and Basil", "Clear"])
+  (answer, left) = each(("Keep my marks", 1), ("Rub them out", 0))
+  tab.point_at(answer, 10.0, 25.0)
+  tab.double_click(answer)
+  expect marks(tab) == (left, 0)
 }
