@@ -43,6 +43,7 @@ The spec is silent on these. Each says what the page does today, and what it cou
 - Your work is kept in the browser, and each act has its own address. If what's saved for an act is
   damaged, that act starts afresh and the others are kept.
 - Tabs share their work. When another tab changes an act's marks, that act's Undo, Redo and hint go.
+  If Clear's question is open, it's asked again with the new count, or goes if no marks are left.
 
 The page is written in Stet, whose pages are experimental. It has been tried only in Chromium.
 

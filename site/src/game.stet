@@ -20,7 +20,7 @@ pub type Call = choosing_source | choosing_absent(source: Guest)
 pub helper game(act: Act) {
   pub live puzzle = act.puzzle()
   pub live crowd = @puzzle.crowd
-  pub live marking = pencil(act, @crowd, on.write: keep(value), on.outside_change: dismiss_hint())
+  pub live marking = pencil(act, @crowd, on.write: keep(value), on.outside_change: catch_up())
   pub live notes = @marking.notes
   pub live is_solved = @puzzle.is_solved_by(@notes.holds)
   pub live groups = groups.groups_in(@notes.holds, @crowd)
@@ -127,6 +127,7 @@ pub helper game(act: Act) {
   pub action ask_to_clear() {
     restart if running
 
+    if @marking.mark_count == 0 { return }
     is_sure = await dialog.confirm(
       "Rub out {@marking.mark_count.with_noun("mark", "marks")}?",
       detail: "Every handhold and cross in this act will go. The trials stay in your notebook.",
@@ -136,6 +137,12 @@ pub helper game(act: Act) {
     )
 
     if is_sure { @marking.clear() }
+  }
+
+  // Another tab has changed the marks that the hint, or Clear's question, was about.
+  fn catch_up() {
+    dismiss_hint()
+    if @is_asking_to_clear { ask_to_clear() }
   }
 
   fn keep(changed: Notes) {

@@ -169,3 +169,42 @@ test "a double click on an answer doesn't mark the gap behind it" {
   tab.double_click(answer)
   expect marks(tab) == (left, 0)
 }
+
+test "the question follows another tab's marks, and goes when there are none" {
+  (tab, other) = (open_tab(parlor), open_tab(parlor))
+  click_each(tab, ["Ada and Basil", "Clear"])
+  tab.focus("Rub them out")
+  wait(100ms)
+  other.click("Ned and Opal")
+  wait(100ms)
+  expect question(tab) == "Rub out 2 marks?" and tab.is_focused("Keep my marks")
+  if each(true, false) {
+    tab.click("Rub them out")
+  } else {
+    click_each(other, ["Clear", "Rub them out"])
+  }
+
+  wait(100ms)
+  expect marks(tab) == (0, 0) and marks(other) == (0, 0) and question(tab) == ""
+  other.click("Ned and Opal")
+  wait(100ms)
+  expect marks(tab) == (1, 0) and question(tab) == ""
+}
+
+test "a tab that's behind rubs out only the marks that it counted" {
+  tab = open_tab(parlor)
+  click_each(tab, ["Ada and Basil", "Clear"])
+  tab.store(:local, "progress", `{"attempts":{"parlor-1":{"held":[0,10]}}}`, is_heard: false)
+  expect question(tab) == "Rub out 1 mark?"
+  tab.click("Rub them out")
+  expect marks(tab) == (1, 0) and mark_of(tab, "Mabel and Ned") == "holding hands"
+}
+
+test "the question doesn't follow the player to another act" {
+  tab = open_tab(parlor)
+  click_each(tab, ["Ned and Opal", "Programme", "Parlor No. 2", "Ada and Basil", "Clear"])
+  tab.back()
+  expect question(tab) == "" and marks(tab) == (1, 0)
+  tab.forward()
+  expect question(tab) == "" and marks(tab) == (1, 0)
+}
