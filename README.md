@@ -6,16 +6,6 @@ that you learn is how many jumped in each row. Work out who was holding hands.
 
 There are three lessons, and sixty puzzles with 16, 25 or 36 guests. None needs a guess.
 
-## Questions for the owner
-
-The spec is silent on these. Each says what the page does today, and what it could do instead.
-
-- **Does the last moment's work have to outlast a crash?** A browser that's killed can lose up to a
-  minute of marks. Stet's `:unsent` storage would keep them, but what's saved would have to move.
-- **Will the page share its site with other pages?** It works in any folder, but saves under the
-  keys "progress" and "sound", which a whole site shares. Another page that uses those would
-  overwrite them. They could have a prefix, and again what's saved would have to move.
-
 ## Playing
 
     stet run --watch    # serves the page at http://127.0.0.1:8080
@@ -29,9 +19,9 @@ The spec is silent on these. Each says what the page does today, and what it cou
 - You've won when every trial agrees with your marks. Crosses are optional.
 - **Hint** draws the routes that the tingle could have taken in one trial, and circles what they
   share. A route leaves out a handhold that would only close a ring, since the tingle doesn't need it.
-- **Clear** asks first, and says how many handholds and crosses would go in all. "Keep my marks" has
-  the keyboard, and it and Escape change nothing. "Rub them out" is one step to undo.
-  While the question is open, no key, click or drag changes a mark. A double click on Clear only asks.
+- **Clear** asks first, and says how many marks would go, counting handholds and crosses together.
+  The keyboard starts on "Keep my marks", and Escape means the same. "Rub them out" is one step to
+  undo. While the question is open, no key, click or drag changes a mark. A double click only asks.
 - You may call three trials of your own in each act. A call is spent only when you've chosen who gets
   the tingle, and then either a different guest or **Nobody**. Choosing the first guest again does
   nothing. Cancel, Escape and a repeat of a trial cost nothing, and Clear brings no call back.
@@ -44,6 +34,13 @@ The spec is silent on these. Each says what the page does today, and what it cou
   damaged, that act starts afresh and the others are kept.
 - Tabs share their work. When another tab changes an act's marks, that act's Undo, Redo and hint go.
   If Clear's question is open, it's asked again with the new count, or goes if no marks are left.
+
+## Limits
+
+- A browser that's killed may lose its last marks.
+- Of two saves from two tabs within a few milliseconds, one may be lost, even if they're for
+  different acts.
+- The page expects to have its site's storage keys "progress" and "sound" to itself.
 
 The page is written in Stet, whose pages are experimental. It has been tried only in Chromium.
 
@@ -69,6 +66,8 @@ These are proved for every arrangement and trial, by `stet prove`. The files are
 | Until an act is solved, the trial that's picked for the stage is one from the notebook. | logbook.stet |
 | Marks and calls are read back from a saved attempt as they were put in it. No saved mark can join hands outside the crowd. | attempt.stet, logbook.stet |
 | Saving your marks touches only the gaps that you changed, even if the attempt has newer marks than you'd seen. Each change is kept, unless those leave no hand free for it. The save records a win when the marks are then the secret, and forgets no win or call. | attempt.stet, notes.stet |
+| The count of your marks is the handholds plus the crosses inside the crowd. | notes.stet |
+| Nothing on the page runs the step that clears your marks until you've said yes to a question. | app.stet |
 
 ### Where the proofs stop
 
@@ -78,8 +77,9 @@ puzzle which passes that check keeps the rules above.
 
 A claim is about the calls that return. Only a trial's ripple is also proved to end without a panic.
 
-No claim covers a view or a handler. So it's proved what the rules give, and only tested that the
-page asks them the right questions and draws their answers.
+Only the claim about Clear covers the page's handlers, and it takes Stet's dialog and runtime on
+trust. No claim covers a view. So it's proved what the rules give, and only tested that the page asks
+them the right questions and draws their answers.
 
 These are only tested:
 
@@ -88,12 +88,16 @@ These are only tested:
 - That hints solve each act by reasoning about one trial at a time, without giving a handhold away,
   and that the later rooms have more routes to weigh.
 - That what's saved survives its trip through JSON and the browser, that a damaged act leaves the
-  others readable, and that two tabs share their marks and calls. Browsers have no lock on storage,
-  so of two saves within a few milliseconds, one may be lost, even if they're for different acts.
-- Everything on the page: what's drawn and said, the replay's timing and sparks, dragging, keys and
-  undo. game.tests plays a lesson at random beside a plain model, and compares the marks, dials,
-  cards and counts of chains and rings after each step. pencil.tests does the same for Undo and Redo
-  while other tabs are busy.
+  others readable, and that two tabs share their marks and calls.
+- That a call is spent only on a guest, and then a different guest or Nobody. lecturer.tests makes
+  calls by random presses, beside a plain model.
+- That Clear's question shows the right count, that nothing changes a mark while it's open, and that
+  a double click can't answer it. For that, Stet's runtime drops the rest of whatever the browser
+  counts as a double click, and a second tap within half a second.
+- Everything else on the page: what's drawn and said, the replay's order, timing and sparks,
+  dragging, keys and undo. game.tests plays a lesson at random beside a plain model, and compares the
+  marks, dials, cards and counts of chains and rings after each step. pencil.tests does the same for
+  Undo and Redo while other tabs are busy.
 
 The sound, and how the animations look, have no tests.
 
