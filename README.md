@@ -14,7 +14,7 @@ There are three lessons, and sixty puzzles with 16, 25 or 36 guests. None needs 
 - Choose a trial's card to put it on the stage. Each row's dial shows how many really jumped, and
   below it how many your marks would make jump.
 - Click a gap to join hands, and again to cross it out. You can also drag from guest to guest.
-  Open chains turn red, and closed rings gold.
+  Open chains turn red, and closed rings gold. The ribbon is cut where a guest has stepped out.
 - **Replay** sends the tingle along your marks, a guest at a time.
 - You've won when every trial agrees with your marks. Crosses are optional.
 - **Hint** draws the routes that the tingle could have taken in one trial, and circles what they
@@ -34,6 +34,33 @@ There are three lessons, and sixty puzzles with 16, 25 or 36 guests. None needs 
   damaged, that act starts afresh and the others are kept.
 - Tabs share their work. When another tab changes an act's marks, that act's Undo, Redo and hint go.
   If Clear's question is open, it's asked again with the new count, or goes if no marks are left.
+
+### Supposing
+
+Your marks are the ink. A supposition is a set of pencil marks on top of it, for trying out a route.
+
+- **Suppose** (S) opens an empty one under the first free letter from A to F, puts it on the stage and
+  closes any hint. It's disabled with six open, and on a solved act.
+- A letter's button puts that supposition on the stage. It says "clashes" when any card would.
+- While any is open, you mark in pencil, inked gaps can't be changed, and there are no hints. The
+  stage, the cards and the limit of two hands take the ink and the staged supposition together.
+- A drag carries on past inked gaps, and the first gap that isn't inked settles whether it joins or
+  parts. It ends if another supposition, or none, comes onto the stage.
+- Pencil never wins. When every card agrees with it, you're invited to ink it.
+- **Drop it** discards the staged supposition, and stages the first that's left. A double click drops
+  only one. **Ink it** inks the staged one, and **Ink what they share** inks the pencil marks that are
+  the same in all of two or more, clashing or not. Both discard them all, and are disabled when
+  they'd ink nothing.
+- Opening, marking, a whole drag, dropping and inking are each one step to undo, and switching is
+  none. Undo and Redo stage the supposition that they change, or that was staged when you inked or
+  cleared. Undoing Suppose goes back to the one that was staged before.
+- **Clear** discards the suppositions too, even if they're all empty, and counts each one's pencil
+  marks along with the ink.
+- You can call a trial while supposing. It's run on the real handholds, and the call stays spent.
+- Suppositions are saved and shared between tabs, and pencil marks make an act "begun" in the
+  Programme. Each tab starts on the first letter, and keeps its choice while that one is open.
+- A saved supposition is dropped, and the rest of its act kept, if it's damaged or doesn't fit the ink.
+  It doesn't fit if it marks an inked gap or needs a third hand, or if the ink has solved the act.
 
 ## Limits
 
