@@ -123,7 +123,7 @@ These are only tested:
   counts as a double click, and a second tap within half a second.
 - Everything else on the page: what's drawn and said, the replay's order, timing and sparks,
   dragging, keys and undo. game.tests plays a lesson at random beside a plain model, and compares the
-  marks, dials, cards and counts of chains and rings after each step. pencil.tests does the same for
+  marks, dials, cards and counts of chains and rings after each step. editor.tests does the same for
   Undo and Redo while other tabs are busy.
 
 The sound, and how the animations look, have no tests.
@@ -132,7 +132,7 @@ The sound, and how the animations look, have no tests.
 
 The rules are in the files above, with notes.stet, and have no vars or views. Their longer lemmas are
 in site/src/proofs. secrets.stet and compose.stet make a puzzle from an act's number, and
-programme.stet lists the acts. The state is in game.stet, pencil.stet, replay.stet, dragging.stet and
+programme.stet lists the acts. The state is in game.stet, editor.stet, replay.stet, dragging.stet and
 progress.stet. The views start from app.stet, and each has its styles beside it.
 
 Marks and calls are saved, but the puzzle is made afresh when its act opens. So a change to how

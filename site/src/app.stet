@@ -5,9 +5,9 @@ import site
 import widgets/dialog
 import widgets/shortcuts
 import widgets/toasts
+import ./editor
 import ./game { game }
 import ./help { Command, Help }
-import ./pencil
 import ./playbill { Playbill }
 import ./programme { Act }
 import ./progress
@@ -18,7 +18,7 @@ import ./sound
 const config = site.Config { base: "./" }
 
 // Clear rubs out nothing until the player has said so, whichever control or key it's put on.
-claim before pencil.pencil.clear() { dialog.confirm returned true }
+claim before editor.editor.clear() { dialog.confirm returned true }
 
 type Dialog = programme | help
 

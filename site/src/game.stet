@@ -1,11 +1,11 @@
 // The state of one act as it's being played.
 import widgets/dialog
 import ./clue { Clue }
+import ./editor { editor }
 import ./grid { Guest }
 import ./groups
 import ./hint { Hint, hint_for }
 import ./notes { Notes }
-import ./pencil { pencil }
 import ./programme { Act }
 import ./progress
 import ./replay { replay }
@@ -20,7 +20,7 @@ pub type Call = choosing_source | choosing_absent(source: Guest)
 pub helper game(act: Act) {
   pub live puzzle = act.puzzle()
   pub live crowd = @puzzle.crowd
-  pub live marking = pencil(act, @crowd, on.write: keep(value), on.outside_change: catch_up())
+  pub live marking = editor(act, @crowd, on.write: keep(value), on.outside_change: catch_up())
   pub live notes = @marking.notes
   pub live is_solved = @puzzle.is_solved_by(@notes.holds)
   pub live groups = groups.groups_in(@notes.holds, @crowd)

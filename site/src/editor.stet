@@ -9,7 +9,7 @@ import ./progress
 
 // The marks live in what's saved, so whoever hears `on.write` has to save them.
 // `on.outside_change` runs when another tab has changed them.
-pub helper pencil(act: Act, crowd: Crowd, on.write: Notes, on.outside_change) {
+pub helper editor(act: Act, crowd: Crowd, on.write: Notes, on.outside_change) {
   pub live notes = progress.attempt_at(act).notes(crowd)
   pub live mark_count = @notes.count_marks(crowd)
 
