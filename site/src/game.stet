@@ -50,6 +50,8 @@ pub helper game(act: Act) {
 
   pub live playback = replay(@ripple)
 
+  pub live shown_absent = if @call is none { @trial.absent } else { none }
+
   pub fn shows_jumping(guest: Guest) -> Bool { @call is none and @playback.shown.reaches(guest) }
 
   pub fn stage_trial(trial: Trial) {

@@ -2,10 +2,6 @@
 .solved .scene { touch-action: auto }
 .runner { fill: var(--runner) }
 
-.ribbon { stroke-width: 40; stroke-linecap: round; stroke-linejoin: round }
-.chain { fill: none; stroke: var(--chain) }
-.ring { fill: var(--closed-ring); fill-opacity: 0.28; stroke: var(--closed-ring) }
-
 .open-gap { fill: #ffffff12; stroke: var(--paper); stroke-width: 2; stroke-dasharray: 3.5 3.57; opacity: 0.65 }
 .cross { stroke: #a9c4c0; stroke-width: 3.5; stroke-linecap: round }
 

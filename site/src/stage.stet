@@ -6,11 +6,11 @@ import ./figure { Figure }
 import ./game { game }
 import ./gap_buttons { GapButtons }
 import ./grid { Gap, Guest }
-import ./groups { Group }
 import ./guest_buttons { GuestButtons }
 import ./hint_card { HintMarkers }
 import ./layout { margin, place_of, row_height, row_middle }
 import ./notes { Notes }
+import ./ribbon { Ribbon }
 import ./signs { AbsentSign, SourceSign }
 
 pub view Stage(play: game) {
@@ -70,9 +70,11 @@ view Scene(play: game, current_gap: Gap?) {
         fill="url(#glow)"
       />
     }
-    for group in play.groups key group.members[0] {
-      if group.shape != :alone { <Ribbon group={group}/> }
-    }
+    <g class="ribbons">
+      for group in play.groups key group.members[0] {
+        <Ribbon group={group} absent={play.shown_absent}/>
+      }
+    </g>
     if not play.is_solved {
       for gap in crowd.gaps() { <GapMark gap={gap} notes={play.notes}/> }
     }
@@ -106,7 +108,7 @@ view StagedGuest(play: game, guest: Guest) {
 
   <g
     class="guest"
-    class.absent={play.call is none and play.trial.absent == guest}
+    class.absent={play.shown_absent == guest}
     class.jumped={@has_jumped}
     data-name={cast.name_of(guest)}
     transform="translate({place.x} {place.y})"
@@ -148,16 +150,6 @@ view NamesBeside(gap: Gap) {
 
 view Name(guest: Guest) {
   <text class="name" y="37">{cast.name_of(guest)}</text>
-}
-
-view Ribbon(group: Group) {
-  points = group.members.map(guest => "{place_of(guest).x},{place_of(guest).y}").join(" ")
-
-  if group.shape == :ring {
-    <polygon class="ribbon ring" points={points}/>
-  } else {
-    <polyline class="ribbon chain" points={points}/>
-  }
 }
 
 // A gap beside someone whose hands are full shows nothing, since there's nothing left to decide.
