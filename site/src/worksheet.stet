@@ -1,0 +1,186 @@
+// All of the player's marks on one act: the ink, and the suppositions that are pencilled over it.
+import ./grid { Crowd, Gap, gap_count }
+import ./holds { Holds }
+import ./notes { Mark, Notes }
+
+pub const letter_count = 6
+
+// A supposition's letter, where 0 is A.
+pub type Letter = Int where 0 <= it < letter_count
+
+pub const letters: List<Letter> = [0, 1, 2, 3, 4, 5]
+
+// Each open supposition is kept together with the ink, as Notes. So nobody can have more than two
+// handholds in the two of them.
+pub type Worksheet { pub readonly ink: Notes, pub readonly supposed: [Notes?; letter_count] }
+  // No supposition changes an inked gap.
+  claim every letter: Letter {
+    if @supposed[letter] is some(notes) { notes.builds_on(@ink) }
+  }
+
+pub fn Worksheet.new(ink: Notes) -> Worksheet {
+  claim result.ink == ink and every letter: Letter { not result.is_open(letter) }
+
+  Worksheet { ink, supposed: [none; letter_count] }
+}
+
+pub fn Worksheet.is_open(self, letter: Letter) -> Bool { @supposed[letter] is not none }
+
+pub fn Worksheet.open_letters(self) -> List<Letter> {
+  claim every letter: Letter { result.has(letter) == @is_open(letter) }
+
+  letters.filter(letter => @is_open(letter))
+}
+
+// The supposition that's on the stage when the player has chosen this one.
+pub fn Worksheet.staged(self, chosen: Letter?) -> Letter? {
+  claim (result is none) == every letter: Letter { not @is_open(letter) }
+  claim if chosen is some(letter) and @is_open(letter) {
+    result == letter
+  } else if result is some(first) {
+    @is_open(first) and every letter: Letter { letter >= first or not @is_open(letter) }
+  }
+
+  if chosen is some(letter) and @is_open(letter) { return letter }
+  letters.first_where(letter => @is_open(letter))
+}
+
+// The ink together with this supposition.
+pub fn Worksheet.notes(self, letter: Letter?) -> Notes {
+  claim result.builds_on(@ink)
+
+  if letter is some(open) and @supposed[open] is some(notes) { notes } else { @ink }
+}
+
+pub fn Worksheet.pencil_at(self, letter: Letter, gap: Gap) -> Mark {
+  if @ink.mark_at(gap) == :blank { @notes(letter).mark_at(gap) } else { :blank }
+}
+
+pub fn Worksheet.count_pencil(self, letter: Letter, crowd: Crowd) -> Int {
+  crowd.gaps().count(gap => @pencil_at(letter, gap) != :blank)
+}
+
+pub fn Worksheet.count_marks(self, crowd: Crowd) -> Int {
+  // The ink counts once, and a pencil mark counts once for each supposition that has it.
+  claim result
+    == @ink.count_marks(crowd)
+      + letters.sum(letter => @notes(letter).count_marks(crowd) - @ink.count_marks(crowd))
+
+  @ink.count_marks(crowd) + letters.sum(letter => @count_pencil(letter, crowd))
+}
+
+// Whether the two have the same ink, and the same suppositions under every other letter.
+pub spec fn Worksheet.differs_only_in(self, letter: Letter, other: Worksheet) -> Bool {
+  @ink == other.ink
+    and every rest: Letter { rest == letter or @supposed[rest] == other.supposed[rest] }
+}
+
+// Opens an empty supposition under the first free letter.
+pub fn Worksheet.suppose(edit self) -> Letter? {
+  claim (result is none) == every letter: Letter { old @is_open(letter) }
+  claim if result is some(opened) {
+    not (old self).is_open(opened)
+      and (every letter: Letter { letter >= opened or @is_open(letter) })
+      and @supposed[opened] == @ink
+      and @differs_only_in(opened, old self)
+  } else {
+    identical(self, old self)
+  }
+
+  letter = try letters.first_where(letter => not @is_open(letter))
+  @supposed[letter] = @ink
+  letter
+}
+
+pub fn Worksheet.drop(edit self, letter: Letter) {
+  claim not @is_open(letter) and @differs_only_in(letter, old self)
+
+  @supposed[letter] = none
+}
+
+pub fn Worksheet.is_locked(self, gap: Gap) -> Bool {
+  claim result == (@ink.mark_at(gap) != :blank and any letter: Letter { @is_open(letter) })
+
+  @ink.mark_at(gap) != :blank and @staged(none) is not none
+}
+
+// Marks a gap in the staged supposition, or in ink if none is open. Returns false, and does
+// nothing, if the gap is locked or the mark would give someone a third handhold.
+pub fn Worksheet.set(edit self, chosen: Letter?, gap: Gap, mark: Mark) -> ignorable Bool {
+  spec staged = old @staged(chosen)
+  spec before = (old self).notes(staged)
+  claim result
+    == (not old @is_locked(gap)
+      and (mark != :held or before.holds.has(gap) or before.holds.can_join(gap)))
+  claim if result { @notes(staged).mark_at(gap) == mark } else { identical(self, old self) }
+  claim every other: Gap {
+    other == gap or @notes(staged).mark_at(other) == before.mark_at(other)
+  }
+
+  claim every letter: Letter { @is_open(letter) == old @is_open(letter) }
+  claim if staged is some(letter) { @differs_only_in(letter, old self) }
+
+  // Whichever letter is asked for, the ink can't change while any supposition is open.
+  claim @ink == old @ink or every letter: Letter { not @is_open(letter) }
+
+  letter = @staged(chosen) else return @ink.set(gap, mark)
+  var notes = @notes(letter)
+  if @is_locked(gap) or not notes.set(gap, mark) { return false }
+  @supposed[letter] = notes
+  true
+}
+
+// Turns one supposition's pencil into ink, and discards them all.
+pub fn Worksheet.inking(self, letter: Letter) -> Worksheet {
+  claim result.ink.builds_on(@ink) and every other: Letter { not result.is_open(other) }
+  claim every gap: Gap {
+    if @ink.mark_at(gap) == :blank { result.ink.mark_at(gap) == @pencil_at(letter, gap) }
+  }
+
+  Worksheet(@notes(letter))
+}
+
+// Whether two or more suppositions are open, and every one has this pencil mark.
+pub spec fn Worksheet.all_share(self, gap: Gap, mark: Mark) -> Bool {
+  mark != :blank
+    and (any a: Letter, b: Letter { a != b and @is_open(a) and @is_open(b) })
+    and every letter: Letter { not @is_open(letter) or @pencil_at(letter, gap) == mark }
+}
+
+// Inks just the pencil marks that every supposition has, and discards them all. This is none if
+// there's nothing to ink.
+pub fn Worksheet.inking_shared(self) -> Worksheet? {
+  claim (result is none) == not any gap: Gap, mark: Mark { @all_share(gap, mark) }
+  claim if result is some(inked) {
+    (every letter: Letter { not inked.is_open(letter) }) and every gap: Gap {
+      inked.ink.mark_at(gap)
+        == if @all_share(gap, :held) {
+          Mark.held
+        } else if @all_share(gap, :apart) {
+          Mark.apart
+        } else {
+          @ink.mark_at(gap)
+        }
+    }
+  }
+
+  // If any one of the suppositions is right, then nothing wrong is inked.
+  claim every letter: Letter, truth: Holds {
+    if result is some(inked) and @is_open(letter) and @notes(letter).allows(truth) {
+      inked.ink.allows(truth)
+    }
+  }
+
+  first = try @staged(none)
+  if not letters.any(letter => letter != first and @is_open(letter)) { return none }
+  var shared = @notes(first)
+  for gap in 0..gap_count {
+    if not @all_agree_with(first, gap) { shared.set(gap, :blank) }
+  }
+
+  if shared == @ink { none } else { Worksheet(shared) }
+}
+
+fn Worksheet.all_agree_with(self, first: Letter, gap: Gap) -> Bool {
+  letters.all(letter => not @is_open(letter) or @pencil_at(letter, gap) == @pencil_at(first, gap))
+}

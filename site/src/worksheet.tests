@@ -1,0 +1,51 @@
+// Gaps 0, 1 and 31 are all beside Basil, and gap 6 is between Hattie and Ivor.
+const crowd = Crowd { rows: 3, columns: 3 }
+
+fn sheet_of(ink: [(Gap, Mark)], suppositions: [List<(Gap, Mark)>]) -> Worksheet {
+  var sheet = Worksheet(Notes(crowd))
+  for (gap, mark) in ink { expect sheet.set(none, gap, mark) }
+  for pencil in suppositions {
+    letter = sheet.suppose()
+    for (gap, mark) in pencil { expect sheet.set(letter, gap, mark) }
+  }
+
+  sheet
+}
+
+test "a supposition takes the first free letter, and the others keep theirs" {
+  var sheet = sheet_of([], [[], [], [(0, :held)], [], [], []])
+  expect sheet.suppose() is none
+  sheet.drop(2)
+  sheet.drop(0)
+  expect sheet.open_letters() == [1, 3, 4, 5] and sheet.staged(2) == 1 and sheet.staged(4) == 4
+  expect sheet.suppose() == 0
+  expect sheet.suppose() == 2
+  expect sheet.count_marks(crowd) == 0
+}
+
+test "pencil can't change the ink, and shares its hands with the ink but not with other pencil" {
+  var sheet = sheet_of([(0, :held), (6, :apart)], [[(1, :held)], []])
+  expect not sheet.set(each(0, 1), each(0, 6), each(Mark.all))
+  expect not sheet.set(0, 31, :held)
+  expect sheet.set(1, 31, :held)
+  expect sheet.ink == sheet_of([(0, :held), (6, :apart)], []).ink
+}
+
+test "the ink is counted once, and each supposition's pencil in full" {
+  expect sheet_of([(0, :held)], [[(1, :held), (6, :apart)], [(1, :held)]]).count_marks(crowd) == 4
+}
+
+test "inking one supposition discards the rest" {
+  sheet = sheet_of([(0, :held)], [[(1, :held)], [(31, :held), (6, :apart)]])
+  expect sheet.inking(1) == sheet_of([(0, :held), (31, :held), (6, :apart)], [])
+}
+
+test "what they share is the handholds and crosses that are alike in every one" {
+  a: List<(Gap, Mark)> = [(1, :held), (6, :apart), (5, :held), (10, :held)]
+  b: List<(Gap, Mark)> = [(1, :held), (6, :apart), (5, :apart), (10, :held)]
+  c: List<(Gap, Mark)> = [(1, :held), (6, :apart), (5, :held)]
+  expect sheet_of([(0, :held)], [a, b, c]).inking_shared()
+    == sheet_of([(0, :held), (1, :held), (6, :apart)], [])
+  expect sheet_of([(0, :held)], [a]).inking_shared() is none
+  expect sheet_of([(0, :held)], [a, b, []]).inking_shared() is none
+}
