@@ -1,17 +1,24 @@
 // What's saved of someone's work on one act.
 import json { Json }
-import ./grid { Crowd, Gap }
+import ./grid { Crowd, Gap, gap_count }
 import ./holds { fewer_holds_leave_room }
 import ./logbook { Logbook }
 import ./notes { Mark, Notes, is_kept_or_refused }
 import ./puzzle { Puzzle }
 import ./trial { Trial }
+import ./worksheet { Letter, Pencil, Worksheet, letter_count }
+
+// One supposition's pencil marks.
+pub data Supposition { held: List<Gap>, apart: List<Gap> }
+pub Supposition is Json
 
 pub data Attempt {
   held: List<Gap> = [],
   apart: List<Gap> = [],
   own_trials: List<Trial> = [],
   was_solved: Bool = false,
+  // There's a place for each letter, from A to F.
+  suppositions: [Supposition?; letter_count] = [none; letter_count],
 }
 
 pub Attempt is Json
@@ -68,42 +75,99 @@ pub fn Attempt.notes(self, crowd: Crowd) -> Notes {
   notes
 }
 
+// This is none if a gap is listed as both a handhold and a cross.
+fn Supposition.pencil(self) -> Pencil? {
+  var pencil = [Mark.blank; gap_count]
+  for gap in 0..gap_count {
+    if @held.has(gap) and @apart.has(gap) { return none }
+    pencil[gap] = if @held.has(gap) { :held } else if @apart.has(gap) { :apart } else { :blank }
+  }
+
+  pencil
+}
+
+fn Supposition.of(pencil: Pencil) -> Supposition {
+  claim result.pencil() == pencil
+
+  var held = List<Gap>(), apart = List<Gap>()
+  for gap in 0..gap_count {
+    if pencil[gap] == :held { held.push(gap) }
+    if pencil[gap] == :apart { apart.push(gap) }
+  }
+
+  Supposition { held, apart }
+}
+
+// The ink, with each saved supposition that fits it.
+pub fn Attempt.worksheet(self, puzzle: Puzzle) -> Worksheet {
+  // No supposition, however damaged, costs any ink.
+  claim result.ink == @notes(puzzle.crowd)
+
+  // A solved act has none.
+  claim every letter: Letter {
+    result.ink.holds != puzzle.secret or not result.is_open(letter)
+  }
+
+  var sheet = Worksheet(@notes(puzzle.crowd))
+  if puzzle.is_solved_by(sheet.ink.holds) { return sheet }
+  for letter in 0..letter_count {
+    if @suppositions[letter] is some(saved) and saved.pencil() is some(pencil) {
+      sheet.restore(letter, pencil)
+    }
+  }
+
+  sheet
+}
+
 // The player turned the marks that they had seen into the changed ones. What's saved may be newer
 // than what they had seen.
-pub fn Attempt.mark(edit self, seen: Notes, changed: Notes, puzzle: Puzzle) {
+pub fn Attempt.mark(edit self, seen: Worksheet, changed: Worksheet, puzzle: Puzzle) {
   spec before = (old self).notes(puzzle.crowd)
 
-  // No mark is touched but those that the player changed.
+  // No ink is touched but what the player changed.
   claim every gap: Gap {
-    if seen.mark_at(gap) == changed.mark_at(gap) {
+    if seen.ink.mark_at(gap) == changed.ink.mark_at(gap) {
       @notes(puzzle.crowd).mark_at(gap) == before.mark_at(gap)
     }
   }
 
   // Each change is kept, unless it would give someone a third handhold.
   claim every gap: Gap {
-    if puzzle.crowd.has_gap(gap) and seen.mark_at(gap) != changed.mark_at(gap) {
-      is_kept_or_refused(gap, changed, @notes(puzzle.crowd))
+    if puzzle.crowd.has_gap(gap) and seen.ink.mark_at(gap) != changed.ink.mark_at(gap) {
+      is_kept_or_refused(gap, changed.ink, @notes(puzzle.crowd))
     }
   }
 
   // None is refused if the player had seen the newest marks.
   claim every gap: Gap {
-    if seen == before and puzzle.crowd.has_gap(gap) {
-      @notes(puzzle.crowd).mark_at(gap) == changed.mark_at(gap)
+    if seen.ink == before and puzzle.crowd.has_gap(gap) {
+      @notes(puzzle.crowd).mark_at(gap) == changed.ink.mark_at(gap)
     }
   }
 
-  // A win is recorded just when the saved marks are the secret. No win or call is forgotten.
+  // If the player had seen the newest marks, the suppositions are read back as they left them.
+  claim every letter: Letter {
+    if seen == (old self).worksheet(puzzle)
+        and @notes(puzzle.crowd) == changed.ink
+        and changed.ink.holds != puzzle.secret {
+      @worksheet(puzzle).supposed[letter] == changed.supposed[letter]
+    }
+  }
+
+  // A win is recorded just when the saved ink is the secret. No win or call is forgotten.
   claim @was_solved == (old @was_solved or @notes(puzzle.crowd).holds == puzzle.secret)
   claim @own_trials == old @own_trials
 
-  merged = @notes(puzzle.crowd).with_changes(seen, changed, puzzle.crowd)
-  self = @with_notes(merged, puzzle.crowd)
-  prove every gap: Gap { @notes(puzzle.crowd).mark_at(gap) == merged.mark_at(gap) }
-  prove if seen == before { changed.holds.includes(merged.holds) }
-  proof fewer_holds_leave_room(merged.holds, changed.holds)
-  if puzzle.is_solved_by(merged.holds) { @was_solved = true }
+  merged = @worksheet(puzzle).with_changes(seen, changed, puzzle.crowd)
+  self = @with_notes(merged.ink, puzzle.crowd)
+  for letter in 0..letter_count {
+    @suppositions[letter] = merged.pencil(letter).map(pencil => Supposition.of(pencil))
+  }
+
+  prove every gap: Gap { @notes(puzzle.crowd).mark_at(gap) == merged.ink.mark_at(gap) }
+  prove if seen.ink == before { changed.ink.holds.includes(merged.ink.holds) }
+  proof fewer_holds_leave_room(merged.ink.holds, changed.ink.holds)
+  if puzzle.is_solved_by(merged.ink.holds) { @was_solved = true }
 }
 
 fn Attempt.with_notes(take self, notes: Notes, crowd: Crowd) -> Attempt {

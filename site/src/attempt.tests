@@ -1,4 +1,5 @@
 import ./holds { Holds }
+import ./lessons
 import ./notes { Mark }
 
 test "notes read back as they were saved" (crowd: Crowd, marks: List<(Gap, Mark)>) {
@@ -15,4 +16,74 @@ test "saved marks that break the rules are left out" {
   // Gaps 0, 1 and 31 are all beside guest 1, and gap 4 is outside the crowd.
   notes = Attempt { held: [0, 1, 31, 4] }.notes(Crowd { rows: 3, columns: 3 })
   expect notes.holds == Holds.along([[0, 1, 2]])
+}
+
+// In Lesson 1, gaps 0, 1 and 31 are all beside Basil, and gap 4 is outside the crowd.
+const lesson = lessons.puzzle(1)
+
+fn pencilled(held: [Gap], apart: [Gap] = []) -> Supposition? { Supposition { held, apart } }
+
+fn attempt_of(ink: [Gap], a: Supposition? = none, b: Supposition? = none) -> Attempt {
+  Attempt { held: ink, suppositions: [a, b, none, none, none, none] }
+}
+
+test "suppositions read back as they were saved" (marks: List<(Letter?, Gap, Mark)>) {
+  var sheet = Worksheet(Notes(lesson.crowd))
+  gaps = lesson.crowd.gaps()
+  for (chosen, gap, mark) in marks {
+    if chosen is some(letter) and not sheet.is_open(letter) { _ = sheet.suppose() }
+    sheet.set(chosen, gaps[gap % gaps.size], mark)
+  }
+
+  var attempt = Attempt {}
+  attempt.mark(attempt.worksheet(lesson), sheet, lesson)
+  saved = json.decode<Attempt>(json.encode(attempt)).worksheet(lesson)
+  expect saved == if sheet.ink.holds == lesson.secret { Worksheet(sheet.ink) } else { sheet }
+}
+
+test "a saved supposition that doesn't fit the ink is dropped whole, and the rest is kept" {
+  misfit = each(
+    pencilled([6, 0]),
+    pencilled([6], apart: [0]),
+    pencilled([1, 31]),
+    pencilled([4]),
+    pencilled([], apart: [4]),
+    pencilled([6], apart: [6]),
+  )
+
+  sheet = attempt_of([0], a: misfit, b: pencilled([1])).worksheet(lesson)
+  expect sheet.open_letters() == [1] and sheet.ink.holds.gaps() == [0]
+  expect sheet.notes(1).holds.gaps() == [0, 1]
+}
+
+test "a solved act has no suppositions, and they don't come back when it's cleared" {
+  var attempt = attempt_of(lesson.secret.gaps(), a: pencilled([]))
+  expect attempt.worksheet(lesson).open_letters() == []
+  attempt.mark(attempt.worksheet(lesson), Worksheet(Notes(lesson.crowd)), lesson)
+  expect attempt == Attempt {}
+}
+
+// What's saved when a tab that has only seen one attempt turns it into another.
+fn merge(seen: Attempt, changed: Attempt, take newest: Attempt) -> Attempt {
+  newest.mark(seen.worksheet(lesson), changed.worksheet(lesson), lesson)
+  newest
+}
+
+test "a pencil mark from a tab that's behind joins the newer ones, unless it doesn't fit" {
+  (seen, changed) = (attempt_of([], a: pencilled([])), attempt_of([], a: pencilled([31])))
+  expect merge(seen, changed, attempt_of([], a: pencilled([0]), b: pencilled([6])))
+    == attempt_of([], a: pencilled([0, 31]), b: pencilled([6]))
+  full = attempt_of([0], a: pencilled([1]))
+  expect merge(seen, changed, full) == full
+
+  // The other tab has inked A, so the mark starts a new one and stays out of the ink.
+  expect merge(seen, changed, attempt_of([0])) == attempt_of([0], a: pencilled([31]))
+}
+
+test "a tab that's behind neither empties nor drops a supposition that it hasn't seen" {
+  (blank, opened) = (attempt_of([]), attempt_of([], a: pencilled([])))
+  newest = attempt_of([], a: pencilled([0]), b: pencilled([6]))
+  expect merge(blank, opened, newest) == newest
+  expect merge(opened, blank, newest) == attempt_of([], b: pencilled([6]))
+  expect merge(blank, attempt_of([6]), newest) == attempt_of([6], a: pencilled([0]))
 }

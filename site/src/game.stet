@@ -11,6 +11,7 @@ import ./progress
 import ./replay { replay }
 import ./sound
 import ./trial { Trial }
+import ./worksheet { Worksheet }
 
 const pause_between_trials = 400ms
 
@@ -150,7 +151,7 @@ pub helper game(act: Act) {
   fn keep(changed: Notes) {
     stage_trial(@trial)
     if @hint is some(hint) and not hint.outlasts(@notes, changed, @crowd) { @hint = none }
-    progress.save_marks(act, @puzzle, @notes, changed)
+    progress.save_marks(act, @puzzle, Worksheet(@notes), Worksheet(changed))
     if @is_solved {
       @hint = none
       sound.fanfare()

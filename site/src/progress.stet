@@ -1,11 +1,11 @@
 // The player's work on every act, which is kept in the browser.
 import json { Json }
 import storage
-import ./attempt { Attempt }
-import ./notes { Notes }
+import ./attempt { Attempt, Supposition }
 import ./programme { Act }
 import ./puzzle { Puzzle }
 import ./trial { Trial }
+import ./worksheet { Worksheet, letter_count }
 
 data Progress { attempts: Map<Text, Attempt> = Map(), latest_act: Text = "" }
 Progress is Json
@@ -15,13 +15,31 @@ fn read_progress(text: Str) -> Progress? { json.try_decode<Progress>(text) else 
 
 // Each act is read by itself, so that one which is damaged doesn't take the others with it.
 fn salvage(text: Str) -> Progress? {
-  doc = try json.parse_object(text)
+  doc = json.parse_with(text, json.Options { allow_duplicates: true }) catch _ { return none }
   var progress = Progress { latest_act: doc.at("latest_act").as_text() else "" }
   for member in try doc.at("attempts").as_object() {
-    progress.attempts[member.name] = json.try_decode<Attempt>(member.value.json()) else continue
+    progress.attempts[member.name] = salvage_attempt(member.value) else continue
   }
 
   progress
+}
+
+// So is each of an act's suppositions.
+fn salvage_attempt(saved: json.Node) -> Attempt? {
+  var rest = List<Text>()
+  for member in try saved.as_object() {
+    if member.name != "suppositions" {
+      rest.push("{json.quote(member.name)}:{member.value.json()}")
+    }
+  }
+
+  var attempt = try json.try_decode<Attempt>("\{{rest.join(",")}}")
+  for letter in 0..letter_count {
+    place = saved.at("suppositions").item(letter)
+    attempt.suppositions[letter] = place.decode<Supposition>() catch _ { continue }
+  }
+
+  attempt
 }
 
 live saved = storage.slot("progress", Progress {}, from_text: read_progress)
@@ -33,7 +51,7 @@ pub fn attempt_at(act: Act) -> Attempt { @saved.value.attempts.get(act.id()) els
 
 // Each change is made to the newest attempt, which this tab may not have heard of. Otherwise it
 // could rub out another tab's marks, or give back calls that it has used.
-pub fn save_marks(act: Act, puzzle: Puzzle, seen: Notes, changed: Notes) {
+pub fn save_marks(act: Act, puzzle: Puzzle, seen: Worksheet, changed: Worksheet) {
   @saved.change(progress => progress.work_on(act).mark(seen, changed, puzzle))
 }
 

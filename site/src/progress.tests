@@ -142,3 +142,26 @@ test "every act is read back, whatever has become of the rest" (
   for i, attempt in attempts { expect progress.attempts.get("act-{i}") == attempt }
   expect progress.latest_act == latest_act
 }
+
+test "a supposition that can't be read takes nothing else with it" {
+  damage = each(
+    "7",
+    `"text"`,
+    "[]",
+    `{}`,
+    `{"held":[1]}`,
+    `{"held":[999],"apart":[]}`,
+    `{"held":[],"apart":[-1]}`,
+    `{"held":"x","apart":[]}`,
+    `{"held":[1],"held":[2],"apart":[]}`,
+  )
+
+  good = `{"held":[1],"apart":[6]}`
+  rest = `"held":[0],"own_trials":[{"source":1}],"was_solved":true`
+  var kept = Attempt { held: [0], own_trials: [Trial { source: 1 }], was_solved: true }
+  is_list = each(true, false)
+  if is_list { kept.suppositions[1] = Supposition { held: [1], apart: [6] } }
+  suppositions = if is_list { "[{damage},{good},null,null,null,null]" } else { Text(damage) }
+  text = "\{\"attempts\":\{\"act\":\{\"suppositions\":{suppositions},{rest}}}}"
+  expect (read_progress(text) else Progress {}).attempts.get("act") == kept
+}

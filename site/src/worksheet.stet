@@ -1,6 +1,6 @@
 // All of the player's marks on one act: the ink, and the suppositions that are pencilled over it.
 import ./grid { Crowd, Gap, gap_count }
-import ./holds { Holds }
+import ./holds { Holds, fewer_holds_leave_room }
 import ./notes { Mark, Notes }
 
 pub const letter_count = 6
@@ -9,6 +9,9 @@ pub const letter_count = 6
 pub type Letter = Int where 0 <= it < letter_count
 
 pub const letters: List<Letter> = [0, 1, 2, 3, 4, 5]
+
+// One supposition's own marks, without the ink.
+pub type Pencil = [Mark; gap_count]
 
 // Each open supposition is kept together with the ink, as Notes. So nobody can have more than two
 // handholds in the two of them.
@@ -56,7 +59,18 @@ pub fn Worksheet.pencil_at(self, letter: Letter, gap: Gap) -> Mark {
   if @ink.mark_at(gap) == :blank { @notes(letter).mark_at(gap) } else { :blank }
 }
 
-pub fn Worksheet.count_pencil(self, letter: Letter, crowd: Crowd) -> Int {
+// This is none unless the supposition is open.
+pub fn Worksheet.pencil(self, letter: Letter) -> Pencil? {
+  claim (result is none) == not @is_open(letter)
+  claim if result is some(pencil) { every gap: Gap { pencil[gap] == @pencil_at(letter, gap) } }
+
+  if not @is_open(letter) { return none }
+  var pencil = [Mark.blank; gap_count]
+  for gap in 0..gap_count { pencil[gap] = @pencil_at(letter, gap) }
+  pencil
+}
+
+fn Worksheet.count_pencil(self, letter: Letter, crowd: Crowd) -> Int {
   crowd.gaps().count(gap => @pencil_at(letter, gap) != :blank)
 }
 
@@ -183,4 +197,74 @@ pub fn Worksheet.inking_shared(self) -> Worksheet? {
 
 fn Worksheet.all_agree_with(self, first: Letter, gap: Gap) -> Bool {
   letters.all(letter => not @is_open(letter) or @pencil_at(letter, gap) == @pencil_at(first, gap))
+}
+
+// Whether these notes are the ink with just this pencil added, on gaps that the ink leaves blank.
+pub spec fn is_overlay(notes: Notes, ink: Notes, pencil: Pencil) -> Bool {
+  every gap: Gap {
+    if pencil[gap] == :blank {
+      notes.mark_at(gap) == ink.mark_at(gap)
+    } else {
+      ink.mark_at(gap) == :blank and notes.mark_at(gap) == pencil[gap]
+    }
+  }
+}
+
+// Puts these marks under a letter. Returns false, and does nothing, unless they all fit the ink.
+pub fn Worksheet.restore(edit self, letter: Letter, pencil: Pencil) -> ignorable Bool {
+  claim @differs_only_in(letter, old self)
+  claim if result {
+    @is_open(letter) and is_overlay(@notes(letter), @ink, pencil)
+  } else {
+    identical(self, old self) and every notes: Notes { not is_overlay(notes, @ink, pencil) }
+  }
+
+  var notes = @ink
+  for gap in 0..gap_count {
+    if pencil[gap] == :blank { continue }
+    if @ink.mark_at(gap) != :blank or not notes.set(gap, pencil[gap]) { return false }
+  }
+
+  @supposed[letter] = notes
+  true
+}
+
+// Makes the changes that turned `seen` into `changed`, though this worksheet may be neither.
+pub fn Worksheet.with_changes(self, seen: Worksheet, changed: Worksheet, crowd: Crowd) -> Worksheet {
+  claim result.ink == @ink.with_changes(seen.ink, changed.ink, crowd)
+
+  // If this is what was seen, the suppositions come out just as they were changed.
+  claim if self == seen and result.ink == changed.ink {
+    every letter: Letter { result.supposed[letter] == changed.supposed[letter] }
+  }
+
+  // Work on one supposition leaves the others alone.
+  claim every letter: Letter {
+    if seen.ink == changed.ink and seen.supposed[letter] == changed.supposed[letter] {
+      result.supposed[letter] == @supposed[letter]
+    }
+  }
+
+  var merged = Worksheet(@ink.with_changes(seen.ink, changed.ink, crowd))
+  for letter in 0..letter_count {
+    if seen.pencil(letter) != changed.pencil(letter) {
+      if not changed.is_open(letter) { continue }
+      if merged.restore(letter, @pencil_with_changes(letter, seen, changed)) { continue }
+    }
+
+    // A change that doesn't fit the newer marks is refused, and the supposition stays as it was.
+    if @pencil(letter) is some(pencil) { merged.restore(letter, pencil) }
+  }
+
+  merged
+}
+
+fn Worksheet.pencil_with_changes(self, letter: Letter, seen: Worksheet, changed: Worksheet) -> Pencil {
+  var pencil = [Mark.blank; gap_count]
+  for gap in 0..gap_count {
+    wanted = changed.pencil_at(letter, gap)
+    pencil[gap] = if wanted != seen.pencil_at(letter, gap) { wanted } else { @pencil_at(letter, gap) }
+  }
+
+  pencil
 }
