@@ -1,19 +1,32 @@
-// Changes the player's marks, and remembers how to change them back.
+// Changes the player's marks, in ink or in pencil, and remembers how to change them back.
 import extra/undo
 import widgets/toasts
 import ./cast
-import ./grid { Crowd, Gap }
+import ./grid { Gap }
 import ./notes { Mark, Notes }
 import ./programme { Act }
 import ./progress
+import ./puzzle { Puzzle }
+import ./worksheet { Letter, Worksheet }
+
+// The marks as a step left them, with the supposition to stage when that step is undone or redone.
+data Version { sheet: Worksheet, on_undo: Letter? = none, on_redo: Letter? = none }
 
 // The marks live in what's saved, so whoever hears `on.write` has to save them.
 // `on.outside_change` runs when another tab has changed them.
-pub helper editor(act: Act, crowd: Crowd, on.write: Notes, on.outside_change) {
-  pub live notes = progress.attempt_at(act).notes(crowd)
-  pub live mark_count = @notes.count_marks(crowd)
+pub helper editor(act: Act, puzzle: Puzzle, on.write: Worksheet, on.outside_change) {
+  pub live sheet = progress.attempt_at(act).worksheet(puzzle)
+  pub live mark_count = @sheet.count_marks(puzzle.crowd)
 
-  var history = undo.History<Notes>.new()
+  // This is set again after each change, so that a letter which opens later can't take the stage.
+  var chosen = @sheet.staged(none)
+  pub live staged = @sheet.staged(@chosen)
+  pub live is_supposing = @staged is not none
+
+  // The ink together with the supposition that's on the stage.
+  pub live notes = @sheet.notes(@staged)
+
+  var history = undo.History<Version>.new()
   pub live can_undo = @history.can_undo()
   pub live can_redo = @history.can_redo()
 
@@ -21,15 +34,16 @@ pub helper editor(act: Act, crowd: Crowd, on.write: Notes, on.outside_change) {
   var is_in_stroke = false
 
   // What the marks would be if no other tab had changed them.
-  var expected = @notes
+  var expected = Version { sheet: @sheet }
 
   // Otherwise Undo would erase what another tab has marked.
   task forget_history {
-    run while @notes != @expected
+    run while @sheet != @expected.sheet
 
     @history.clear()
     @is_in_stroke = false
-    @expected = @notes
+    @expected = Version { sheet: @sheet }
+    @chosen = @staged
     on.outside_change()
   }
 
@@ -42,38 +56,61 @@ pub helper editor(act: Act, crowd: Crowd, on.write: Notes, on.outside_change) {
 
   // All the marks of one stroke are one step to undo.
   pub fn extend_stroke(gap: Gap, mark: Mark) {
-    var marked = copy @notes
-    if not marked.set(gap, mark) { return explain_refusal(gap) }
-    if marked == @notes { return }
-    if @is_in_stroke { write(marked) } else { change_to(marked) }
+    if @notes.mark_at(gap) == mark { return }
+    var marked = copy @sheet
+    if not marked.set(@staged, gap, mark) { return explain_refusal(gap) }
+    if @is_in_stroke { write(Version { ..@expected, sheet: marked }, @staged) } else { change_to(marked) }
     @is_in_stroke = true
   }
 
-  pub fn change_to(changed: Notes) {
-    if changed == @notes { return }
-    @history.record(@notes)
-    write(changed)
+  pub fn change_to(changed: Worksheet) { step_to(changed, @staged) }
+
+  pub fn stage(letter: Letter) {
+    @is_in_stroke = false
+    @chosen = letter
   }
 
-  pub fn clear() { change_to(Notes(crowd)) }
+  pub fn suppose() {
+    var opened = copy @sheet
+    if opened.suppose() is some(letter) { step_to(opened, letter) }
+  }
+
+  pub fn drop() {
+    var rest = copy @sheet
+    rest.drop(@staged else return)
+    change_to(rest)
+  }
+
+  pub fn clear() { change_to(Worksheet(Notes(puzzle.crowd))) }
 
   pub fn undo() {
-    var earlier = copy @notes
-    if @history.undo(edit earlier) { write(earlier) }
+    var earlier = copy @expected
+    if @history.undo(edit earlier) { write(earlier, @expected.on_undo) }
   }
 
   pub fn redo() {
-    var later = copy @notes
-    if @history.redo(edit later) { write(later) }
+    var later = copy @expected
+    if @history.redo(edit later) { write(later, later.on_redo) }
   }
 
-  fn write(changed: Notes) {
+  fn step_to(changed: Worksheet, letter: Letter?) {
+    if changed == @sheet { return }
+    @history.record(@expected)
+    write(Version { sheet: changed, on_undo: @staged, on_redo: letter }, letter)
+  }
+
+  fn write(version: Version, letter: Letter?) {
     @is_in_stroke = false
-    @expected = changed
-    on.write(changed)
+    @chosen = version.sheet.staged(letter)
+    @expected = version
+    on.write(version.sheet)
   }
 
   fn explain_refusal(gap: Gap) {
+    if @sheet.is_locked(gap) {
+      return toasts.show("That gap is inked, and ink can't change while you're supposing.", duration: 3s)
+    }
+
     first = grid.first_guest(gap)
     busy = if @notes.holds.has_free_hand(first) { grid.second_guest(gap) } else { first }
     toasts.show("{cast.name_of(busy)} has only two hands.", duration: 3s)

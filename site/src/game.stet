@@ -5,13 +5,12 @@ import ./editor { editor }
 import ./grid { Guest }
 import ./groups
 import ./hint { Hint, hint_for }
-import ./notes { Notes }
 import ./programme { Act }
 import ./progress
 import ./replay { replay }
 import ./sound
 import ./trial { Trial }
-import ./worksheet { Worksheet }
+import ./worksheet { Letter, Worksheet, letter_count }
 
 const pause_between_trials = 400ms
 
@@ -21,9 +20,12 @@ pub type Call = choosing_source | choosing_absent(source: Guest)
 pub helper game(act: Act) {
   pub live puzzle = act.puzzle()
   pub live crowd = @puzzle.crowd
-  pub live marking = editor(act, @crowd, on.write: keep(value), on.outside_change: catch_up())
+  pub live marking = editor(act, @puzzle, on.write: keep(value), on.outside_change: catch_up())
+
+  // The stage and the cards go by the ink and the staged pencil together, but only ink wins.
   pub live notes = @marking.notes
-  pub live is_solved = @puzzle.is_solved_by(@notes.holds)
+  pub live ink = @marking.sheet.ink
+  pub live is_solved = @puzzle.is_solved_by(@ink.holds)
   pub live groups = groups.groups_in(@notes.holds, @crowd)
 
   // The notebook has the puzzle's own trials, and then any that the player has called.
@@ -43,7 +45,7 @@ pub helper game(act: Act) {
   // The trial that's on the stage, with what really happened in it. That may not be the chosen one,
   // since a trial that's just for fun has to go once the act is no longer solved.
   var chosen: Trial = @puzzle.clues[0].trial
-  pub live clue = @logbook.on_stage(@chosen, @notes.holds)
+  pub live clue = @logbook.on_stage(@chosen, @ink.holds)
   pub live trial = @clue.trial
 
   // What would happen in it if the player's marks were right.
@@ -108,19 +110,31 @@ pub helper game(act: Act) {
     if progress.save_call(act, @puzzle, trial) { perform([trial]) } else { cancel_call() }
   }
 
+  pub live can_suppose = not @is_solved and @marking.sheet.open_letters().size < letter_count
+
+  pub fn suppose() {
+    if @can_suppose { @marking.suppose() }
+  }
+
+  pub fn stage_supposition(letter: Letter) {
+    stop_performing()
+    @marking.stage(letter)
+  }
+
   // A hint stays while the player works through it, and goes when they do anything else.
   pub var hint: Hint? = none
-  pub live hinted = if @hint is some(hint) { hint.outstanding(@notes) } else { [] }
+  pub live hinted = if @hint is some(hint) { hint.outstanding(@ink) } else { [] }
 
   pub fn ask_for_hint() {
+    if @marking.is_supposing { return }
     cancel_call()
-    @hint = hint_for(@puzzle, @notes)
+    @hint = hint_for(@puzzle, @ink)
     if @hint?.reason is some(:follows(index, _)) { stage_trial(@puzzle.clues[index].trial) }
     if @hint is not none { Window.scroll_into_view("hint") }
   }
 
   pub fn take_hint() {
-    if @hint is some(hint) { @marking.change_to(hint.taken(@notes)) }
+    if @hint is some(hint) { @marking.change_to(Worksheet(hint.taken(@ink))) }
   }
 
   pub fn dismiss_hint() { @hint = none }
@@ -148,13 +162,11 @@ pub helper game(act: Act) {
     if @is_asking_to_clear { ask_to_clear() }
   }
 
-  fn keep(changed: Notes) {
+  fn keep(changed: Worksheet) {
     stage_trial(@trial)
-    if @hint is some(hint) and not hint.outlasts(@notes, changed, @crowd) { @hint = none }
-    progress.save_marks(act, @puzzle, Worksheet(@notes), Worksheet(changed))
-    if @is_solved {
-      @hint = none
-      sound.fanfare()
-    }
+    if @hint is some(hint) and not hint.outlasts(@ink, changed.ink, @crowd) { @hint = none }
+    progress.save_marks(act, @puzzle, @marking.sheet, changed)
+    if @is_solved or @marking.is_supposing { @hint = none }
+    if @is_solved { sound.fanfare() }
   }
 }

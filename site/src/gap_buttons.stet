@@ -7,10 +7,12 @@ import ./grid { Gap }
 import ./layout
 import ./notes { Mark, next_mark }
 
-table describe(mark: Mark) -> Str {
-  :blank => "not marked"
-  :held  => "holding hands"
-  :apart => "not holding hands"
+table describe(mark: Mark, is_inked: Bool) -> Str {
+  :blank | _     => "not marked"
+  :held  | true  => "holding hands"
+  :held  | false => "holding hands, in pencil"
+  :apart | true  => "not holding hands"
+  :apart | false => "not holding hands, in pencil"
 }
 
 // The Tab key stops at just one gap, and the arrow keys move between them.
@@ -46,7 +48,7 @@ view GapButton(play: game, gap: Gap, is_current: Bool, on.focus) {
     style.--x={middle.x}
     style.--y={middle.y}
     aria-label="{name_of(grid.first_guest(gap))} and {name_of(grid.second_guest(gap))}"
-    aria-description={describe(@mark)}
+    aria-description={describe(@mark, play.ink.mark_at(gap) != :blank)}
     on.click={play.marking.mark(gap, next_mark(@mark))}
     on.contextmenu.prevent={toggle_cross()}
     on.keydown={if shortcuts.keys_of(event) == "x" { toggle_cross() }}

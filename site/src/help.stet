@@ -4,13 +4,14 @@ import widgets/dialog
 import widgets/shortcuts
 import ./signs { AbsentSign, SourceSign }
 
-pub type Command = next_trial | previous_trial | replay | hint | undo | redo | help
+pub type Command = next_trial | previous_trial | replay | hint | suppose | undo | redo | help
 
 pub const commands: List<shortcuts.Command<Command>> = [
   shortcuts.Command { id: Command.next_trial, label: "Next trial", keys: "n" },
   shortcuts.Command { id: Command.previous_trial, label: "Previous trial", keys: "p" },
   shortcuts.Command { id: Command.replay, label: "Replay", keys: "r" },
   shortcuts.Command { id: Command.hint, label: "Hint", keys: "h" },
+  shortcuts.Command { id: Command.suppose, label: "Suppose", keys: "s" },
   shortcuts.Command { id: Command.undo, label: "Undo", keys: "mod+z" },
   shortcuts.Command { id: Command.redo, label: "Redo", keys: "mod+shift+z" },
   shortcuts.Command { id: Command.help, label: "How to play", keys: "?" },

@@ -45,3 +45,16 @@ pub fn solve_first_lesson(tab: BrowserTab) {
 pub fn pair_at(gap: grid.Gap) -> Text {
   "{cast.name_of(grid.first_guest(gap))} and {cast.name_of(grid.second_guest(gap))}"
 }
+
+// The open suppositions' letters, with the one that's on the stage in brackets.
+pub fn letters_of(tab: BrowserTab) -> Text {
+  staged = tab.texts(css(".letter[aria-pressed=true] .initial"))
+  tab.texts(css(".letter .initial")).map(it => if staged.has(it) { "[{it}]" } else { it }).join(" ")
+}
+
+pub fn stage_letter(tab: BrowserTab, letter: Str) { tab.click(css(".initial", text: letter)) }
+
+// How many gaps are marked, in ink or in pencil.
+pub fn count_marked(tab: BrowserTab) -> Int {
+  tab.count(css(".gap")) - tab.count(css(".gap[aria-description='not marked']"))
+}

@@ -9,6 +9,7 @@ import ./lessons
 import ./notebook { Notebook }
 import ./programme { Act }
 import ./stage { Stage }
+import ./suppositions { Suppositions }
 import ./wording
 
 pub view Show(play: game, act: Act) {
@@ -28,6 +29,7 @@ pub view Show(play: game, act: Act) {
           for paragraph in lessons.advice(act.number) { <p>{paragraph}</p> }
         }
       </div>
+      <Suppositions play={play}/>
       if play.is_solved { <Finale play={play} act={act}/> }
       if play.hint is some(hint) { <HintCard play={play} hint={hint}/> }
       <Notebook play={play}/>
@@ -47,7 +49,7 @@ view Tally(groups: [Group]) {
 
 view Tools(play: game) {
   <div class="tools">
-    <button class="ghost" disabled={play.is_solved} on.click={play.ask_for_hint()}>
+    <button class="ghost" disabled={play.is_solved or play.marking.is_supposing} on.click={play.ask_for_hint()}>
       <Icon name={icons.lightbulb}/><span>"Hint"</span>
     </button>
     <button class="ghost" disabled={not play.marking.can_undo} on.click={play.marking.undo()}>

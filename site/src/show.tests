@@ -126,8 +126,9 @@ test "no key changes a mark behind the question, wherever the keyboard has got t
     else => tab.press("shift+tab")
   }
 
-  for key in ["ctrl+z", "ctrl+shift+z", "x", "h"] {
+  for key in ["ctrl+z", "ctrl+shift+z", "x", "h", "s"] {
     tab.press(key)
+    expect tab.count(css(".letter")) == 0
     expect marks(tab) == (1, 0)
       and question(tab) == "Rub out 1 mark?"
       and tab.count(css(".hint")) == 0

@@ -1,9 +1,12 @@
-// Sentences that describe trials and groups.
+// Sentences that describe trials, groups and suppositions.
 import ./cast { name_of }
 import ./clue { Clue, Standing }
 import ./grid { Crowd }
 import ./groups { Group, Shape }
 import ./trial { Counts, Trial }
+import ./worksheet { Letter }
+
+pub fn name_of_letter(letter: Letter) -> Text { "ABCDEF"[letter..letter + 1] }
 
 pub fn describe_trial(trial: Trial) -> Text {
   start = "{name_of(trial.source)} gets the tingle"

@@ -1,0 +1,27 @@
+.suppositions { display: grid; gap: 5px }
+.letters { display: grid; grid-template-columns: auto repeat(6, minmax(0, 1fr)); gap: 4px; height: 40px }
+.endings { display: flex; gap: 4px }
+
+button { min-width: 0; min-height: 34px; padding: 0 8px; font-size: 0.85rem }
+#suppose, .endings button { gap: 5px; border-color: var(--dull-brass); color: var(--paper); background: #0005 }
+#suppose { height: 100% }
+.endings button { flex: auto }
+
+.free-letter { border: 1px dashed #85652f80; border-radius: 5px }
+
+.letter {
+  display: grid;
+  place-content: center;
+  padding: 0;
+  border-radius: 5px;
+  color: var(--ink);
+  background: #d9c9a6;
+  line-height: 1.05;
+  text-align: center;
+  cursor: pointer;
+}
+
+.letter:hover { background: var(--paper) }
+.letter[aria-pressed="true"] { background: #fff9e8; box-shadow: 0 0 0 3px var(--spark) }
+.letter:focus-visible { outline: 2px solid var(--paper); outline-offset: 3px }
+.initial { font-size: 1.1rem; font-weight: bold }

@@ -1,0 +1,128 @@
+import test_tabs { BrowserTab, css, open_blank_tab, open_tab, wait }
+import ./helpers {
+  click_each, count_marked, jumpers, letters_of, mark_of, solve_first_lesson, stage_letter,
+  standings, tally,
+}
+
+with test_tabs
+
+const parlor = "/?act=parlor-1"
+const inked = "holding hands"
+const pencilled = "holding hands, in pencil"
+const why_locked = "That gap is inked, and ink can't change while you're supposing."
+
+// Case 1 of the ticket "Let me try a route in pencil before I ink it".
+fn weighing_two_routes() -> BrowserTab {
+  tab = open_tab(parlor)
+  click_each(tab, ["Suppose", "Ada and Basil", "Basil and Clara"])
+  expect standings(tab)[3] == "agrees" and standings(tab)[0] == "to do"
+  expect tally(tab)[0] == "1 open chain" and mark_of(tab, "Ada and Basil") == pencilled
+  tab.click("Suppose")
+  expect count_marked(tab) == 0 and letters_of(tab) == "A [B]"
+  click_each(tab, ["Basil and Clara", "Clara and Digby"])
+  expect standings(tab)[3] == "agrees" and standings(tab)[0] == "clashes"
+  stage_letter(tab, "A")
+  expect standings(tab)[0] == "to do" and letters_of(tab) == "[A] B"
+  tab
+}
+
+test "each supposition has its own pencil marks, and the cards follow the one on the stage" {
+  tab = weighing_two_routes()
+  expect tab.texts(css(".suppositions .sr-only")) == ["Supposition A is on the stage."]
+}
+
+test "ink can't be changed while supposing, but it does take up hands" {
+  tab = open_tab(parlor)
+  click_each(tab, ["Ada and Basil", "Gus and Hattie", "Gus and Hattie"])
+  click_each(tab, ["Suppose", "Basil and Clara", "Basil and Hattie"])
+  expect tab.is_visible("Basil has only two hands.") and not tab.is_visible(why_locked)
+  pair = each("Ada and Basil", "Gus and Hattie")
+  match each(0..3) {
+    0 => tab.click(pair)
+    1 => tab.right_click(pair)
+    else => tab.press_in(pair, "x")
+  }
+
+  expect tab.is_visible(why_locked) and count_marked(tab) == 3
+  click_each(tab, ["Suppose", "Basil and Hattie"])
+  expect mark_of(tab, "Basil and Hattie") == pencilled
+  click_each(tab, ["Drop it", "Drop it"])
+  expect letters_of(tab) == "" and count_marked(tab) == 2
+  expect mark_of(tab, "Ada and Basil") == inked
+  expect mark_of(tab, "Gus and Hattie") == "not holding hands"
+}
+
+test "Suppose closes a hint, and there's no other until the suppositions have gone" {
+  tab = open_tab(parlor)
+  click_each(tab, ["Hint", "Suppose"])
+  tab.press("h")
+  expect tab.count(css(".hint")) == 0 and tab.is_disabled("Hint")
+  click_each(tab, ["Drop it", "Hint"])
+  expect tab.count(css(".hint")) == 1
+  tab.click("Undo")
+  expect tab.count(css(".hint")) == 0 and letters_of(tab) == "[A]"
+}
+
+test "there are six letters, which are reused, and a double click or tap drops only one" {
+  tab = open_blank_tab()
+  is_touch = each(false, true)
+  if is_touch { tab.add_touch_screen() }
+  tab.resize(390, 800)
+  tab.visit("/?act=hall-1")
+  for _ in 0..7 { tab.press("s") }
+  expect letters_of(tab) == "A B C D E [F]" and tab.is_disabled("Suppose")
+  stage_letter(tab, "C")
+  if is_touch {
+    for _ in 0..2 { tab.tap("Drop it") }
+  } else {
+    tab.double_click("Drop it")
+  }
+
+  expect letters_of(tab) == "[A] B D E F"
+  tab.click("Suppose")
+  expect letters_of(tab) == "A B [C] D E F" and count_marked(tab) == 0
+}
+
+test "the keyboard stays on Drop it, and goes to Suppose after the last one" {
+  tab = open_tab(parlor)
+  for _ in 0..2 { tab.press("s") }
+  tab.press_in("Drop it", "enter")
+  expect letters_of(tab) == "[A]" and tab.is_focused("Drop it")
+  tab.press("enter")
+  expect letters_of(tab) == "" and tab.is_focused("Suppose")
+}
+
+test "a solved act can't be supposed on" {
+  tab = open_tab("/")
+  tab.click("Mute")
+  solve_first_lesson(tab)
+  tab.press("s")
+  expect tab.is_disabled("Suppose") and letters_of(tab) == ""
+  tab.click("Undo")
+  expect tab.is_enabled("Suppose")
+}
+
+test "Undo and Redo stage the supposition that they change, and switching is no step" {
+  tab = open_tab(parlor)
+  click_each(tab, ["Suppose", "Suppose", "Ada and Basil", "Suppose"])
+  stage_letter(tab, "A")
+  tab.click("Undo")
+  expect letters_of(tab) == "A [B]" and count_marked(tab) == 1
+  stage_letter(tab, "A")
+  tab.click("Undo")
+  expect letters_of(tab) == "A [B]" and count_marked(tab) == 0
+  stage_letter(tab, "A")
+  tab.click("Redo")
+  expect letters_of(tab) == "A [B]" and count_marked(tab) == 1
+  click_each(tab, ["Drop it", "Undo"])
+  expect letters_of(tab) == "A [B]" and mark_of(tab, "Ada and Basil") == pencilled
+}
+
+test "a replay follows the pencil, and stops when another supposition is staged" {
+  tab = open_tab("/")
+  click_each(tab, ["Mute", "Ada and Basil", "Suppose", "Suppose", "Basil and Clara", "Replay"])
+  wait(1300ms)
+  expect jumpers(tab) == ["Ada", "Basil", "Clara"] and tab.count(css(".turning")) == 1
+  stage_letter(tab, "A")
+  expect jumpers(tab) == ["Ada", "Basil"] and tab.count(css(".turning")) == 0
+}
