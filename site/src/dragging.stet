@@ -3,9 +3,10 @@ import ./game { game }
 import ./grid { Guest }
 import ./layout { Point }
 import ./notes { Mark }
+import ./worksheet { Letter }
 
-// The mark is settled by the first gap that's crossed.
-data Stroke { pointer: Int, at: Guest, mark: Mark? = none }
+// The mark is settled by the first gap that's crossed and isn't locked.
+data Stroke { pointer: Int, at: Guest, letter: Letter?, mark: Mark? = none }
 
 pub helper dragging(play: game) {
   var stroke: Stroke? = none
@@ -13,7 +14,8 @@ pub helper dragging(play: game) {
   pub fn press(event: PointerEvent) {
     if event.button != 0 or play.call is not none { return }
     if @stroke is some(stroke) and stroke.pointer != event.id { return }
-    @stroke = guest_under(event).map(guest => Stroke { pointer: event.id, at: guest })
+    @stroke = guest_under(event)
+      .map(guest => Stroke { pointer: event.id, at: guest, letter: play.marking.staged })
     play.marking.begin_stroke()
   }
 
@@ -24,11 +26,14 @@ pub helper dragging(play: game) {
     // A dialog keeps new presses from the stage, but not a drag that's already under way.
     if play.is_asking_to_clear { return release(event) }
 
+    // What began in pencil mustn't go on in ink, or in another supposition.
+    if moved.letter != play.marking.staged { return release(event) }
+
     guest = guest_under(event) else return
     for gap in grid.gaps_from(moved.at, guest) {
       if play.is_solved { break }
       mark = moved.mark else if play.notes.holds.has(gap) { Mark.blank } else { Mark.held }
-      moved.mark = mark
+      if not play.marking.sheet.is_locked(gap) { moved.mark = mark }
 
       // Parting hands leaves the crosses alone.
       if mark == :held or play.notes.holds.has(gap) { play.marking.extend_stroke(gap, mark) }

@@ -1,5 +1,5 @@
-import test_tabs { BrowserTab, css, open_blank_tab, open_tab }
-import ./helpers { click_each, mark_of, tally }
+import test_tabs { BrowserTab, css, open_blank_tab, open_tab, wait }
+import ./helpers { choose_trial, click_each, count_marked, jumpers, letters_of, mark_of, tally }
 
 with test_tabs
 
@@ -71,4 +71,61 @@ test "a second finger doesn't disturb a drag" {
   tab.finger_move(css(".scene"), 190.0, 76.0)
   tab.finger_up()
   expect tab.attribute(css(".ribbon"), "points") == "70,76 190,76"
+}
+
+test "a drag in pencil carries on past the ink, as one step to undo" {
+  tab = open_tab("/?act=parlor-1")
+  click_each(tab, ["Mute", "Gus and Hattie", "Hattie and Ned", "Suppose"])
+  for name in ["Mabel", "Gus", "Hattie", "Ned", "Mabel"] {
+    tab.hover(css(".guest[data-name={name}] .body"))
+    if name == "Mabel" and count_marked(tab) == 2 { tab.pointer_down() }
+  }
+
+  tab.pointer_up()
+  for pair in ["Gus and Mabel", "Mabel and Ned"] {
+    expect mark_of(tab, pair) == "holding hands, in pencil"
+  }
+
+  expect tally(tab) == ["0 open chains", "1 closed ring"] and tab.count(css(".toast")) == 0
+  choose_trial(tab, 5)
+  tab.click("Replay")
+  wait(700ms)
+  expect jumpers(tab) == ["Mabel"]
+  wait(320ms)
+  expect jumpers(tab) == ["Mabel", "Ned"]
+  wait(320ms)
+  expect jumpers(tab) == ["Hattie", "Mabel", "Ned"]
+  tab.click("Undo")
+  expect count_marked(tab) == 2 and letters_of(tab) == "[A]"
+}
+
+test "the first gap that isn't inked settles whether a drag joins or parts" {
+  tab = open_tab("/?act=lessons-2")
+  click_each(tab, ["Ada and Basil", "Clara and Ivor", "Clara and Ivor", "Suppose"])
+  drag_through(tab, ["Ada", "Clara", "Opal"])
+  expect tab.is_visible("That gap is inked, and ink can't change while you're supposing.")
+  expect ["Ada and Basil", "Basil and Clara", "Clara and Ivor", "Ivor and Opal"].map(
+    pair => mark_of(tab, pair)
+  )
+    == [
+      "holding hands",
+      "holding hands, in pencil",
+      "not holding hands",
+      "holding hands, in pencil",
+    ]
+  drag_through(tab, ["Ada", "Clara", "Opal"])
+  expect count_marked(tab) == 2 and mark_of(tab, "Ada and Basil") == "holding hands"
+}
+
+test "a drag that began in pencil doesn't go on in ink when its supposition goes" {
+  tab = open_tab("/?act=lessons-2")
+  tab.click("Suppose")
+  point_to(tab, "Ada")
+  tab.pointer_down()
+  point_to(tab, "Basil")
+  expect count_marked(tab) == 1
+  tab.press_in("Drop it", "enter")
+  point_to(tab, "Clara")
+  tab.pointer_up()
+  expect count_marked(tab) == 0 and letters_of(tab) == ""
 }
