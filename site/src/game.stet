@@ -25,6 +25,7 @@ pub helper game(act: Act) {
   // The stage and the cards go by the ink and the staged pencil together, but only ink wins.
   pub live notes = @marking.notes
   pub live ink = @marking.sheet.ink
+  pub live pencilled = @notes.holds.gaps().filter(gap => not @ink.holds.has(gap))
   pub live is_solved = @puzzle.is_solved_by(@ink.holds)
   pub live groups = groups.groups_in(@notes.holds, @crowd)
 

@@ -3,7 +3,7 @@ import icons { Icon }
 import ./clue { Clue, Standing }
 import ./game { game }
 import ./sketch { Sketch }
-import ./wording { describe_counts, describe_trial }
+import ./wording { describe_counts, describe_trial, name_of_letter }
 
 table label_for(standing: Standing) -> Str {
   :unexplained  => "to do"
@@ -38,6 +38,15 @@ view Card(play: game, clue: Clue) {
       <b>{play.title_of(clue)}</b> <span class="standing">{label_for(@standing)}</span>
     </span>
     <span class="sr-only">"{describe_trial(clue.trial)} {describe_counts(clue, play.crowd)}"</span>
-    <Sketch crowd={play.crowd} holds={play.notes.holds} trial={clue.trial} counts={clue.counts}/>
+    if play.marking.staged is some(letter) {
+      <span class="sr-only">"Judged with supposition {name_of_letter(letter)} in pencil."</span>
+    }
+    <Sketch
+      crowd={play.crowd}
+      holds={play.notes.holds}
+      trial={clue.trial}
+      counts={clue.counts}
+      pencilled={play.pencilled}
+    />
   </button>
 }

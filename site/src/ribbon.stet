@@ -1,12 +1,13 @@
 // The ribbon that runs under a group's handholds. It's cut at the place of whoever has stepped out.
 import ./grid { Guest }
 import ./groups { Group }
+import ./holds { Holds }
 import ./layout { Point, middle_of, place_of }
 
-// An unbroken length of ribbon.
-data Strand { points: List<Point> }
+// An unbroken length of ribbon, which is all in ink or all in pencil.
+data Strand { points: List<Point>, is_pencil: Bool }
 
-fn strands_of(group: Group, absent: Guest?) -> List<Strand> {
+fn strands_of(group: Group, ink: Holds, absent: Guest?) -> List<Strand> {
   line = if group.shape == :ring { group.members + [group.members[0]] } else { copy group.members }
   var strands = List<Strand>()
   for i in 1..line.size {
@@ -15,10 +16,11 @@ fn strands_of(group: Group, absent: Guest?) -> List<Strand> {
     // The ribbon still comes halfway, to show the handhold that will return.
     from = if line[i - 1] == absent { middle_of(gap) } else { place_of(line[i - 1]) }
     to = if line[i] == absent { middle_of(gap) } else { place_of(line[i]) }
-    if strands.last() is some(last) and last.points.last() == from {
+    is_pencil = not ink.has(gap)
+    if strands.last() is some(last) and last.points.last() == from and last.is_pencil == is_pencil {
       strands[strands.size - 1].points.push(to)
     } else {
-      strands.push(Strand { points: [from, to] })
+      strands.push(Strand { points: [from, to], is_pencil })
     }
   }
 
@@ -27,12 +29,20 @@ fn strands_of(group: Group, absent: Guest?) -> List<Strand> {
 
 fn text_of(points: [Point]) -> Text { points.map(point => "{point.x},{point.y}").join(" ") }
 
-pub view Ribbon(group: Group, absent: Guest?) {
-  for i, strand in strands_of(group, absent) key i {
+pub view Ribbon(group: Group, ink: Holds, absent: Guest?) {
+  for i, strand in strands_of(group, ink, absent) key i {
     if strand.points.first() == strand.points.last() {
-      <polygon class="ribbon ring" points={text_of(strand.points[..strand.points.size - 1])}/>
+      <polygon
+        class="ribbon ring"
+        class.pencil={strand.is_pencil}
+        points={text_of(strand.points[..strand.points.size - 1])}
+      />
     } else {
-      <polyline class="ribbon {group.shape.name}" points={text_of(strand.points)}/>
+      <polyline
+        class="ribbon {group.shape.name}"
+        class.pencil={strand.is_pencil}
+        points={text_of(strand.points)}
+      />
     }
   }
 }

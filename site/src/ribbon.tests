@@ -37,3 +37,12 @@ test "a ring's ribbon is opened there, and keeps its color" {
   choose_trial(tab, 3)
   expect tab.attribute(css("polygon.ring"), "points") == "70,76 70,208 190,208 190,76"
 }
+
+test "ink and pencil are separate lengths of one ribbon, and both are cut" {
+  tab = open_tab("/?act=parlor-1")
+  click_each(tab, ["Gus and Hattie", "Hattie and Ned", "Suppose", "Gus and Mabel", "Mabel and Ned"])
+  expect strands(tab) == ["70,208 70,340 190,340", "190,340 190,208 70,208"]
+  choose_trial(tab, 5)
+  expect tab.attribute(css(".ring.pencil"), "points") == "70,274 70,340 190,340"
+  expect tab.attribute(css(".ring:not(.pencil)"), "points") == "190,340 190,208 130,208"
+}

@@ -1,5 +1,5 @@
-// A small drawing in ink of one trial, run on one arrangement.
-import ./grid { Crowd, Guest, column_of, row_of }
+// A small drawing of one trial, run on one arrangement.
+import ./grid { Crowd, Gap, Guest, column_of, row_of }
 import ./holds { Holds }
 import ./signs { AbsentSign, SourceSign }
 import ./trial { Counts, Trial }
@@ -9,9 +9,9 @@ const pitch = 16
 fn x_of(guest: Guest) -> Int { column_of(guest) * pitch + pitch / 2 }
 fn y_of(guest: Guest) -> Int { row_of(guest) * pitch + pitch / 2 }
 
-fn lines_for(holds: Holds) -> Text {
+fn lines_for(gaps: [Gap]) -> Text {
   var path = ""
-  for gap in holds.gaps() {
+  for gap in gaps {
     (a, b) = (grid.first_guest(gap), grid.second_guest(gap))
     path.add("M{x_of(a)} {y_of(a)}L{x_of(b)} {y_of(b)}")
   }
@@ -19,13 +19,15 @@ fn lines_for(holds: Holds) -> Text {
   path
 }
 
-pub view Sketch(crowd: Crowd, holds: Holds, trial: Trial, counts: Counts) {
+// `pencilled` lists those of the handholds that aren't in ink.
+pub view Sketch(crowd: Crowd, holds: Holds, trial: Trial, counts: Counts, pencilled: [Gap] = []) {
   live ripple = trial.ripple(holds)
   width = crowd.columns * pitch
 
   <svg class="sketch" viewBox="0 0 {width + 20} {crowd.rows * pitch}" aria-hidden="true">
     <path class="rule" d="M{width + 2} 1v{crowd.rows * pitch - 2}"/>
-    <path class="lines" d={lines_for(holds)}/>
+    <path class="lines" d={lines_for(holds.gaps().filter(gap => not pencilled.has(gap)))}/>
+    if not pencilled.is_empty() { <path class="pencil" d={lines_for(pencilled)}/> }
     for guest in crowd.guests() {
       <g transform="translate({x_of(guest)} {y_of(guest)}) scale(0.42)">
         if guest == trial.source {

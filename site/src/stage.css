@@ -4,6 +4,7 @@
 
 .open-gap { fill: #ffffff12; stroke: var(--paper); stroke-width: 2; stroke-dasharray: 3.5 3.57; opacity: 0.65 }
 .cross { stroke: #a9c4c0; stroke-width: 3.5; stroke-linecap: round }
+.cross.pencil { fill: none; stroke: var(--paper); stroke-width: 1.8 }
 
 .guest { transition: opacity 0.3s }
 .absent { opacity: 0.25; filter: grayscale(1) }

@@ -52,6 +52,19 @@ test "ink can't be changed while supposing, but it does take up hands" {
   expect mark_of(tab, "Gus and Hattie") == "not holding hands"
 }
 
+test "pencil is drawn and described apart from ink, on the stage and on the cards" {
+  tab = open_tab(parlor)
+  click_each(tab, ["Ada and Basil", "Gus and Hattie", "Gus and Hattie"])
+  click_each(tab, ["Suppose", "Basil and Clara", "Ned and Opal", "Ned and Opal"])
+  expect tab.attribute(css(".cross:not(.pencil)"), "d") == "M123 201l14 14m0-14l-14 14"
+  expect tab.attribute(css(".cross.pencil"), "d") == "M243 333l14 14m0-14l-14 14M238 328h24v24h-24z"
+  expect mark_of(tab, "Ned and Opal") == "not holding hands, in pencil"
+  card = ".trials li:nth-child(1)"
+  expect tab.attribute(css("{card} .lines"), "d") == "M8 8L24 8"
+  expect tab.attribute(css("{card} .pencil"), "d") == "M24 8L40 8"
+  expect tab.texts(css("{card} .sr-only"))[1] == "Judged with supposition A in pencil."
+}
+
 test "Suppose closes a hint, and there's no other until the suppositions have gone" {
   tab = open_tab(parlor)
   click_each(tab, ["Hint", "Suppose"])
