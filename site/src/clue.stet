@@ -105,6 +105,26 @@ pub fn Clue.standing(self, notes: Notes) -> Standing {
   if @judge(notes) == :contradicted { :contradicted } else { :unexplained }
 }
 
+// How the marks are doing against a whole notebook. It's given the cards, and not the secret.
+pub fn standing_of_all(clues: [Clue], notes: Notes) -> Standing {
+  claim (result == :explained) == all_fit(clues, notes.holds)
+  claim (result == :contradicted) == any clue in clues { clue.standing(notes) == :contradicted }
+
+  // Marks that could still be made to fit every card are never said to clash.
+  claim every arrangement: Holds {
+    if notes.allows(arrangement) and all_fit(clues, arrangement) { result != :contradicted }
+  }
+
+  var overall = Standing.explained
+  for clue in clues {
+    standing = clue.standing(notes)
+    if standing == :contradicted { return standing }
+    if standing == :unexplained { overall = standing }
+  }
+
+  overall
+}
+
 fn has_too_many(counts: Counts, limits: Counts) -> Bool {
   claim result == any row: Line { counts[row] > limits[row] }
 

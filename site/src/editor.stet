@@ -81,6 +81,12 @@ pub helper editor(act: Act, puzzle: Puzzle, on.write: Worksheet, on.outside_chan
     change_to(rest)
   }
 
+  pub live can_ink = @notes != @sheet.ink
+  pub live can_ink_shared = @sheet.inking_shared() is not none
+
+  pub fn ink() { change_to(@sheet.inking(@staged else return)) }
+  pub fn ink_shared() { change_to(@sheet.inking_shared() else return) }
+
   pub fn clear() { change_to(Worksheet(Notes(puzzle.crowd))) }
 
   pub fn undo() {

@@ -1,11 +1,12 @@
-.suppositions { display: grid; gap: 5px }
 .letters { display: grid; grid-template-columns: auto repeat(6, minmax(0, 1fr)); gap: 4px; height: 40px }
-.endings { display: flex; gap: 4px }
+.endings { display: flex; gap: 4px; margin-top: 6px }
 
 button { min-width: 0; min-height: 34px; padding: 0 8px; font-size: 0.85rem }
-#suppose, .endings button { gap: 5px; border-color: var(--dull-brass); color: var(--paper); background: #0005 }
+#suppose, .endings button { gap: 5px; border: 1px solid var(--dull-brass); color: var(--paper); background: #0005 }
 #suppose { height: 100% }
 .endings button { flex: auto }
+.endings .inviting { color: var(--ink); background: var(--good) }
+.invitation { margin: 6px 0 0; font-style: italic; text-align: center; color: var(--good) }
 
 .free-letter { border: 1px dashed #85652f80; border-radius: 5px }
 
@@ -25,3 +26,4 @@ button { min-width: 0; min-height: 34px; padding: 0 8px; font-size: 0.85rem }
 .letter[aria-pressed="true"] { background: #fff9e8; box-shadow: 0 0 0 3px var(--spark) }
 .letter:focus-visible { outline: 2px solid var(--paper); outline-offset: 3px }
 .initial { font-size: 1.1rem; font-weight: bold }
+.clash { padding: 1px; border-radius: 3px; font-size: min(0.68rem, 3vw); color: white; background: #b93226 }

@@ -1,6 +1,6 @@
 import test_tabs { BrowserTab, css, open_blank_tab, open_tab, wait }
 import ./helpers {
-  click_each, count_marked, jumpers, letters_of, mark_of, solve_first_lesson, stage_letter,
+  click_each, count_marked, dials, jumpers, letters_of, mark_of, solve_first_lesson, stage_letter,
   standings, tally,
 }
 
@@ -9,6 +9,7 @@ with test_tabs
 const parlor = "/?act=parlor-1"
 const inked = "holding hands"
 const pencilled = "holding hands, in pencil"
+const invitation = "Every trial agrees. Ink it to finish the act."
 const why_locked = "That gap is inked, and ink can't change while you're supposing."
 
 // Case 1 of the ticket "Let me try a route in pencil before I ink it".
@@ -21,7 +22,9 @@ fn weighing_two_routes() -> BrowserTab {
   expect count_marked(tab) == 0 and letters_of(tab) == "A [B]"
   click_each(tab, ["Basil and Clara", "Clara and Digby"])
   expect standings(tab)[3] == "agrees" and standings(tab)[0] == "clashes"
+  expect tab.is_visible("Supposition A") and tab.has_text("Supposition B, clashes", "clashes")
   stage_letter(tab, "A")
+  expect tab.count(css(".clash")) == 1 and tab.is_visible("Supposition B, clashes")
   expect standings(tab)[0] == "to do" and letters_of(tab) == "[A] B"
   tab
 }
@@ -45,7 +48,7 @@ test "ink can't be changed while supposing, but it does take up hands" {
 
   expect tab.is_visible(why_locked) and count_marked(tab) == 3
   click_each(tab, ["Suppose", "Basil and Hattie"])
-  expect mark_of(tab, "Basil and Hattie") == pencilled
+  expect mark_of(tab, "Basil and Hattie") == pencilled and tab.is_disabled("Ink what they share")
   click_each(tab, ["Drop it", "Drop it"])
   expect letters_of(tab) == "" and count_marked(tab) == 2
   expect mark_of(tab, "Ada and Basil") == inked
@@ -138,4 +141,64 @@ test "a replay follows the pencil, and stops when another supposition is staged"
   expect jumpers(tab) == ["Ada", "Basil", "Clara"] and tab.count(css(".turning")) == 1
   stage_letter(tab, "A")
   expect jumpers(tab) == ["Ada", "Basil"] and tab.count(css(".turning")) == 0
+}
+
+test "what they share can be inked, and taken back, and so can one of them" {
+  tab = weighing_two_routes()
+  tab.click("Ink what they share")
+  expect mark_of(tab, "Basil and Clara") == inked and count_marked(tab) == 1
+  expect letters_of(tab) == "" and tab.is_focused("Suppose")
+  tab.click("Undo")
+  expect letters_of(tab) == "[A] B" and count_marked(tab) == 2
+  expect mark_of(tab, "Ada and Basil") == pencilled and mark_of(tab, "Basil and Clara") == pencilled
+  stage_letter(tab, "B")
+  expect mark_of(tab, "Clara and Digby") == pencilled and count_marked(tab) == 2
+  tab.click("Drop it")
+  expect letters_of(tab) == "[A]" and tab.is_disabled("Ink what they share")
+  tab.click("Ink it")
+  expect mark_of(tab, "Ada and Basil") == inked and mark_of(tab, "Basil and Clara") == inked
+  expect count_marked(tab) == 2 and tab.is_enabled("Hint")
+}
+
+test "undoing an inking stages what was inked, however often it's redone" {
+  tab = open_tab(parlor)
+  click_each(tab, ["Ada and Basil", "Suppose", "Suppose"])
+  expect tab.is_disabled("Ink it") and tab.is_disabled("Ink what they share")
+  click_each(tab, ["Ned and Opal", "Ink it", "Undo"])
+  stage_letter(tab, "A")
+  click_each(tab, ["Redo", "Undo"])
+  expect letters_of(tab) == "A [B]"
+}
+
+test "pencil that fits every trial is only invited, and wins once it's inked" {
+  tab = open_tab("/")
+  click_each(tab, ["Mute", "Ada and Basil", "Basil and Clara", "Gus and Mabel", "Mabel and Ned"])
+  click_each(tab, ["Hattie and Ivor", "Suppose"])
+  expect not tab.is_visible(invitation)
+  tab.click("Ivor and Opal")
+  expect standings(tab) == ["agrees", "agrees", "agrees"] and tab.is_visible(invitation)
+  tab.reload()
+  expect mark_of(tab, "Ivor and Opal") == pencilled and tab.is_visible(invitation)
+  expect not tab.is_visible("Bravo!") and not tab.is_visible("Choose Ada")
+  tab.click("Programme")
+  expect tab.texts(css(".score"))[0] == "0 of 3 solved"
+  click_each(tab, ["Close", "Ink it"])
+  expect tab.is_visible("Bravo!") and tab.is_focused(css(".finale")) and tab.is_disabled("Suppose")
+  expect not tab.is_visible(invitation)
+
+  // A trial for fun can't stay on the stage once the answer is back in pencil.
+  click_each(tab, ["Choose Ned", "Undo"])
+  expect mark_of(tab, "Ivor and Opal") == pencilled and letters_of(tab) == "[A]"
+  expect tab.texts(css(".eyebrow")) == ["Trial 1"]
+}
+
+test "a trial that's called while supposing runs on the secret, and only then shows a clash" {
+  tab = open_tab(parlor)
+  click_each(tab, ["Mute", "Suppose", "Ulric and Violet"])
+  expect tab.is_visible("Supposition A")
+  click_each(tab, ["Call your own trial", "Choose Violet", "Nobody"])
+  wait(5s)
+  expect dials(tab) == ("0 0 1 1", "0 0 0 2") and tab.is_visible("Supposition A, clashes")
+  tab.click("Drop it")
+  expect tab.texts(css(".trial b"))[6..] == ["Extra 1"] and tab.is_visible("2 left")
 }
