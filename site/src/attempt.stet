@@ -32,6 +32,11 @@ pub spec fn Attempt.records(self, notes: Notes, crowd: Crowd) -> Bool {
   }
 }
 
+pub fn Attempt.has_marks(self) -> Bool {
+  not (@held.is_empty() and @apart.is_empty())
+    or @suppositions.any(it => it is some(saved) and not (saved.held.is_empty() and saved.apart.is_empty()))
+}
+
 // Saved text may have been edited, so each mark goes through the same rules as a click.
 pub fn Attempt.notes(self, crowd: Crowd) -> Notes {
   // Whatever was saved, no handhold can be made or suggested outside the crowd.

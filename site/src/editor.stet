@@ -87,6 +87,8 @@ pub helper editor(act: Act, puzzle: Puzzle, on.write: Worksheet, on.outside_chan
   pub fn ink() { change_to(@sheet.inking(@staged else return)) }
   pub fn ink_shared() { change_to(@sheet.inking_shared() else return) }
 
+  pub live can_clear = @mark_count > 0 or @is_supposing
+
   pub fn clear() { change_to(Worksheet(Notes(puzzle.crowd))) }
 
   pub fn undo() {

@@ -145,10 +145,11 @@ pub helper game(act: Act) {
   pub action ask_to_clear() {
     restart if running
 
-    if @marking.mark_count == 0 { return }
+    if not @marking.can_clear { return }
+    going = if @marking.is_supposing { "handhold, cross and supposition" } else { "handhold and cross" }
     is_sure = await dialog.confirm(
       "Rub out {@marking.mark_count.with_noun("mark", "marks")}?",
-      detail: "Every handhold and cross in this act will go. The trials stay in your notebook.",
+      detail: "Every {going} in this act will go. The trials stay in your notebook.",
       accept: "Rub them out",
       decline: "Keep my marks",
       is_destructive: true,

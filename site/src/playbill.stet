@@ -30,7 +30,7 @@ pub view Playbill(current: Act, on.close) {
 
 view Ticket(act: Act, is_current: Bool, on.choose) {
   attempt = progress.attempt_at(act)
-  is_begun = not attempt.held.is_empty() or not attempt.apart.is_empty()
+  is_begun = attempt.has_marks()
   state = if attempt.was_solved { ", solved" } else if is_begun { ", begun" } else { "" }
 
   <a

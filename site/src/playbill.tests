@@ -21,3 +21,9 @@ test "the programme shows what's begun and what's solved, even once it's cleared
   expect tab.is_visible("Lesson 1, solved") and tab.is_visible("Parlor No. 1, begun")
   expect tab.attribute("Parlor No. 1, begun", "aria-current") == "page"
 }
+
+test "a pencil mark begins an act, but an empty supposition doesn't" {
+  tab = open_tab("/")
+  click_each(tab, ["Suppose", "Programme", "Lesson 2", "Suppose", "Ada and Basil", "Programme"])
+  expect tab.is_visible("Lesson 2, begun") and tab.count(css(".begun")) == 1
+}

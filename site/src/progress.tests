@@ -1,5 +1,5 @@
 import test_tabs { css, open_blank_tab, open_tab, wait }
-import ./helpers { click_each, mark_of, tally }
+import ./helpers { click_each, letters_of, mark_of, tally }
 
 with test_tabs
 
@@ -164,4 +164,32 @@ test "a supposition that can't be read takes nothing else with it" {
   suppositions = if is_list { "[{damage},{good},null,null,null,null]" } else { Text(damage) }
   text = "\{\"attempts\":\{\"act\":\{\"suppositions\":{suppositions},{rest}}}}"
   expect (read_progress(text) else Progress {}).attempts.get("act") == kept
+}
+
+test "work from before there were suppositions opens as ink" {
+  tab = open_blank_tab()
+  attempt = `{"held":[0],"apart":[6],"own_trials":[],"was_solved":false}`
+  tab.store(:local, "progress", `{"attempts":{"lessons-1":` + attempt + "}}")
+  tab.visit("/")
+  expect mark_of(tab, "Ada and Basil") == "holding hands" and letters_of(tab) == ""
+  expect mark_of(tab, "Hattie and Ivor") == "not holding hands"
+}
+
+test "a tab keeps the supposition that it has on the stage, whatever another one opens" {
+  (tab, other) = (open_tab("/"), open_tab("/"))
+  tab.click("Hint")
+  for (labels, letters) in [
+    ("Suppose,Suppose", "[A] B"),
+    ("Supposition A,Drop it", "[B]"),
+    ("Suppose", "A [B]"),
+  ] {
+    for label in labels.split(',') { other.click(label) }
+    wait(100ms)
+    expect letters_of(tab) == letters and tab.count(css(".hint")) == 0
+  }
+
+  tab.click("Ada and Basil")
+  wait(100ms)
+  expect letters_of(other) == "[A] B" and mark_of(other, "Ada and Basil") == "not marked"
+  expect other.is_disabled("Undo") and tab.is_enabled("Undo")
 }

@@ -49,7 +49,11 @@ view Tally(groups: [Group]) {
 
 view Tools(play: game) {
   <div class="tools">
-    <button class="ghost" disabled={play.is_solved or play.marking.is_supposing} on.click={play.ask_for_hint()}>
+    <button
+      class="ghost"
+      disabled={play.is_solved or play.marking.is_supposing}
+      on.click={play.ask_for_hint()}
+    >
       <Icon name={icons.lightbulb}/><span>"Hint"</span>
     </button>
     <button class="ghost" disabled={not play.marking.can_undo} on.click={play.marking.undo()}>
@@ -58,7 +62,7 @@ view Tools(play: game) {
     <button class="ghost" disabled={not play.marking.can_redo} on.click={play.marking.redo()}>
       <Icon name={icons.redo_2}/><span>"Redo"</span>
     </button>
-    <button class="ghost" disabled={play.marking.mark_count == 0} on.click={play.ask_to_clear()}>
+    <button class="ghost" disabled={not play.marking.can_clear} on.click={play.ask_to_clear()}>
       <Icon name={icons.eraser}/><span>"Clear"</span>
     </button>
   </div>

@@ -1,6 +1,6 @@
 // The question that Clear asks.
 import test_tabs { BrowserTab, css, open_blank_tab, open_tab, wait }
-import ./helpers { click_each, mark_of, solve_first_lesson }
+import ./helpers { click_each, count_marked, letters_of, mark_of, stage_letter, solve_first_lesson }
 
 with test_tabs
 
@@ -208,4 +208,32 @@ test "the question doesn't follow the player to another act" {
   expect question(tab) == "" and marks(tab) == (1, 0)
   tab.forward()
   expect question(tab) == "" and marks(tab) == (1, 0)
+}
+
+test "Clear counts and discards the suppositions too, and Undo brings them back in every tab" {
+  tab = open_tab(parlor)
+  click_each(tab, ["Ada and Basil", "Suppose", "Basil and Clara", "Clara and Digby"])
+  click_each(tab, ["Clara and Digby", "Suppose", "Basil and Clara"])
+  other = open_tab(parlor)
+  expect letters_of(other) == "[A] B"
+  tab.click("Clear")
+  expect question(tab) == "Rub out 4 marks?"
+  tab.click("Rub them out")
+  wait(100ms)
+  expect count_marked(tab) == 0 and letters_of(tab) == ""
+  expect count_marked(other) == 0 and letters_of(other) == ""
+  tab.click("Undo")
+  wait(100ms)
+  expect letters_of(tab) == "A [B]" and count_marked(tab) == 2
+  expect letters_of(other) == "[A] B" and count_marked(other) == 3
+  stage_letter(other, "B")
+  expect mark_of(other, "Basil and Clara") == "holding hands, in pencil" and marks(other) == (1, 0)
+}
+
+test "Clear discards suppositions that are all empty" {
+  tab = open_tab(parlor)
+  click_each(tab, ["Suppose", "Suppose", "Clear"])
+  expect question(tab) == "Rub out 0 marks?" and tab.has_text(css("dialog"), "and supposition")
+  tab.click("Rub them out")
+  expect letters_of(tab) == "" and tab.is_disabled("Clear")
 }
