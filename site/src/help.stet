@@ -51,6 +51,16 @@ pub view Help(on.close) {
     </p>
     <p>"A trial can agree with wrong marks. You've won when they all agree at once."</p>
     <p>"If you're stuck, ask for a hint, or call a trial of your own. You never need to guess."</p>
+    <h3>"Supposing"</h3>
+    <p>
+      "Your marks are in ink. To try a route first, press Suppose and mark it in pencil, which is hatched, with its crosses in boxes. "
+      "You can keep six suppositions, A to F, and a letter puts its own on the stage. It says “clashes” if any card would. "
+      "While any is open, the ink can't change and there are no hints."
+    </p>
+    <p>
+      "“Drop it” discards the one on the stage. “Ink it” inks that one, and “Ink what they share” inks just the marks that are in every one. "
+      "Both of those discard them all. Only ink wins."
+    </p>
     <div class="keyboard">
       <h3>"Keys"</h3>
       <p>

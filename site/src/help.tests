@@ -120,3 +120,9 @@ test "the arrows reach every gap, and each shows its two names where those guest
 
   expect visited.size == crowd.gaps().size
 }
+
+test "the help explains supposing, and lists its key" {
+  tab = open_tab("/")
+  tab.press("?")
+  expect tab.is_visible("Supposing") and tab.has_text(css(".keys"), "Suppose")
+}

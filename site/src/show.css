@@ -11,9 +11,11 @@ h2 { margin: 0; font-size: 1.35rem; color: var(--brass) }
 
 .billing p { margin: 6px 0 0; line-height: 1.35 }
 
-/* On a phone the title goes above the stage, and the trials directly below it. */
+/* On a phone the title goes above the stage, and the letters and trials directly below it.
+   The page is always long enough to scroll down to the stage, so that a hint which closes below it
+   doesn't pull it back. */
 @media (max-width: 859px) {
-  .show { max-width: 620px; width: 100%; margin-inline: auto }
+  .show { gap: 8px; max-width: 620px; width: 100%; min-height: calc(100dvh + 130px); margin: -6px auto 0 }
   .theater, .desk { display: contents }
   .billing { order: -1; font-size: 0.9rem }
   .footlights { order: 1; flex-direction: column-reverse; font-size: 0.9rem }
@@ -23,5 +25,5 @@ h2 { margin: 0; font-size: 1.35rem; color: var(--brass) }
 @media (min-width: 860px) {
   .show { flex: 1; flex-direction: row; gap: 28px; min-height: 0 }
   .theater { flex: 1 }
-  .desk { width: clamp(320px, 34%, 440px); margin: -6px; padding: 6px; overflow-y: auto }
+  .desk { width: clamp(320px, 34%, 440px); margin: -6px; padding: 6px; overflow-y: auto; scroll-padding-top: 104px }
 }

@@ -1,3 +1,5 @@
+/* This is positioned so that the stage's shadow falls behind it. */
+.suppositions { position: relative }
 .letters { display: grid; grid-template-columns: auto repeat(6, minmax(0, 1fr)); gap: 4px; height: 40px }
 .endings { display: flex; gap: 4px; margin-top: 6px }
 
@@ -27,3 +29,8 @@ button { min-width: 0; min-height: 34px; padding: 0 8px; font-size: 0.85rem }
 .letter:focus-visible { outline: 2px solid var(--paper); outline-offset: 3px }
 .initial { font-size: 1.1rem; font-weight: bold }
 .clash { padding: 1px; border-radius: 3px; font-size: min(0.68rem, 3vw); color: white; background: #b93226 }
+
+/* The letters stay in view while a long notebook scrolls. */
+@media (min-width: 860px) {
+  .suppositions { position: sticky; top: -6px; z-index: 1; margin: -6px; padding: 6px; border-radius: var(--radius); background: var(--night) }
+}

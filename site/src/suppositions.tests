@@ -202,3 +202,43 @@ test "a trial that's called while supposing runs on the secret, and only then sh
   tab.click("Drop it")
   expect tab.texts(css(".trial b"))[6..] == ["Extra 1"] and tab.is_visible("2 left")
 }
+
+test "the stage stays put, in view with all six letters, as they're opened, switched and dropped" {
+  set_time_limit(120s)
+  (width, act) = each((390, "hall-1"), (1280, "hall-1"), (1280, "hall-6"))
+  tab = open_tab("/?act={act}")
+  tab.resize(width, 800)
+
+  // These scroll a phone's page, or a laptop's notebook.
+  if each(false, true) {
+    tab.click("Hint")
+    if width == 1280 { tab.focus("Call your own trial") }
+  }
+
+  stage = tab.bounding_box(css(".stage"))
+  for _ in 0..7 { tab.press("s") }
+  expect tab.bounding_box(css(".stage")) == stage and stage.y >= 0.0
+  for box in [stage, tab.bounding_box("Supposition A"), tab.bounding_box("Supposition F")] {
+    expect box.y >= 0.0 and box.y + box.height <= 800.0 and box.x + box.width <= F64(width)
+  }
+
+  stage_letter(tab, "C")
+  for _ in 0..6 {
+    expect tab.bounding_box(css(".stage")) == stage
+    tab.click("Drop it")
+  }
+
+  expect tab.bounding_box(css(".stage")) == stage and letters_of(tab) == ""
+}
+
+test "six letters that all clash fit a small phone, and Undo is in view on a common one" {
+  tab = open_tab("/?act=hall-1")
+  for pair in ["Ernest and Flora", "Yara and Ernest"] { tab.right_click(pair) }
+  for _ in 0..6 { tab.press("s") }
+  tab.resize(390, 800)
+  undo = tab.bounding_box("Undo")
+  expect undo.y + undo.height <= 800.0
+  tab.resize(320, 700)
+  expect tab.count(css(".clash")) == 6 and not tab.overflows_horizontally(css("html"))
+  expect not tab.overflows_horizontally("Supposition F, clashes")
+}
