@@ -59,7 +59,12 @@ pub helper editor(act: Act, puzzle: Puzzle, on.write: Worksheet, on.outside_chan
     if @notes.mark_at(gap) == mark { return }
     var marked = copy @sheet
     if not marked.set(@staged, gap, mark) { return explain_refusal(gap) }
-    if @is_in_stroke { write(Version { ..@expected, sheet: marked }, @staged) } else { change_to(marked) }
+    if @is_in_stroke {
+      write(Version { ..@expected, sheet: marked }, @staged)
+    } else {
+      change_to(marked)
+    }
+
     @is_in_stroke = true
   }
 
@@ -116,7 +121,10 @@ pub helper editor(act: Act, puzzle: Puzzle, on.write: Worksheet, on.outside_chan
 
   fn explain_refusal(gap: Gap) {
     if @sheet.is_locked(gap) {
-      return toasts.show("That gap is inked, and ink can't change while you're supposing.", duration: 3s)
+      return toasts.show(
+        "That gap is inked, and ink can't change while you're supposing.",
+        duration: 3s,
+      )
     }
 
     first = grid.first_guest(gap)
