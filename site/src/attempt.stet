@@ -3,10 +3,10 @@ import json { Json }
 import ./grid { Crowd, Gap, gap_count }
 import ./holds { fewer_holds_leave_room }
 import ./logbook { Logbook }
-import ./notes { Mark, Notes, is_kept_or_refused }
+import ./notes { Mark, Notes, is_kept_or_refused, same_marks_make_same_notes }
 import ./puzzle { Puzzle }
 import ./trial { Trial }
-import ./worksheet { Letter, Pencil, Worksheet, letter_count }
+import ./worksheet { Letter, Pencil, Worksheet, is_overlay, letter_count }
 
 // One supposition's pencil marks.
 pub data Supposition { held: List<Gap>, apart: List<Gap> }
@@ -34,7 +34,9 @@ pub spec fn Attempt.records(self, notes: Notes, crowd: Crowd) -> Bool {
 
 pub fn Attempt.has_marks(self) -> Bool {
   not (@held.is_empty() and @apart.is_empty())
-    or @suppositions.any(it => it is some(saved) and not (saved.held.is_empty() and saved.apart.is_empty()))
+    or @suppositions.any(
+      it => it is some(saved) and not (saved.held.is_empty() and saved.apart.is_empty())
+    )
 }
 
 // Saved text may have been edited, so each mark goes through the same rules as a click.
@@ -80,8 +82,20 @@ pub fn Attempt.notes(self, crowd: Crowd) -> Notes {
   notes
 }
 
+spec fn Supposition.lists(self, pencil: Pencil) -> Bool {
+  every gap: Gap {
+    @held.has(gap) == (pencil[gap] == :held) and @apart.has(gap) == (pencil[gap] == :apart)
+  }
+}
+
 // This is none if a gap is listed as both a handhold and a cross.
 fn Supposition.pencil(self) -> Pencil? {
+  claim if result is some(pencil) {
+    @lists(pencil)
+  } else {
+    any gap: Gap { @held.has(gap) and @apart.has(gap) }
+  }
+
   var pencil = [Mark.blank; gap_count]
   for gap in 0..gap_count {
     if @held.has(gap) and @apart.has(gap) { return none }
@@ -92,15 +106,28 @@ fn Supposition.pencil(self) -> Pencil? {
 }
 
 fn Supposition.of(pencil: Pencil) -> Supposition {
-  claim result.pencil() == pencil
+  claim result.lists(pencil)
 
   var held = List<Gap>(), apart = List<Gap>()
   for gap in 0..gap_count {
+    invariant every other: Gap {
+      held.has(other) == (other < gap and pencil[other] == :held)
+        and apart.has(other) == (other < gap and pencil[other] == :apart)
+    }
+
     if pencil[gap] == :held { held.push(gap) }
     if pencil[gap] == :apart { apart.push(gap) }
   }
 
   Supposition { held, apart }
+}
+
+// Whether this lists just what the worksheet has in pencil under that letter.
+spec fn is_saved_from(saved: Supposition?, sheet: Worksheet, letter: Letter) -> Bool {
+  match sheet.pencil(letter) {
+    some(pencil) => saved is some(it) and it.lists(pencil)
+    none => saved is none
+  }
 }
 
 // The ink, with each saved supposition that fits it.
@@ -113,10 +140,34 @@ pub fn Attempt.worksheet(self, puzzle: Puzzle) -> Worksheet {
     result.ink.holds != puzzle.secret or not result.is_open(letter)
   }
 
+  // Otherwise each one is read back as it was saved, whatever has become of the others.
+  claim every saved: Worksheet, letter: Letter {
+    if saved.ink == result.ink
+        and saved.ink.holds != puzzle.secret
+        and is_saved_from(@suppositions[letter], saved, letter) {
+      result.supposed[letter] == saved.supposed[letter]
+    }
+  }
+
   var sheet = Worksheet(@notes(puzzle.crowd))
   if puzzle.is_solved_by(sheet.ink.holds) { return sheet }
+  spec ink = sheet.ink
   for letter in 0..letter_count {
-    if @suppositions[letter] is some(saved) and saved.pencil() is some(pencil) {
+    invariant sheet.ink == ink
+      and every other: Letter { other < letter or not sheet.is_open(other) }
+    invariant every saved: Worksheet, other: Letter {
+      if other < letter and saved.ink == ink and is_saved_from(@suppositions[other], saved, other) {
+        sheet.supposed[other] == saved.supposed[other]
+      }
+    }
+
+    if @suppositions[letter] is some(listed) and listed.pencil() is some(pencil) {
+      prove every saved: Worksheet {
+        if is_saved_from(listed, saved, letter) {
+          is_overlay(saved.notes(letter), saved.ink, pencil)
+        }
+      }
+
       sheet.restore(letter, pencil)
     }
   }
@@ -164,15 +215,26 @@ pub fn Attempt.mark(edit self, seen: Worksheet, changed: Worksheet, puzzle: Puzz
   claim @own_trials == old @own_trials
 
   merged = @worksheet(puzzle).with_changes(seen, changed, puzzle.crowd)
-  self = @with_notes(merged.ink, puzzle.crowd)
-  for letter in 0..letter_count {
-    @suppositions[letter] = merged.pencil(letter).map(pencil => Supposition.of(pencil))
-  }
-
+  self = Attempt { ..@with_notes(merged.ink, puzzle.crowd), suppositions: suppositions_of(merged) }
   prove every gap: Gap { @notes(puzzle.crowd).mark_at(gap) == merged.ink.mark_at(gap) }
   prove if seen.ink == before { changed.ink.holds.includes(merged.ink.holds) }
   proof fewer_holds_leave_room(merged.ink.holds, changed.ink.holds)
   if puzzle.is_solved_by(merged.ink.holds) { @was_solved = true }
+  proof same_marks_make_same_notes(@notes(puzzle.crowd), merged.ink)
+  prove @notes(puzzle.crowd) == merged.ink
+}
+
+fn suppositions_of(sheet: Worksheet) -> [Supposition?; letter_count] {
+  claim every letter: Letter { is_saved_from(result[letter], sheet, letter) }
+
+  var saved: [Supposition?; letter_count] = [none; letter_count]
+  for letter in 0..letter_count {
+    invariant every other: Letter { other >= letter or is_saved_from(saved[other], sheet, other) }
+
+    saved[letter] = sheet.pencil(letter).map(pencil => Supposition.of(pencil))
+  }
+
+  saved
 }
 
 fn Attempt.with_notes(take self, notes: Notes, crowd: Crowd) -> Attempt {

@@ -146,7 +146,12 @@ pub helper game(act: Act) {
     restart if running
 
     if not @marking.can_clear { return }
-    going = if @marking.is_supposing { "handhold, cross and supposition" } else { "handhold and cross" }
+    going = if @marking.is_supposing {
+      "handhold, cross and supposition"
+    } else {
+      "handhold and cross"
+    }
+
     is_sure = await dialog.confirm(
       "Rub out {@marking.mark_count.with_noun("mark", "marks")}?",
       detail: "Every {going} in this act will go. The trials stay in your notebook.",

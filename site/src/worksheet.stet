@@ -1,7 +1,7 @@
 // All of the player's marks on one act: the ink, and the suppositions that are pencilled over it.
 import ./grid { Crowd, Gap, gap_count }
 import ./holds { Holds, fewer_holds_leave_room }
-import ./notes { Mark, Notes }
+import ./notes { Mark, Notes, same_marks_make_same_notes }
 
 pub const letter_count = 6
 
@@ -62,7 +62,9 @@ pub fn Worksheet.pencil_at(self, letter: Letter, gap: Gap) -> Mark {
 // This is none unless the supposition is open.
 pub fn Worksheet.pencil(self, letter: Letter) -> Pencil? {
   claim (result is none) == not @is_open(letter)
-  claim if result is some(pencil) { every gap: Gap { pencil[gap] == @pencil_at(letter, gap) } }
+  claim if result is some(pencil) {
+    every gap: Gap { pencil[gap] == @pencil_at(letter, gap) }
+  }
 
   if not @is_open(letter) { return none }
   var pencil = [Mark.blank; gap_count]
@@ -71,6 +73,8 @@ pub fn Worksheet.pencil(self, letter: Letter) -> Pencil? {
 }
 
 fn Worksheet.count_pencil(self, letter: Letter, crowd: Crowd) -> Int {
+  claim result == @notes(letter).count_marks(crowd) - @ink.count_marks(crowd)
+
   crowd.gaps().count(gap => @pencil_at(letter, gap) != :blank)
 }
 
@@ -189,13 +193,38 @@ pub fn Worksheet.inking_shared(self) -> Worksheet? {
   if not letters.any(letter => letter != first and @is_open(letter)) { return none }
   var shared = @notes(first)
   for gap in 0..gap_count {
+    invariant every other: Gap {
+      shared.mark_at(other)
+        == if other < gap and not @all_agree_with(first, other) {
+          Mark.blank
+        } else {
+          @notes(first).mark_at(other)
+        }
+    }
+
     if not @all_agree_with(first, gap) { shared.set(gap, :blank) }
   }
 
+  prove every gap: Gap {
+    shared.mark_at(gap)
+      == if @all_share(gap, :held) {
+        Mark.held
+      } else if @all_share(gap, :apart) {
+        Mark.apart
+      } else {
+        @ink.mark_at(gap)
+      }
+  }
+
+  proof same_marks_make_same_notes(shared, @ink)
   if shared == @ink { none } else { Worksheet(shared) }
 }
 
 fn Worksheet.all_agree_with(self, first: Letter, gap: Gap) -> Bool {
+  claim result == every letter: Letter {
+    not @is_open(letter) or @pencil_at(letter, gap) == @pencil_at(first, gap)
+  }
+
   letters.all(letter => not @is_open(letter) or @pencil_at(letter, gap) == @pencil_at(first, gap))
 }
 
@@ -221,6 +250,18 @@ pub fn Worksheet.restore(edit self, letter: Letter, pencil: Pencil) -> ignorable
 
   var notes = @ink
   for gap in 0..gap_count {
+    invariant every other: Gap {
+      if other < gap and pencil[other] != :blank {
+        @ink.mark_at(other) == :blank and notes.mark_at(other) == pencil[other]
+      } else {
+        notes.mark_at(other) == @ink.mark_at(other)
+      }
+    }
+
+    prove every whole: Notes {
+      if is_overlay(whole, @ink, pencil) { whole.holds.includes(notes.holds) }
+    }
+
     if pencil[gap] == :blank { continue }
     if @ink.mark_at(gap) != :blank or not notes.set(gap, pencil[gap]) { return false }
   }
@@ -230,7 +271,12 @@ pub fn Worksheet.restore(edit self, letter: Letter, pencil: Pencil) -> ignorable
 }
 
 // Makes the changes that turned `seen` into `changed`, though this worksheet may be neither.
-pub fn Worksheet.with_changes(self, seen: Worksheet, changed: Worksheet, crowd: Crowd) -> Worksheet {
+pub fn Worksheet.with_changes(
+  self,
+  seen: Worksheet,
+  changed: Worksheet,
+  crowd: Crowd,
+) -> Worksheet {
   claim result.ink == @ink.with_changes(seen.ink, changed.ink, crowd)
 
   // If this is what was seen, the suppositions come out just as they were changed.
@@ -246,24 +292,84 @@ pub fn Worksheet.with_changes(self, seen: Worksheet, changed: Worksheet, crowd: 
   }
 
   var merged = Worksheet(@ink.with_changes(seen.ink, changed.ink, crowd))
+  prove if seen.ink == changed.ink { merged.ink == @ink } by {
+    same_marks_make_same_notes(merged.ink, @ink)
+  }
+
+  spec ink = merged.ink
   for letter in 0..letter_count {
-    if seen.pencil(letter) != changed.pencil(letter) {
-      if not changed.is_open(letter) { continue }
-      if merged.restore(letter, @pencil_with_changes(letter, seen, changed)) { continue }
+    invariant merged.ink == ink
+    invariant every other: Letter {
+      if other >= letter {
+        not merged.is_open(other)
+      } else {
+        is_merged(other, merged, self, seen, changed)
+      }
     }
 
-    // A change that doesn't fit the newer marks is refused, and the supposition stays as it was.
-    if @pencil(letter) is some(pencil) { merged.restore(letter, pencil) }
+    merged.take_changes(letter, self, seen, changed)
   }
 
   merged
 }
 
-fn Worksheet.pencil_with_changes(self, letter: Letter, seen: Worksheet, changed: Worksheet) -> Pencil {
+spec fn is_merged(
+  letter: Letter,
+  merged: Worksheet,
+  newest: Worksheet,
+  seen: Worksheet,
+  changed: Worksheet,
+) -> Bool {
+  (if newest == seen and merged.ink == changed.ink {
+    merged.supposed[letter] == changed.supposed[letter]
+  })
+    and (if merged.ink == newest.ink
+        and seen.ink == changed.ink
+        and seen.supposed[letter] == changed.supposed[letter] {
+          merged.supposed[letter] == newest.supposed[letter]
+        })
+}
+
+fn Worksheet.take_changes(
+  edit self,
+  letter: Letter,
+  newest: Worksheet,
+  seen: Worksheet,
+  changed: Worksheet,
+) {
+  proved require not @is_open(letter)
+  claim @differs_only_in(letter, old self) and is_merged(letter, self, newest, seen, changed)
+
+  if seen.pencil(letter) != changed.pencil(letter) {
+    if not changed.is_open(letter) { return }
+    pencil = newest.pencil_with_changes(letter, seen, changed)
+    prove if newest == seen { is_overlay(changed.notes(letter), changed.ink, pencil) }
+    if @restore(letter, pencil) { return }
+  }
+
+  // A change that doesn't fit the newer marks is refused, and the supposition stays as it was.
+  pencil = newest.pencil(letter) else return
+  prove if newest == seen and seen.pencil(letter) == changed.pencil(letter) {
+    is_overlay(changed.notes(letter), changed.ink, pencil)
+  }
+
+  @restore(letter, pencil)
+}
+
+fn Worksheet.pencil_with_changes(
+  self,
+  letter: Letter,
+  seen: Worksheet,
+  changed: Worksheet,
+) -> Pencil {
   var pencil = [Mark.blank; gap_count]
   for gap in 0..gap_count {
     wanted = changed.pencil_at(letter, gap)
-    pencil[gap] = if wanted != seen.pencil_at(letter, gap) { wanted } else { @pencil_at(letter, gap) }
+    pencil[gap] = if wanted != seen.pencil_at(letter, gap) {
+      wanted
+    } else {
+      @pencil_at(letter, gap)
+    }
   }
 
   pencil
