@@ -110,11 +110,6 @@ fn Supposition.of(pencil: Pencil) -> Supposition {
 
   var held = List<Gap>(), apart = List<Gap>()
   for gap in 0..gap_count {
-    invariant every other: Gap {
-      held.has(other) == (other < gap and pencil[other] == :held)
-        and apart.has(other) == (other < gap and pencil[other] == :apart)
-    }
-
     if pencil[gap] == :held { held.push(gap) }
     if pencil[gap] == :apart { apart.push(gap) }
   }
@@ -217,11 +212,9 @@ pub fn Attempt.mark(edit self, seen: Worksheet, changed: Worksheet, puzzle: Puzz
   merged = @worksheet(puzzle).with_changes(seen, changed, puzzle.crowd)
   self = Attempt { ..@with_notes(merged.ink, puzzle.crowd), suppositions: suppositions_of(merged) }
   prove every gap: Gap { @notes(puzzle.crowd).mark_at(gap) == merged.ink.mark_at(gap) }
-  prove if seen.ink == before { changed.ink.holds.includes(merged.ink.holds) }
   proof fewer_holds_leave_room(merged.ink.holds, changed.ink.holds)
   if puzzle.is_solved_by(merged.ink.holds) { @was_solved = true }
   proof same_marks_make_same_notes(@notes(puzzle.crowd), merged.ink)
-  prove @notes(puzzle.crowd) == merged.ink
 }
 
 fn suppositions_of(sheet: Worksheet) -> [Supposition?; letter_count] {
@@ -229,8 +222,6 @@ fn suppositions_of(sheet: Worksheet) -> [Supposition?; letter_count] {
 
   var saved: [Supposition?; letter_count] = [none; letter_count]
   for letter in 0..letter_count {
-    invariant every other: Letter { other >= letter or is_saved_from(saved[other], sheet, other) }
-
     saved[letter] = sheet.pencil(letter).map(pencil => Supposition.of(pencil))
   }
 

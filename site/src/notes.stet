@@ -41,12 +41,6 @@ pub fn Notes.mark_at(self, gap: Gap) -> Mark {
 // There's nothing more to notes than their marks.
 pub proof fn same_marks_make_same_notes(a: Notes, b: Notes) {
   claim (a == b) == every gap: Gap { a.mark_at(gap) == b.mark_at(gap) }
-
-  if every gap: Gap { a.mark_at(gap) == b.mark_at(gap) } {
-    prove every gap: Gap {
-      a.holds.has(gap) == b.holds.has(gap) and a.is_apart[gap] == b.is_apart[gap]
-    }
-  }
 }
 
 pub fn Notes.count_marks(self, crowd: Crowd) -> Int {

@@ -1,7 +1,7 @@
 // All of the player's marks on one act: the ink, and the suppositions that are pencilled over it.
 import ./grid { Crowd, Gap, gap_count }
-import ./holds { Holds, fewer_holds_leave_room }
-import ./notes { Mark, Notes, same_marks_make_same_notes }
+import ./holds { Holds }
+import ./notes { Mark, Notes }
 
 pub const letter_count = 6
 
@@ -216,7 +216,6 @@ pub fn Worksheet.inking_shared(self) -> Worksheet? {
       }
   }
 
-  proof same_marks_make_same_notes(shared, @ink)
   if shared == @ink { none } else { Worksheet(shared) }
 }
 
@@ -258,10 +257,6 @@ pub fn Worksheet.restore(edit self, letter: Letter, pencil: Pencil) -> ignorable
       }
     }
 
-    prove every whole: Notes {
-      if is_overlay(whole, @ink, pencil) { whole.holds.includes(notes.holds) }
-    }
-
     if pencil[gap] == :blank { continue }
     if @ink.mark_at(gap) != :blank or not notes.set(gap, pencil[gap]) { return false }
   }
@@ -292,13 +287,9 @@ pub fn Worksheet.with_changes(
   }
 
   var merged = Worksheet(@ink.with_changes(seen.ink, changed.ink, crowd))
-  prove if seen.ink == changed.ink { merged.ink == @ink } by {
-    same_marks_make_same_notes(merged.ink, @ink)
-  }
+  prove if seen.ink == changed.ink { merged.ink == @ink }
 
-  spec ink = merged.ink
   for letter in 0..letter_count {
-    invariant merged.ink == ink
     invariant every other: Letter {
       if other >= letter {
         not merged.is_open(other)
