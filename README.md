@@ -33,7 +33,7 @@ There are three lessons, and sixty puzzles with 16, 25 or 36 guests. None needs 
 - Your work is kept in the browser, and each act has its own address. If what's saved for an act is
   damaged, that act starts afresh and the others are kept.
 - Tabs share their work. When another tab changes an act's marks, that act's Undo, Redo and hint go.
-  If Clear's question is open, it's asked again with the new count, or goes if no marks are left.
+  If Clear's question is open, it's asked again with the new count, or goes if there's nothing left.
 
 ### Supposing
 
@@ -61,6 +61,8 @@ Your marks are the ink. A supposition is a set of pencil marks on top of it, for
   Programme. Each tab starts on the first letter, and keeps its choice while that one is open.
 - A saved supposition is dropped, and the rest of its act kept, if it's damaged or doesn't fit the ink.
   It doesn't fit if it marks an inked gap or needs a third hand, or if the ink has solved the act.
+- A tab that has missed another's saves makes its changes on top of them. Its Suppose doesn't empty a
+  letter that the other has opened, and a pencil mark that no longer fits is left out.
 
 ## Limits
 
@@ -77,7 +79,7 @@ These are proved for every arrangement and trial, by `stet prove`. The files are
 
 | Rule | Where |
 |-|-|
-| Nobody has more than two handholds, whether in the secret, in a rival or in your marks. | holds.stet |
+| Nobody has more than two handholds, whether in the secret, in a rival, in your ink, or in the ink together with any one supposition. | holds.stet, worksheet.stet |
 | A handhold is between two neighbors, side by side or one behind the other. Each pair of neighbors has exactly one gap, so "every arrangement" leaves none out. | grid.stet, holds.stet |
 | A trial reaches exactly the guests who are still connected to its source, and a row's count is how many of those stand in it. The source jumps too. Whoever steps out feels nothing. | trial.stet |
 | A guest's beat is their distance from the source, by the shortest way that's left. A ripple that's stopped on a beat has just those who have jumped by then. | trial.stet |
@@ -92,8 +94,13 @@ These are proved for every arrangement and trial, by `stet prove`. The files are
 | The notebook has at most three trials of your own, with no repeats, whatever was saved. A new one is accepted while you have a call left. | logbook.stet |
 | Until an act is solved, the trial that's picked for the stage is one from the notebook. | logbook.stet |
 | Marks and calls are read back from a saved attempt as they were put in it. No saved mark can join hands outside the crowd. | attempt.stet, logbook.stet |
-| Saving your marks touches only the gaps that you changed, even if the attempt has newer marks than you'd seen. Each change is kept, unless those leave no hand free for it. The save records a win when the marks are then the secret, and forgets no win or call. | attempt.stet, notes.stet |
-| The count of your marks is the handholds plus the crosses inside the crowd. | notes.stet |
+| Saving your ink touches only the gaps that you changed, even if the attempt has newer marks than you'd seen. Each change is kept, unless those leave no hand free for it. The save records a win just when the ink is then the secret, whatever is in pencil, and forgets no win or call. | attempt.stet, notes.stet |
+| The count of your marks is the handholds plus the crosses inside the crowd. The ink counts once, and each supposition's pencil is added. | notes.stet, worksheet.stet |
+| Opening, marking or dropping a supposition changes neither the ink nor any other supposition. While any is open, a mark is refused just when its gap is inked or it needs a third hand. | worksheet.stet |
+| A new supposition is empty and takes the first free letter, and is refused just when six are open. The staged one is your choice if that's open, and otherwise the first. | worksheet.stet |
+| Inking keeps the old ink, adds just that supposition's pencil or just what two or more all share, and discards them all. If any one of them was right, what they share is right. | worksheet.stet |
+| A supposition is judged to clash just when a card does, and to be worth inking just when every card agrees. Marks that could still be made to fit every card never clash. That judgment is given only the cards and the marks. | clue.stet |
+| No saved supposition changes the ink that's read back, and a solved act has none. On any other act, each is read back from an attempt as it was put in, whatever the others hold. Merging a change to one leaves the others alone. | attempt.stet, worksheet.stet |
 | Nothing on the page runs the step that clears your marks until you've said yes to a question. | app.stet |
 
 ### Where the proofs stop
@@ -116,6 +123,11 @@ These are only tested:
   and that the later rooms have more routes to weigh.
 - That what's saved survives its trip through JSON and the browser, that a damaged act leaves the
   others readable, and that two tabs share their marks and calls.
+- That a supposition which is damaged or doesn't fit is dropped whole, and what becomes of a change to
+  one that another tab has changed too.
+- That the page gives pencil no "Bravo!", hint or trial for fun, and which supposition Undo and Redo
+  stage. editor.tests supposes at random, beside a plain model.
+- That a double click or tap on "Drop it" drops only one, which rests on the runtime as Clear does.
 - That a call is spent only on a guest, and then a different guest or Nobody. lecturer.tests makes
   calls by random presses, beside a plain model.
 - That Clear's question shows the right count, that nothing changes a mark while it's open, and that
@@ -143,6 +155,8 @@ The page uses Stet's look, dialog, toasts, shortcuts, icons and extra/undo. It l
 
 - widgets/tabs, for the trial cards. Tabs always have one selected, while the stage can show a trial
   that has no card, and the cards wrap into a grid with a button among them.
+- widgets/tabs, for the suppositions' letters too. They're buttons in six fixed places, often none is
+  open, and they have no panel of their own, since the stage and every card follow them.
 - widgets/list_keys, for the gaps. It moves along one axis, and the gaps form a staggered grid.
 - widgets/tooltips, for the guests' names. Each guest's SVG `<title>` does that job for the mouse,
   and labels on the stage do it for the keyboard. Neither opens a panel over the gaps.
