@@ -39,10 +39,10 @@ There are three lessons, and sixty puzzles with 16, 25 or 36 guests. None needs 
 
 Your marks are the ink. A supposition is a set of pencil marks on top of it, for trying out a route.
 
-- **Suppose** (S) opens an empty one under the first free letter from A to F, puts it on the stage and
-  closes any hint. It's disabled with six open, and on a solved act.
+- **Suppose** (S) opens an empty one under the first free letter from A to F, and puts it on the
+  stage. It's disabled with six open, and on a solved act.
 - A letter's button puts that supposition on the stage. It says "clashes" when any card would.
-- While any is open, you mark in pencil, inked gaps can't be changed, and there are no hints. The
+- While any is open, you mark in pencil, and only taking a hint can change an inked gap. The
   stage, the cards and the limit of two hands take the ink and the staged supposition together.
 - A drag carries on past inked gaps, and the first gap that isn't inked settles whether it joins or
   parts. It ends if another supposition, or none, comes onto the stage.
@@ -63,6 +63,23 @@ Your marks are the ink. A supposition is a set of pencil marks on top of it, for
   It doesn't fit if it marks an inked gap or needs a third hand, or if the ink has solved the act.
 - A tab that has missed another's saves makes its changes on top of them. Its Suppose doesn't empty a
   letter that the other has opened, and a pencil mark that no longer fits is left out.
+
+### Hints while supposing
+
+- A hint goes by the ink alone, and its card says so while any supposition is open. Its trial, routes
+  and circles are the same whatever is in pencil, and it never calls a pencil mark wrong.
+- It stays up, with the same circles, while you open, switch, mark or drop suppositions, or undo or
+  redo any of that. Inking and Clear close it just when making their changes to the ink by hand would.
+  Another tab's change to the act's marks closes it, even if that's only to the pencil.
+- **Mark it for me** and **Rub it out** change the ink. Every supposition stays open under its letter,
+  even if it's left empty, and the same one stays on the stage. Where the hint inks a gap, the ink
+  replaces the pencil. The other pencil marks stay, with one exception.
+- **Nobody gets a third hand.** If the hint's handholds take a hand that a pencil handhold needs, that
+  pencil handhold is rubbed out, and a notice says in which suppositions. If either of two could stay,
+  a sideways one is kept first, and then the one that's further left or further up.
+- If taking a hint solves the act, you've won, and the suppositions go.
+- Taking a hint is one step. Undo brings back the ink and every supposition as they were, and stages
+  the one that was on the stage then.
 
 ## Limits
 
