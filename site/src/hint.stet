@@ -4,6 +4,7 @@ import ./grid { Crowd, Gap, gap_count }
 import ./holds { Holds }
 import ./notes { Mark, Notes }
 import ./puzzle { Puzzle }
+import ./worksheet { Worksheet }
 
 part hint/marking
 
@@ -95,6 +96,12 @@ fn easiest_step(puzzle: Puzzle, notes: Notes) -> Hint? {
   }
 
   easiest
+}
+
+// A hint is taken in ink. The suppositions stay open, unless that wins the act.
+pub fn Hint.taken_on(self, sheet: Worksheet, puzzle: Puzzle) -> Worksheet {
+  ink = @taken(sheet.ink)
+  if puzzle.is_solved_by(ink.holds) { Worksheet(ink) } else { sheet.with_ink(ink) }
 }
 
 // Each hint circles something, and taking it marks all of that. It only ever corrects the notes, so

@@ -65,3 +65,16 @@ test "a hint that's half marked by hand is finished by taking it" {
     }
   }
 }
+
+test "suppositions stay open under every hint but the one that wins" (marks: List<(Gap, Mark)>) {
+  var sheet = Worksheet(Notes(parlor.crowd))
+  for _ in 0..2 { _ = sheet.suppose() }
+  gaps = parlor.crowd.gaps()
+  for i, (gap, mark) in marks { sheet.set(i % 2, gaps[gap % gaps.size], mark) }
+  while hint_for(parlor, sheet.ink) is some(hint) {
+    expect sheet.open_letters() == [0, 1]
+    sheet = hint.taken_on(sheet, parlor)
+  }
+
+  expect sheet.ink.holds == parlor.secret and sheet.open_letters() == []
+}

@@ -265,6 +265,27 @@ pub fn Worksheet.restore(edit self, letter: Letter, pencil: Pencil) -> ignorable
   true
 }
 
+// Puts under a letter as much of this pencil as fits the ink.
+fn Worksheet.restore_what_fits(edit self, letter: Letter, pencil: Pencil) {
+  var notes = @ink
+  for gap in 0..gap_count {
+    if @ink.mark_at(gap) == :blank { notes.set(gap, pencil[gap]) }
+  }
+
+  @supposed[letter] = notes
+}
+
+// The same suppositions, over other ink. A pencil mark goes only if its gap is now inked, or if it
+// would give someone a third handhold.
+pub fn Worksheet.with_ink(self, ink: Notes) -> Worksheet {
+  var sheet = Worksheet(ink)
+  for letter in 0..letter_count {
+    if @pencil(letter) is some(pencil) { sheet.restore_what_fits(letter, pencil) }
+  }
+
+  sheet
+}
+
 // Makes the changes that turned `seen` into `changed`, though this worksheet may be neither.
 pub fn Worksheet.with_changes(
   self,

@@ -49,3 +49,24 @@ test "what they share is the handholds and crosses that are alike in every one" 
   expect sheet_of([(0, :held)], [a]).inking_shared() is none
   expect sheet_of([(0, :held)], [a, b, []]).inking_shared() is none
 }
+
+test "new ink replaces the pencil on its gaps, and a supposition that's left empty stays open" {
+  var sheet = sheet_of([], [[(0, :held)], [], [(0, :apart), (1, :held), (6, :apart)]])
+  var wanted = sheet_of([(0, :held), (1, :apart)], [[], [], [(6, :apart)]])
+  sheet.drop(1)
+  wanted.drop(1)
+  expect sheet.with_ink(wanted.ink) == wanted
+}
+
+test "ink that's rubbed out doesn't turn into pencil" {
+  sheet = sheet_of([(0, :held), (6, :apart)], [[(1, :held)], []])
+  expect sheet.with_ink(Notes(crowd)) == sheet_of([], [[(1, :held)], []])
+}
+
+test "new ink takes the hands that it needs from the pencil, and no more" {
+  sheet = sheet_of([], [[(1, :held), (31, :held), (6, :held)], [(31, :held)], [(31, :apart)]])
+  one_hand = sheet_of([(0, :held)], [[(1, :held), (6, :held)], [(31, :held)], [(31, :apart)]])
+  both_hands = sheet_of([(0, :held), (1, :held)], [[(6, :held)], [], [(31, :apart)]])
+  expect sheet.with_ink(one_hand.ink) == one_hand
+  expect sheet.with_ink(both_hands.ink) == both_hands
+}
