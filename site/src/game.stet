@@ -122,12 +122,12 @@ pub helper game(act: Act) {
     @marking.stage(letter)
   }
 
-  // A hint stays while the player works through it, and goes when they do anything else.
+  // A hint goes by the ink alone. It stays while the player works through it or uses the pencil, and
+  // goes when they ink anything else.
   pub var hint: Hint? = none
   pub live hinted = if @hint is some(hint) { hint.outstanding(@ink) } else { [] }
 
   pub fn ask_for_hint() {
-    if @marking.is_supposing { return }
     cancel_call()
     @hint = hint_for(@puzzle, @ink)
     if @hint?.reason is some(:follows(index, _)) { stage_trial(@puzzle.clues[index].trial) }
@@ -135,7 +135,7 @@ pub helper game(act: Act) {
   }
 
   pub fn take_hint() {
-    if @hint is some(hint) { @marking.change_to(Worksheet(hint.taken(@ink))) }
+    if @hint is some(hint) { @marking.change_to(hint.taken_on(@marking.sheet, @puzzle)) }
   }
 
   pub fn dismiss_hint() { @hint = none }
@@ -173,7 +173,9 @@ pub helper game(act: Act) {
     stage_trial(@trial)
     if @hint is some(hint) and not hint.outlasts(@ink, changed.ink, @crowd) { @hint = none }
     progress.save_marks(act, @puzzle, @marking.sheet, changed)
-    if @is_solved or @marking.is_supposing { @hint = none }
-    if @is_solved { sound.fanfare() }
+    if @is_solved {
+      @hint = none
+      sound.fanfare()
+    }
   }
 }

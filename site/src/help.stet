@@ -55,7 +55,7 @@ pub view Help(on.close) {
     <p>
       "Your marks are in ink. To try a route first, press Suppose and mark it in pencil, which is hatched, with its crosses in boxes. "
       "You can keep six suppositions, A to F, and a letter puts its own on the stage. It says “clashes” if any card would. "
-      "While any is open, the ink can't change and there are no hints."
+      "While any is open, only taking a hint can change the ink. A hint goes by the ink alone, and stays up while you pencil its routes."
     </p>
     <p>
       "“Drop it” discards the one on the stage. “Ink it” inks that one, and “Ink what they share” inks just the marks that are in every one. "

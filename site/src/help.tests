@@ -125,4 +125,6 @@ test "the help explains supposing, and lists its key" {
   tab = open_tab("/")
   tab.press("?")
   expect tab.is_visible("Supposing") and tab.has_text(css(".keys"), "Suppose")
+  expect tab.has_text(css(".help"), "A hint goes by the ink alone")
+  expect not tab.has_text(css(".help"), "no hints")
 }

@@ -15,6 +15,9 @@ pub view HintCard(play: game, hint: Hint) {
     <h3>
       if is_mistake { "A mark is wrong" } else { "A word from the lecturer" }
     </h3>
+    if play.marking.is_supposing {
+      <p class="by-ink">"This hint goes by the ink, not the pencil."</p>
+    }
     match hint.reason {
       :mistake => {
         for finding in hint.findings key finding.gap { <p>{correction(finding)}</p> }

@@ -1,7 +1,15 @@
-import test_tabs { BrowserTab, css, open_tab }
-import ./helpers { caption, choose_trial, click_each, mark_of }
+import test_tabs { BrowserTab, css, open_tab, wait }
+import ./helpers {
+  caption, choose_trial, click_each, count_marked, letters_of, mark_of, stage_letter, standings,
+  tally,
+}
 
 with test_tabs
+
+const inked = "holding hands"
+const crossed = "not holding hands"
+const pencilled = "holding hands, in pencil"
+const by_ink = "This hint goes by the ink, not the pencil."
 
 fn advice(tab: BrowserTab) -> List<Text> { tab.texts(css(".hint .sr-only")) }
 
@@ -79,4 +87,140 @@ test "a hint comes into view when the notebook has been scrolled down" {
   choose_trial(tab, 13)
   tab.click("Hint")
   expect tab.bounding_box(css(".hint")).y >= 0.0
+}
+
+// The next five tests are the cases of the ticket "Let me have a hint without giving up my
+// suppositions". The first three come to Lesson 1's first hint.
+fn expect_first_hint(tab: BrowserTab) {
+  expect tab.has_text(css(".reasoning"), "only one route in Trial 1") and tab.is_visible(by_ink)
+  expect tab.count(css(".marker")) == 4
+    and advice(tab) == [
+      "Ada and Basil were holding hands. Basil and Clara were holding hands. Ada and Gus weren't holding hands. Clara and Ivor weren't holding hands.",
+    ]
+}
+
+fn expect_first_hint_inked(tab: BrowserTab) {
+  expect mark_of(tab, "Ada and Basil") == inked and mark_of(tab, "Basil and Clara") == inked
+  expect mark_of(tab, "Ada and Gus") == crossed and mark_of(tab, "Clara and Ivor") == crossed
+}
+
+test "a hint that's taken while supposing goes into the ink, and outlasts the suppositions" {
+  tab = open_tab("/")
+  click_each(tab, ["Suppose", "Hattie and Ivor", "Hint"])
+  expect_first_hint(tab)
+  tab.click("Mark it for me")
+  expect_first_hint_inked(tab)
+  expect letters_of(tab) == "[A]" and mark_of(tab, "Hattie and Ivor") == pencilled
+  expect tally(tab)[0] == "2 open chains" and advice(tab) == []
+  click_each(tab, ["Ada and Basil", "Drop it"])
+  expect_first_hint_inked(tab)
+  expect count_marked(tab) == 4
+}
+
+test "a hint's ink replaces the pencil, and one Undo brings that back" {
+  tab = open_tab("/")
+  click_each(tab, ["Suppose", "Ada and Basil", "Suppose", "Basil and Clara", "Basil and Clara"])
+  tab.click("Mabel and Ned")
+  tab.press("h")
+  expect_first_hint(tab)
+  stage_letter(tab, "A")
+  expect_first_hint(tab)
+  for step in ["Mark it for me", "Redo"] {
+    tab.click(step)
+    expect_first_hint_inked(tab)
+    expect letters_of(tab) == "[A] B" and count_marked(tab) == 4 and tab.is_disabled("Ink it")
+    stage_letter(tab, "B")
+    expect_first_hint_inked(tab)
+    expect mark_of(tab, "Mabel and Ned") == pencilled and count_marked(tab) == 5
+    tab.click("Undo")
+    expect letters_of(tab) == "[A] B" and count_marked(tab) == 1
+    expect mark_of(tab, "Ada and Basil") == pencilled
+    stage_letter(tab, "B")
+    expect mark_of(tab, "Basil and Clara") == "not holding hands, in pencil"
+    expect mark_of(tab, "Mabel and Ned") == pencilled and count_marked(tab) == 2
+  }
+}
+
+test "a hint calls the ink wrong, but never the pencil" {
+  tab = open_tab("/")
+  click_each(tab, ["Ned and Opal", "Suppose", "Gus and Hattie", "Hint"])
+  expect tab.is_visible("A mark is wrong") and tab.is_visible(by_ink)
+  expect tab.count(css(".marker")) == 1 and advice(tab) == ["Ned and Opal weren't holding hands."]
+  tab.click("Rub it out")
+  expect mark_of(tab, "Ned and Opal") == "not marked" and letters_of(tab) == "[A]"
+  expect mark_of(tab, "Gus and Hattie") == pencilled
+  tab.click("Hint")
+  expect not tab.is_visible("A mark is wrong")
+  expect_first_hint(tab)
+}
+
+test "a hint stays up while its routes are pencilled, and taking it is saved and shared" {
+  (tab, other) = (open_tab("/?act=parlor-4"), open_tab("/?act=parlor-4"))
+  bottom_row = ["Silas and Tilly", "Tilly and Ulric", "Ulric and Violet"]
+  click_each(tab, ["Hint", "Mark it for me", "Hint"])
+  expect tab.has_text(css(".reasoning"), "2 possible routes in Trial 2")
+  expect not tab.is_visible(by_ink)
+  ink_count = count_marked(tab) + 3
+  click_each(tab, ["Suppose", "Mabel and Silas", "Suppose", "Percy and Violet"])
+  expect tab.count(css(".marker")) == 3 and tab.is_visible(by_ink)
+  expect advice(tab) == [bottom_row.map(pair => "{pair} were holding hands.").join(" ")]
+  tab.click("Mark it for me")
+  expect letters_of(tab) == "A [B]"
+  wait(100ms)
+  if each(false, true) { tab.reload() }
+  for viewer in [tab, other] {
+    for (letter, pair) in [("A", "Mabel and Silas"), ("B", "Percy and Violet")] {
+      stage_letter(viewer, letter)
+      expect bottom_row.all(it => mark_of(viewer, it) == inked) and standings(viewer)[1] == "agrees"
+      expect mark_of(viewer, pair) == pencilled and count_marked(viewer) == ink_count + 1
+    }
+  }
+}
+
+test "a hint that wins discards the suppositions, and one Undo brings them back" {
+  tab = open_tab("/")
+  click_each(tab, ["Mute", "Hint", "Mark it for me", "Hint", "Mark it for me"])
+  click_each(tab, ["Suppose", "Hattie and Ivor", "Hint"])
+  expect tab.count(css(".marker")) == 2
+  expect advice(tab) == ["Hattie and Ivor were holding hands. Ivor and Opal were holding hands."]
+  tab.click("Mark it for me")
+  expect tab.is_visible("Bravo!") and letters_of(tab) == "" and tab.is_disabled("Hint")
+  tab.click("Undo")
+  expect letters_of(tab) == "[A]" and mark_of(tab, "Hattie and Ivor") == pencilled
+  expect mark_of(tab, "Ivor and Opal") == "not marked"
+}
+
+test "a hint keeps its circles through any work in pencil, and through undoing it" {
+  tab = open_tab("/")
+  click_each(tab, ["Hint", "Suppose"])
+  for step in [
+    "Ada and Basil", "Ada and Gus", "Ned and Opal", "Undo", "Redo", "Suppose", "Basil and Clara",
+    "Drop it", "Undo", "Drop it",
+  ] {
+    tab.click(step)
+    expect_first_hint(tab)
+  }
+
+  tab.click("Drop it")
+  expect tab.count(css(".marker")) == 4 and not tab.is_visible(by_ink)
+  tab.click("Undo")
+  expect_first_hint(tab)
+}
+
+test "whatever else closes a hint still does while supposing" {
+  (tab, other) = (open_tab("/"), open_tab("/"))
+  click_each(tab, ["Mabel and Ned", "Suppose", "Hattie and Ivor", "Hint"])
+  wait(100ms)
+  expect advice(tab).size == 1
+  match each(0..6) {
+    0 => tab.click("Dismiss")
+    1 => tab.click("Call your own trial")
+    2 => tab.click("Ink it")
+    3 => click_each(tab, ["Clear", "Rub them out"])
+    4 => click_each(tab, ["Undo", "Undo", "Undo"])
+    else => other.click("Ned and Opal")
+  }
+
+  wait(100ms)
+  expect advice(tab) == []
 }

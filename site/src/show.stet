@@ -49,11 +49,7 @@ view Tally(groups: [Group]) {
 
 view Tools(play: game) {
   <div class="tools">
-    <button
-      class="ghost"
-      disabled={play.is_solved or play.marking.is_supposing}
-      on.click={play.ask_for_hint()}
-    >
+    <button class="ghost" disabled={play.is_solved} on.click={play.ask_for_hint()}>
       <Icon name={icons.lightbulb}/><span>"Hint"</span>
     </button>
     <button class="ghost" disabled={not play.marking.can_undo} on.click={play.marking.undo()}>

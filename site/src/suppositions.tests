@@ -68,17 +68,6 @@ test "pencil is drawn and described apart from ink, on the stage and on the card
   expect tab.texts(css("{card} .sr-only"))[1] == "Judged with supposition A in pencil."
 }
 
-test "Suppose closes a hint, and there's no other until the suppositions have gone" {
-  tab = open_tab(parlor)
-  click_each(tab, ["Hint", "Suppose"])
-  tab.press("h")
-  expect tab.count(css(".hint")) == 0 and tab.is_disabled("Hint")
-  click_each(tab, ["Drop it", "Hint"])
-  expect tab.count(css(".hint")) == 1
-  tab.click("Undo")
-  expect tab.count(css(".hint")) == 0 and letters_of(tab) == "[A]"
-}
-
 test "there are six letters, which are reused, and a double click or tap drops only one" {
   tab = open_blank_tab()
   is_touch = each(false, true)
