@@ -71,6 +71,7 @@ Your marks are the ink. A supposition is a set of pencil marks on top of it, for
 - It stays up, with the same circles, while you open, switch, mark or drop suppositions, or undo or
   redo any of that. Inking and Clear close it just when making their changes to the ink by hand would.
   Another tab's change to the act's marks closes it, even if that's only to the pencil.
+- A pencil cross on a circled gap is shown at the circle's rim.
 - **Mark it for me** and **Rub it out** change the ink. Every supposition stays open under its letter,
   even if it's left empty, and the same one stays on the stage. Where the hint inks a gap, the ink
   replaces the pencil. The other pencil marks stay, with one exception.

@@ -85,5 +85,13 @@ pub view HintMarkers(play: game) {
         </g>
       }
     </g>
+    // The circle would hide a pencil cross, so that's pinned to its rim.
+    if play.notes.mark_at(finding.gap) == :apart and play.ink.mark_at(finding.gap) == :blank {
+      <path
+        class="pinned-cross"
+        transform="translate({middle.x} {middle.y})"
+        d="M12 10h20v20h-20zM16 14l12 12m0-12l-12 12"
+      />
+    }
   }
 }

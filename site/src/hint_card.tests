@@ -224,3 +224,15 @@ test "whatever else closes a hint still does while supposing" {
   wait(100ms)
   expect advice(tab) == []
 }
+
+test "a pencil cross shows beside the circle that covers it" {
+  tab = open_tab("/")
+  tab.click("Hint")
+  tab.right_click("Basil and Clara")
+  click_each(tab, ["Suppose", "Ada and Basil"])
+  for pair in ["Ada and Gus", "Ned and Opal"] { tab.right_click(pair) }
+  expect tab.count(css(".marker")) == 4 and tab.count(css(".pinned-cross")) == 1
+  expect tab.attribute(css(".pinned-cross"), "transform") == "translate(70 142)"
+  tab.click("Suppose")
+  expect tab.count(css(".marker")) == 4 and tab.count(css(".pinned-cross")) == 0
+}
