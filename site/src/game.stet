@@ -1,5 +1,6 @@
 // The state of one act as it's being played.
 import widgets/dialog
+import widgets/toasts
 import ./clue { Clue }
 import ./editor { editor }
 import ./grid { Guest }
@@ -10,6 +11,7 @@ import ./progress
 import ./replay { replay }
 import ./sound
 import ./trial { Trial }
+import ./wording
 import ./worksheet { Letter, Worksheet, letter_count }
 
 const pause_between_trials = 400ms
@@ -135,7 +137,10 @@ pub helper game(act: Act) {
   }
 
   pub fn take_hint() {
-    if @hint is some(hint) { @marking.change_to(hint.taken_on(@marking.sheet, @puzzle)) }
+    taken = (@hint else return).taken_on(@marking.sheet, @puzzle)
+    thinned = taken.thinned_since(@marking.sheet, @crowd)
+    @marking.change_to(taken)
+    if not thinned.is_empty() { toasts.show(wording.describe_lost_pencil(thinned), duration: 6s) }
   }
 
   pub fn dismiss_hint() { @hint = none }

@@ -236,3 +236,36 @@ test "a pencil cross shows beside the circle that covers it" {
   tab.click("Suppose")
   expect tab.count(css(".marker")) == 4 and tab.count(css(".pinned-cross")) == 0
 }
+
+// The hint fills Basil's hands, and so doesn't circle the gap between him and Hattie.
+test "a pencil handhold gives way to a hint that needs its hand, and the player is told" {
+  tab = open_tab("/")
+  click_each(tab, ["Suppose", "Basil and Hattie", "Hattie and Ivor", "Suppose", "Ada and Gus"])
+  tab.right_click("Basil and Hattie")
+  click_each(tab, ["Suppose", "Basil and Hattie", "Hint", "Mark it for me"])
+  expect tab.is_visible(
+    "Nobody has three hands, so the pencil handholds that no longer fit are gone from A, C."
+  )
+
+  expect_first_hint_inked(tab)
+  expect letters_of(tab) == "A B [C]" and count_marked(tab) == 4
+  stage_letter(tab, "B")
+  expect mark_of(tab, "Basil and Hattie") == "not holding hands, in pencil"
+  stage_letter(tab, "A")
+  expect mark_of(tab, "Hattie and Ivor") == pencilled and count_marked(tab) == 5
+  tab.click("Undo")
+  expect letters_of(tab) == "A B [C]" and mark_of(tab, "Basil and Hattie") == pencilled
+  stage_letter(tab, "A")
+  expect mark_of(tab, "Basil and Hattie") == pencilled and count_marked(tab) == 2
+}
+
+test "nothing is said of pencil that the ink replaces, or that a win discards" {
+  tab = open_tab("/")
+  click_each(tab, ["Mute", "Suppose", "Ada and Gus", "Hattie and Ned"])
+  for _ in 0..3 {
+    click_each(tab, ["Hint", "Mark it for me"])
+    expect not tab.screen().contains("three hands")
+  }
+
+  expect tab.is_visible("Bravo!")
+}

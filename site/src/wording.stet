@@ -8,6 +8,11 @@ import ./worksheet { Letter }
 
 pub fn name_of_letter(letter: Letter) -> Text { "ABCDEF"[letter..letter + 1] }
 
+pub fn describe_lost_pencil(letters: [Letter]) -> Text {
+  names = letters.map(letter => name_of_letter(letter)).join(", ")
+  "Nobody has three hands, so the pencil handholds that no longer fit are gone from {names}."
+}
+
 pub fn describe_trial(trial: Trial) -> Text {
   start = "{name_of(trial.source)} gets the tingle"
   if trial.absent is some(absent) {

@@ -286,6 +286,13 @@ pub fn Worksheet.with_ink(self, ink: Notes) -> Worksheet {
   sheet
 }
 
+// The suppositions that have lost a pencil mark since `earlier`, with no ink in its place.
+pub fn Worksheet.thinned_since(self, earlier: Worksheet, crowd: Crowd) -> List<Letter> {
+  @open_letters().filter(letter => crowd.gaps().any(gap => {
+    earlier.pencil_at(letter, gap) != :blank and @notes(letter).mark_at(gap) == :blank
+  }))
+}
+
 // Makes the changes that turned `seen` into `changed`, though this worksheet may be neither.
 pub fn Worksheet.with_changes(
   self,
