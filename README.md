@@ -81,6 +81,8 @@ Your marks are the ink. A supposition is a set of pencil marks on top of it, for
 - If taking a hint solves the act, you've won, and the suppositions go.
 - Taking a hint is one step. Undo brings back the ink and every supposition as they were, and stages
   the one that was on the stage then.
+- If a tab that's supposing has missed another's saves, its hint is taken under the newer
+  suppositions in the same way. No notice is given about pencil that it hadn't seen.
 
 ## Limits
 

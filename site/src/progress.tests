@@ -1,5 +1,5 @@
 import test_tabs { css, open_blank_tab, open_tab, wait }
-import ./helpers { click_each, letters_of, mark_of, tally }
+import ./helpers { click_each, count_marked, letters_of, mark_of, stage_letter, tally }
 
 with test_tabs
 
@@ -192,4 +192,22 @@ test "a tab keeps the supposition that it has on the stage, whatever another one
   wait(100ms)
   expect letters_of(other) == "[A] B" and mark_of(other, "Ada and Basil") == "not marked"
   expect other.is_disabled("Undo") and tab.is_enabled("Undo")
+}
+
+// The other tab has joined Ada and Basil, and Hattie and Ivor, in A. In B, it has joined Basil and
+// Hattie, and Mabel and Ned.
+test "a hint from a tab that's behind keeps the newer suppositions, and all of them that fits" {
+  tab = open_tab("/")
+  click_each(tab, ["Suppose", "Hint"])
+  newer = `[{"held":[0,6],"apart":[]},{"held":[10,31],"apart":[]},null,null,null,null]`
+  missed = `{"attempts":{"lessons-1":{"suppositions":` + newer + "}}}"
+  tab.store(:local, "progress", missed, is_heard: false)
+  tab.click("Mark it for me")
+  expect letters_of(tab) == "[A] B" and tab.is_disabled("Undo")
+  tab.reload()
+  for (letter, pair) in [("A", "Hattie and Ivor"), ("B", "Mabel and Ned")] {
+    stage_letter(tab, letter)
+    expect mark_of(tab, "Ada and Basil") == "holding hands"
+    expect mark_of(tab, pair) == "holding hands, in pencil" and count_marked(tab) == 5
+  }
 }

@@ -48,6 +48,8 @@ pub fn Worksheet.staged(self, chosen: Letter?) -> Letter? {
   letters.first_where(letter => @is_open(letter))
 }
 
+fn Worksheet.is_supposing(self) -> Bool { @staged(none) is not none }
+
 // The ink together with this supposition.
 pub fn Worksheet.notes(self, letter: Letter?) -> Notes {
   claim result.builds_on(@ink)
@@ -119,7 +121,7 @@ pub fn Worksheet.drop(edit self, letter: Letter) {
 pub fn Worksheet.is_locked(self, gap: Gap) -> Bool {
   claim result == (@ink.mark_at(gap) != :blank and any letter: Letter { @is_open(letter) })
 
-  @ink.mark_at(gap) != :blank and @staged(none) is not none
+  @ink.mark_at(gap) != :blank and @is_supposing()
 }
 
 // Marks a gap in the staged supposition, or in ink if none is open. Returns false, and does
@@ -372,7 +374,10 @@ fn Worksheet.take_changes(
     is_overlay(changed.notes(letter), changed.ink, pencil)
   }
 
-  @restore(letter, pencil)
+  if @restore(letter, pencil) { return }
+
+  // Only a hint changes the ink while suppositions stay open, and it mustn't cost a whole one.
+  if seen.is_supposing() and changed.is_supposing() { @restore_what_fits(letter, pencil) }
 }
 
 fn Worksheet.pencil_with_changes(
