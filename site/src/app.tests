@@ -78,7 +78,7 @@ test "the stage stays put when the caption gets longer" {
   expect tab.bounding_box(css(".stage")) == before
 }
 
-type Placard = hint | mistake | finale
+type Placard = hint | hint_over_pencil | mistake | finale
 
 test "each placard opens inside the window, wherever the notebook was scrolled to" {
   set_time_limit(120s)
@@ -89,6 +89,7 @@ test "each placard opens inside the window, wherever the notebook was scrolled t
   choose_trial(tab, each(1, puzzle.clues.size))
   match each(Placard.all) {
     :hint => tab.click("Hint")
+    :hint_over_pencil => for key in ["s", "h"] { tab.press(key) }
     :mistake => {
       tab.right_click(pair_at(puzzle.secret.gaps()[0]))
       tab.press("h")

@@ -1,6 +1,9 @@
 // Uses Undo and Redo at random while another tab is busy, beside a plain model.
 import test_tabs { BrowserTab, css, open_tab, wait }
-import ./helpers { click_each, letters_of, mark_of, stage_letter }
+import ./helpers { click_each, letters_of, mark_of, pair_at, stage_letter }
+import ./hint { Hint, hint_for }
+import ./layout
+import ./lessons
 
 with test_tabs
 
@@ -96,18 +99,38 @@ test "they outlast a call and another act's marks, but not this act's" {
   ])
 }
 
-// The rest of this file supposes at random, beside a second model. The first three of these pairs
-// all need one of Basil's hands.
+// The rest of this file supposes and takes hints at random, beside a second model. The first three
+// of these pairs all need one of Basil's hands.
 const routes: List<Text> = ["Ada and Basil", "Basil and Clara", "Basil and Hattie", "Ned and Opal"]
 const initials: List<Text> = ["A", "B", "C", "D", "E", "F"]
+
+const riddle = lessons.puzzle(2)
+const gaps = riddle.crowd.gaps().sorted()
 
 type Route = Int where 0 <= it < 4
 type Place = Int where 0 <= it < 6
 
-// Each route's place in `marks`.
-type Layer = [Int; 4]
+// For each of `gaps`, its mark's place in `marks`.
+type Layer = [Int; 12]
 
-const unmarked: Layer = [0, 0, 0, 0]
+const unmarked: Layer = [0; 12]
+
+fn has_third_hand(layer: Layer) -> Bool {
+  var hands = [0; grid.guest_count]
+  for at, gap in gaps {
+    if layer[at] != 1 { continue }
+    hands[grid.first_guest(gap)] += 1
+    hands[grid.second_guest(gap)] += 1
+  }
+
+  hands.any(count => count > 2)
+}
+
+fn notes_of(layer: Layer) -> Notes {
+  var notes = Notes(riddle.crowd)
+  for at, gap in gaps { expect notes.set(gap, Mark.all[layer[at]]) }
+  notes
+}
 
 data Paper { ink: Layer = unmarked, pencil: [Layer?; 6] = [none; 6] }
 data Deed { before: Paper, after: Paper, staged_before: Place?, letter: Place? }
@@ -117,6 +140,7 @@ data Desk {
   staged: Place? = none,
   done: List<Deed> = [],
   undone: List<Deed> = [],
+  hint: Hint? = none,
 }
 
 type Move =
@@ -128,6 +152,8 @@ type Move =
   | ink
   | ink_shared
   | clear
+  | hint
+  | take_hint
   | undo
   | redo
   | reload
@@ -142,9 +168,9 @@ fn Paper.open(self) -> List<Place> {
 fn Paper.shared(self) -> Layer {
   layers = @pencil.filter_map(layer => layer)
   var shared = unmarked
-  for route in 0..4 {
-    if layers.size >= 2 and layers.all(layer => layer[route] == layers[0][route]) {
-      shared[route] = layers[0][route]
+  for at in 0..gaps.size {
+    if layers.size >= 2 and layers.all(layer => layer[at] == layers[0][at]) {
+      shared[at] = layers[0][at]
     }
   }
 
@@ -153,8 +179,29 @@ fn Paper.shared(self) -> Layer {
 
 fn Paper.inked_with(self, layer: Layer) -> Paper {
   var ink = @ink
-  for route in 0..4 { ink[route] += layer[route] }
+  for at in 0..gaps.size { ink[at] += layer[at] }
   Paper { ink }
+}
+
+fn Paper.is_solved(self) -> Bool { notes_of(@ink).holds == riddle.secret }
+
+// What a hint does to the ink is checked in hint.tests. This is what becomes of the pencil.
+fn Paper.taking(self, hint: Hint) -> Paper {
+  var after = Paper {}
+  for at, gap in gaps { after.ink[at] = Int(hint.taken(notes_of(@ink)).mark_at(gap)) }
+  if after.is_solved() { return after }
+  for place, pencil in @pencil {
+    before = pencil else continue
+    var kept = unmarked
+    for at in 0..gaps.size {
+      if after.ink[at] == 0 { kept[at] = before[at] }
+      if has_third_hand(after.inked_with(kept).ink) { kept[at] = 0 }
+    }
+
+    after.pencil[place] = kept
+  }
+
+  after
 }
 
 fn Desk.layer(self) -> Layer {
@@ -165,32 +212,51 @@ fn Desk.show(edit self, letter: Place?) {
   @staged = if letter is some(it) and @paper.open().has(it) { it } else { @paper.open().first() }
 }
 
+// Only a change to the ink can close a hint.
+fn Desk.turn_to(edit self, after: Paper) {
+  if @hint is some(hint) and after.ink != @paper.ink {
+    is_of_use = hint.outlasts(notes_of(@paper.ink), notes_of(after.ink), riddle.crowd)
+    if after.is_solved() or not is_of_use { @hint = none }
+  }
+
+  @paper = after
+}
+
 fn Desk.do(edit self, after: Paper, letter: Place?) {
   @done.push(Deed { before: @paper, after, staged_before: @staged, letter })
-  (@paper, @undone) = (after, [])
+  @undone = []
+  @turn_to(after)
   @show(letter)
 }
 
 fn Desk.mark(edit self, tab: BrowserTab, route: Route) {
+  if @paper.is_solved() { return }
   tab.click(routes[route])
+  at = gaps.find_where(gap => pair_at(gap) == routes[route]) else panic("there's no such gap")
   var after = copy @paper, layer = @layer()
   if @staged is some(place) {
-    if after.ink[route] != 0 { return }
-    layer[route] = (layer[route] + 1) % 3
+    if after.ink[at] != 0 { return }
+    layer[at] = (layer[at] + 1) % 3
     after.pencil[place] = layer
   } else {
-    after.ink[route] = (after.ink[route] + 1) % 3
+    after.ink[at] = (after.ink[at] + 1) % 3
   }
 
-  if after.inked_with(layer).ink[..3] != [1, 1, 1] { @do(after, copy @staged) }
+  if not has_third_hand(after.inked_with(layer).ink) { @do(after, copy @staged) }
 }
 
 fn Desk.suppose(edit self, tab: BrowserTab) {
   tab.press("s")
+  if @paper.is_solved() { return }
   var after = copy @paper
   place = after.pencil.find(none) else return
   after.pencil[place] = unmarked
   @do(after, place)
+}
+
+fn Desk.ask(edit self, tab: BrowserTab) {
+  tab.press("h")
+  @hint = hint_for(riddle, notes_of(@paper.ink))
 }
 
 fn Desk.move(edit self, tab: BrowserTab, move: Move) {
@@ -228,15 +294,22 @@ fn Desk.move(edit self, tab: BrowserTab, move: Move) {
       tab.click("Rub them out")
       @do(Paper {}, staged)
     }
+    :hint => @ask(tab)
+    :take_hint => {
+      if @hint is none { @ask(tab) }
+      hint = copy @hint else return
+      tab.click(if hint.reason == :mistake { "Rub it out" } else { "Mark it for me" })
+      @do(@paper.taking(hint), staged)
+    }
     :undo => if @done.pop() is some(deed) {
       tab.click("Undo")
-      @paper = deed.before
+      @turn_to(deed.before)
       @show(deed.staged_before)
       @undone.push(deed)
     }
     :redo => if @undone.pop() is some(deed) {
       tab.click("Redo")
-      @paper = deed.after
+      @turn_to(deed.after)
       @show(deed.letter)
       @done.push(deed)
     }
@@ -248,11 +321,21 @@ fn Desk.move(edit self, tab: BrowserTab, move: Move) {
 }
 
 fn Desk.compare(self, tab: BrowserTab) {
-  for route, pair in routes {
-    pencil = @layer()[route]
-    expect mark_of(tab, pair)
-      == if pencil == 0 { marks[@paper.ink[route]] } else { "{marks[pencil]}, in pencil" }
+  expect tab.is_visible("Bravo!") == @paper.is_solved()
+  for at, gap in gaps {
+    if @paper.is_solved() { break }
+    pencil = @layer()[at]
+    expect mark_of(tab, pair_at(gap))
+      == if pencil == 0 { marks[@paper.ink[at]] } else { "{marks[pencil]}, in pencil" }
   }
+
+  circled = @hint.map(hint => hint.outstanding(notes_of(@paper.ink))) else []
+  expect tab.count(css(".marker")) == circled.size
+  for middle in circled.map(finding => layout.middle_of(finding.gap)) {
+    expect tab.count(css(".marker[transform='translate({middle.x} {middle.y})']")) == 1
+  }
+
+  expect tab.count(css(".by-ink")) == if @hint is none or @staged is none { 0 } else { 1 }
 
   expect letters_of(tab)
     == @paper.open()
@@ -266,6 +349,7 @@ fn Desk.compare(self, tab: BrowserTab) {
 
 fn suppose_through(moves: [Move]) {
   tab = open_tab(lesson)
+  tab.click("Mute")
   var desk = Desk {}
   for move in moves {
     desk.move(tab, move)
@@ -287,5 +371,17 @@ test "it agrees through every kind of step, undone to the start and redone to th
 
   suppose_through(
     moves + List.filled(20, Move.undo) + List.filled(20, Move.redo) + [:undo, :reload]
+  )
+}
+
+// The first hint rubs out Ada and Basil. Later ones replace pencil, need Basil's hands, and win.
+test "it agrees through hints to the win, undone to the start and redone to the end" {
+  moves: List<Move> = [
+    :mark(0), :suppose_and_mark(1), :hint, :mark(3), :mark(3), :take_hint, :mark(0), :hint,
+    :suppose_and_mark(2), :mark(0), :suppose, :drop, :stage(1),
+  ]
+
+  suppose_through(
+    moves + List.filled(6, Move.take_hint) + List.filled(20, Move.undo) + List.filled(20, Move.redo)
   )
 }

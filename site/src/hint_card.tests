@@ -269,3 +269,35 @@ test "nothing is said of pencil that the ink replaces, or that a win discards" {
 
   expect tab.is_visible("Bravo!")
 }
+
+// What a hint says and draws, apart from its line about the ink.
+fn told(tab: BrowserTab) -> List<Text?> {
+  var parts = List<Text?>()
+  for text in tab.texts(css(".eyebrow, .hint h3, .hint p:not(.by-ink)")) { parts.push(text) }
+  for route in 1..=tab.count(css(".hint figure")) {
+    parts.push(tab.attribute(css(".hint figure:nth-child({route}) .lines"), "d"))
+  }
+
+  parts.push("{tab.count(css(".marker"))} circles")
+  parts
+}
+
+// The pencil is one of the hint's routes, then a wrong turning, then hands that the hint needs.
+test "a hint tells the same whatever is in pencil" {
+  tab = open_tab("/?act=parlor-4")
+  click_each(tab, ["Hint", "Mark it for me"])
+  if each(false, true) { tab.right_click("Tilly and Ulric") }
+  tab.click("Hint")
+  without_pencil = told(tab)
+  tab.click("Suppose")
+  pencil = each(
+    "Mabel and Silas,Silas and Tilly,Ulric and Violet",
+    "Silas and Tilly,Silas and Tilly,Ned and Tilly",
+    "Opal and Ulric,Ulric and Violet,Percy and Violet",
+  )
+
+  for pair in pencil.split(',') { tab.click(pair) }
+  expect told(tab) == without_pencil
+  click_each(tab, ["Dismiss", "Hint"])
+  expect told(tab) == without_pencil and tab.is_visible(by_ink)
+}

@@ -199,7 +199,8 @@ test "the stage stays put, in view with all six letters, as they're opened, swit
   tab.resize(width, 800)
 
   // These scroll a phone's page, or a laptop's notebook.
-  if each(false, true) {
+  has_hint = each(false, true)
+  if has_hint {
     tab.click("Hint")
     if width == 1280 { tab.focus("Call your own trial") }
   }
@@ -218,6 +219,8 @@ test "the stage stays put, in view with all six letters, as they're opened, swit
   }
 
   expect tab.bounding_box(css(".stage")) == stage and letters_of(tab) == ""
+  if has_hint { tab.click("Dismiss") }
+  expect tab.bounding_box(css(".stage")) == stage
 }
 
 test "six letters that all clash fit a small phone, and Undo is in view on a common one" {
