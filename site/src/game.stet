@@ -124,8 +124,8 @@ pub helper game(act: Act) {
     @marking.stage(letter)
   }
 
-  // A hint goes by the ink alone. It stays while the player works through it or uses the pencil, and
-  // goes when they ink anything else.
+  // A hint goes by the ink alone. It stays while the player works through it or uses the pencil,
+  // and goes when they ink anything else.
   pub var hint: Hint? = none
   pub live hinted = if @hint is some(hint) { hint.outstanding(@ink) } else { [] }
 
@@ -140,7 +140,9 @@ pub helper game(act: Act) {
     taken = (@hint else return).taken_on(@marking.sheet, @puzzle)
     thinned = taken.thinned_since(@marking.sheet, @crowd)
     @marking.change_to(taken)
-    if not thinned.is_empty() { toasts.show(wording.describe_lost_pencil(thinned), duration: 6s) }
+    if not thinned.is_empty() {
+      toasts.show(wording.describe_lost_pencil(thinned), duration: 6s)
+    }
   }
 
   pub fn dismiss_hint() { @hint = none }

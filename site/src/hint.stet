@@ -4,7 +4,7 @@ import ./grid { Crowd, Gap, gap_count }
 import ./holds { Holds }
 import ./notes { Mark, Notes }
 import ./puzzle { Puzzle }
-import ./worksheet { Worksheet }
+import ./worksheet { Letter, Worksheet, right_pencil_fits }
 
 part hint/marking
 
@@ -100,8 +100,37 @@ fn easiest_step(puzzle: Puzzle, notes: Notes) -> Hint? {
 
 // A hint is taken in ink. The suppositions stay open, unless that wins the act.
 pub fn Hint.taken_on(self, sheet: Worksheet, puzzle: Puzzle) -> Worksheet {
+  // The ink comes out the same whatever is in pencil.
+  claim result.ink == @taken(sheet.ink)
+  claim if result.ink.holds == puzzle.secret {
+    every letter: Letter { not result.is_open(letter) }
+  } else {
+    result.keeps_pencil_of(sheet)
+  }
+
+  // A true hint costs a supposition that was right none of its marks, and leaves it right.
+  claim every letter: Letter {
+    before = sheet.notes(letter)
+    if result.is_open(letter)
+        and are_true(@findings, puzzle.secret)
+        and before.allows(puzzle.secret) {
+      result.notes(letter).builds_on(before) and result.notes(letter).allows(puzzle.secret)
+    }
+  }
+
   ink = @taken(sheet.ink)
-  if puzzle.is_solved_by(ink.holds) { Worksheet(ink) } else { sheet.with_ink(ink) }
+  if puzzle.is_solved_by(ink.holds) { return Worksheet(ink) }
+  taken = sheet.with_ink(ink)
+  prove every letter: Letter {
+    before = sheet.notes(letter)
+    if are_true(@findings, puzzle.secret) and before.allows(puzzle.secret) {
+      taken.notes(letter).builds_on(before) and taken.notes(letter).allows(puzzle.secret)
+    }
+  } by {
+    right_pencil_fits(sheet, taken, letter, puzzle.secret)
+  }
+
+  taken
 }
 
 // Each hint circles something, and taking it marks all of that. It only ever corrects the notes, so

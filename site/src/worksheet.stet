@@ -1,6 +1,6 @@
 // All of the player's marks on one act: the ink, and the suppositions that are pencilled over it.
 import ./grid { Crowd, Gap, gap_count }
-import ./holds { Holds }
+import ./holds { Holds, fewer_holds_leave_room }
 import ./notes { Mark, Notes }
 
 pub const letter_count = 6
@@ -267,25 +267,73 @@ pub fn Worksheet.restore(edit self, letter: Letter, pencil: Pencil) -> ignorable
   true
 }
 
+// Whether these notes have just the pencil's mark on a gap, unless that's inked, or is a handhold
+// for which they have no hand free.
+pub spec fn has_what_fits(gap: Gap, notes: Notes, ink: Notes, mark: Mark) -> Bool {
+  if ink.mark_at(gap) != :blank {
+    notes.mark_at(gap) == ink.mark_at(gap)
+  } else {
+    notes.mark_at(gap) == mark
+      or (mark == :held and notes.mark_at(gap) == :blank and not notes.holds.can_join(gap))
+  }
+}
+
 // Puts under a letter as much of this pencil as fits the ink.
 fn Worksheet.restore_what_fits(edit self, letter: Letter, pencil: Pencil) {
+  claim @is_open(letter) and @differs_only_in(letter, old self)
+  claim every gap: Gap { has_what_fits(gap, @notes(letter), @ink, pencil[gap]) }
+
   var notes = @ink
   for gap in 0..gap_count {
+    invariant every other: Gap {
+      if other < gap {
+        has_what_fits(other, notes, @ink, pencil[other])
+      } else {
+        notes.mark_at(other) == @ink.mark_at(other)
+      }
+    }
+
+    spec earlier = notes.holds
     if @ink.mark_at(gap) == :blank { notes.set(gap, pencil[gap]) }
+    prove notes.holds.includes(earlier)
+    proof fewer_holds_leave_room(earlier, notes.holds)
   }
 
   @supposed[letter] = notes
 }
 
+// Whether the same letters are open, and each has all of its earlier pencil that fits, and no more.
+pub spec fn Worksheet.keeps_pencil_of(self, earlier: Worksheet) -> Bool {
+  every letter: Letter {
+    @is_open(letter) == earlier.is_open(letter) and every gap: Gap {
+      has_what_fits(gap, @notes(letter), @ink, earlier.pencil_at(letter, gap))
+    }
+  }
+}
+
 // The same suppositions, over other ink. A pencil mark goes only if its gap is now inked, or if it
 // would give someone a third handhold.
 pub fn Worksheet.with_ink(self, ink: Notes) -> Worksheet {
+  claim result.ink == ink and result.keeps_pencil_of(self)
+
   var sheet = Worksheet(ink)
   for letter in 0..letter_count {
     if @pencil(letter) is some(pencil) { sheet.restore_what_fits(letter, pencil) }
   }
 
   sheet
+}
+
+// Pencil that's right always fits ink that's right.
+pub proof fn right_pencil_fits(before: Worksheet, after: Worksheet, letter: Letter, truth: Holds) {
+  claim if after.keeps_pencil_of(before)
+      and after.ink.builds_on(before.ink)
+      and after.ink.allows(truth)
+      and before.notes(letter).allows(truth) {
+    after.notes(letter).allows(truth) and after.notes(letter).builds_on(before.notes(letter))
+  }
+
+  fewer_holds_leave_room(after.notes(letter).holds, truth)
 }
 
 // The suppositions that have lost a pencil mark since `earlier`, with no ink in its place.
