@@ -296,7 +296,6 @@ fn Worksheet.restore_what_fits(edit self, letter: Letter, pencil: Pencil) {
     spec earlier = notes.holds
     if @ink.mark_at(gap) == :blank { notes.set(gap, pencil[gap]) }
     prove notes.holds.includes(earlier)
-    proof fewer_holds_leave_room(earlier, notes.holds)
   }
 
   @supposed[letter] = notes
