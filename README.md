@@ -69,8 +69,8 @@ Your marks are the ink. A supposition is a set of pencil marks on top of it, for
 - A hint goes by the ink alone, and its card says so while any supposition is open. Its trial, routes
   and circles are the same whatever is in pencil, and it never calls a pencil mark wrong.
 - It stays up, with the same circles, while you open, switch, mark or drop suppositions, or undo or
-  redo any of that. Inking and Clear close it just when making their changes to the ink by hand would.
-  Another tab's change to the act's marks closes it, even if that's only to the pencil.
+  redo any of that. Inking and Clear close it if they change the ink on a gap that it isn't about,
+  or leave nothing circled. Another tab's change to the act's marks closes it, even one in pencil.
 - A pencil cross on a circled gap is shown at the circle's rim.
 - **Mark it for me** and **Rub it out** change the ink. Every supposition stays open under its letter,
   even if it's left empty, and the same one stays on the stage. Where the hint inks a gap, the ink
@@ -111,6 +111,7 @@ These are proved for every arrangement and trial, by `stet prove`. The files are
 | What a hint finds is true of the secret. It speaks of a mistake just when you've made one, and there's a hint just until you've won. | hint.stet |
 | Each route in a hint keeps to your marks, gives the trial's counts and bears the hint out. No two are the same, and any arrangement that fits your marks and that trial contains one of them. | deduce.stet, hint.stet |
 | A new hint circles something. Taking it changes only what's circled, adds no wrong mark and rubs out no right one. It rubs out the mistake, or else settles every gap that the hint is about, even if you've marked some of those wrongly by hand. | hint.stet, hint/marking.stet |
+| Taking a hint gives the same ink whatever is in pencil. If that wins, no supposition is left. Otherwise the same letters are open, none gains a pencil mark, and each loses only those whose gap is now inked and the handholds that it has no hand free for. A supposition that was right stays right, with all its marks, in pencil or in ink. | hint.stet, worksheet.stet |
 | The notebook has at most three trials of your own, with no repeats, whatever was saved. A new one is accepted while you have a call left. | logbook.stet |
 | Until an act is solved, the trial that's picked for the stage is one from the notebook. | logbook.stet |
 | Marks and calls are read back from a saved attempt as they were put in it. No saved mark can join hands outside the crowd. | attempt.stet, logbook.stet |
@@ -145,8 +146,11 @@ These are only tested:
   others readable, and that two tabs share their marks and calls.
 - That a supposition which is damaged or doesn't fit is dropped whole, and what becomes of a change to
   one that another tab has changed too.
-- That the page gives pencil no "Bravo!", hint or trial for fun, and which supposition Undo and Redo
-  stage. editor.tests supposes at random, beside a plain model.
+- That the page gives pencil no "Bravo!" or trial for fun, and which supposition Undo and Redo stage.
+  editor.tests supposes and takes hints at random, beside a plain model.
+- That the page asks for a hint with the ink alone, keeps it up through work in pencil, and undoes
+  taking it in one step. So are which of two pencil handholds gives way, the notice about that, and a
+  hint that's taken in a tab that's behind.
 - That a double click or tap on "Drop it" drops only one, which rests on the runtime as Clear does.
 - That a call is spent only on a guest, and then a different guest or Nobody. lecturer.tests makes
   calls by random presses, beside a plain model.
