@@ -96,33 +96,35 @@ The page is written in Stet, whose pages are experimental. It has been tried onl
 ## The rules, and what's proved
 
 These are proved for every arrangement and trial, by `stet prove`. The files are in site/src.
+The *secret* is the real arrangement of handholds, and a *rival* is one that competes with it. A tab
+is *behind* if it has missed another tab's saves.
 
 | Rule | Where |
 |-|-|
 | Nobody has more than two handholds, whether in the secret, in a rival, in your ink, or in the ink together with any one supposition. | holds.stet, worksheet.stet |
 | A handhold is between two neighbors, side by side or one behind the other. Each pair of neighbors has exactly one gap, so "every arrangement" leaves none out. | grid.stet, holds.stet |
 | A trial reaches exactly the guests who are still connected to its source, and a row's count is how many of those stand in it. The source jumps too. Whoever steps out feels nothing. | trial.stet |
-| A guest's beat is their distance from the source, by the shortest way that's left. A ripple that's stopped on a beat has just those who have jumped by then. | trial.stet |
+| The tingle crosses one handhold on each beat, and reaches each guest by the shortest way that's left. Stopped on any beat, it has reached just those who have jumped by then. | trial.stet |
 | Every guest is in exactly one group, which has everyone who's connected to them. Its members are in order along their handholds, and it's a ring just when none has a free hand. | groups.stet |
 | The same handholds return after each trial: one arrangement gives all of a puzzle's counts, and those of your own trials. No trial in the notebook names anyone outside the crowd. | puzzle.stet, logbook.stet |
 | No other arrangement of that crowd gives the puzzle's counts, so marks win just when they match the secret. | puzzle.stet, deduce.stet |
-| Each of a puzzle's trials separates the secret from a competing arrangement that fits all the trials before it. | puzzle.stet, rival.stet |
-| A trial is judged to agree with your marks just when they give its counts. Otherwise it's judged to clash just when too many jump in a row, or the tingle has nowhere left to go. No further marks could put that right. | clue.stet |
-| What a hint finds is true of the secret. It speaks of a mistake just when you've made one, and there's a hint just until you've won. | hint.stet |
-| Each route in a hint keeps to your marks, gives the trial's counts and bears the hint out. No two are the same, and any arrangement that fits your marks and that trial contains one of them. | deduce.stet, hint.stet |
-| A new hint circles something. Taking it changes only what's circled, adds no wrong mark and rubs out no right one. It rubs out the mistake, or else settles every gap that the hint is about, even if you've marked some of those wrongly by hand. | hint.stet, hint/marking.stet |
-| Taking a hint gives the same ink whatever is in pencil. If that wins, no supposition is left. Otherwise the same letters are open, none gains a pencil mark, and each loses only those whose gap is now inked and the handholds that it has no hand free for. A supposition that was right stays right, with all its marks, in pencil or in ink. | hint.stet, worksheet.stet |
+| Each of a puzzle's trials rules out a rival that fits all the trials before it. | puzzle.stet, rival.stet |
+| A trial agrees with your marks just when they give its counts. Otherwise it clashes just when too many jump in a row, or the tingle has nowhere left to go. Once it clashes, no further marks could make it agree. | clue.stet |
+| What a hint finds is true of the secret. It speaks of a mistake just when your ink has one, and there's a hint just until you've won. | hint.stet |
+| Each route in a hint keeps to the ink that you had when you asked, gives the trial's counts and bears the hint out. No two are the same, and any arrangement that fits that ink and that trial contains one of them. | deduce.stet, hint.stet |
+| A new hint circles something. Taking it changes the ink only where it's circled, adds no wrong ink and rubs out no right ink. It rubs out the mistake, or else settles every gap that it's about, even if you've since marked some of those wrongly. | hint.stet, hint/marking.stet |
+| Taking a hint gives the same ink whatever is in pencil. If that wins, no supposition is left. Otherwise they all stay open, and none gains a pencil mark. A pencil mark goes only if its gap is now inked, or it would need a third hand. A supposition that was right stays right, and keeps every mark, in pencil or in ink. | hint.stet, worksheet.stet |
 | The notebook has at most three trials of your own, with no repeats, whatever was saved. A new one is accepted while you have a call left. | logbook.stet |
 | Until an act is solved, the trial that's picked for the stage is one from the notebook. | logbook.stet |
-| Marks and calls are read back from a saved attempt as they were put in it. No saved mark can join hands outside the crowd. | attempt.stet, logbook.stet |
-| Saving your ink touches only the gaps that you changed, even if the attempt has newer marks than you'd seen. Each change is kept, unless those leave no hand free for it. The save records a win just when the ink is then the secret, whatever is in pencil, and forgets no win or call. | attempt.stet, notes.stet |
+| An act's ink and calls are read back as they were saved. No saved mark can join hands outside the crowd. | attempt.stet, logbook.stet |
+| A save changes the ink only on the gaps that you changed, even in a tab that's behind. Each change is kept, unless the other tab's ink leaves no hand free for it. The save records a win just when the ink is then the secret, and forgets no win or call. | attempt.stet, notes.stet |
 | The count of your marks is the handholds plus the crosses inside the crowd. The ink counts once, and each supposition's pencil is added. | notes.stet, worksheet.stet |
 | Opening, marking or dropping a supposition changes neither the ink nor any other supposition. While any is open, a mark is refused just when its gap is inked or it needs a third hand. | worksheet.stet |
 | A new supposition is empty and takes the first free letter, and is refused just when six are open. The staged one is your choice if that's open, and otherwise the first. | worksheet.stet |
 | Inking keeps the old ink, adds just that supposition's pencil or just what two or more all share, and discards them all. If any one of them was right, what they share is right. | worksheet.stet |
-| A supposition is judged to clash just when a card does, and to be worth inking just when every card agrees. Marks that could still be made to fit every card never clash. That judgment is given only the cards and the marks. | clue.stet |
-| No saved supposition changes the ink that's read back, and a solved act has none. On any other act, each is read back from an attempt as it was put in, whatever the others hold. Merging a change to one leaves the others alone. | attempt.stet, worksheet.stet |
-| Nothing on the page runs the step that clears your marks until you've said yes to a question. | app.stet |
+| A supposition clashes just when a card does, and is worth inking just when every card agrees. That goes by the cards and the marks, and not by the secret. Marks that could still be made to fit every card never clash. | clue.stet |
+| No saved supposition changes the ink that's read back, and a solved act has none. On any other act, each one that fits the ink is read back as it was saved, even if another doesn't fit. | attempt.stet, worksheet.stet |
+| Clear rubs out nothing until you've said yes to a question. Redo can repeat a Clear without asking. | app.stet |
 
 ### Where the proofs stop
 
@@ -134,7 +136,13 @@ A claim is about the calls that return. Only a trial's ripple is also proved to 
 
 Only the claim about Clear covers the page's handlers, and it takes Stet's dialog and runtime on
 trust. No claim covers a view. So it's proved what the rules give, and only tested that the page asks
-them the right questions and draws their answers.
+them the right questions and draws their answers. In particular, no claim says that a drag or an Undo
+changes the gaps that you meant, and REVIEWS.md has a bug in each.
+
+The rules about suppositions are for a tab that's up to date. In one that's behind, it's proved that
+merging its pencil work leaves the other suppositions alone, and only tested that the result is what's
+saved. If that tab changes the ink, it can drop a whole supposition that it hasn't seen, and Undo won't
+bring that back. Its "Ink it" and Clear discard the ones that it has seen, and may leave others.
 
 These are only tested:
 
@@ -148,15 +156,16 @@ These are only tested:
   one that another tab has changed too.
 - That the page gives pencil no "Bravo!" or trial for fun, and which supposition Undo and Redo stage.
   editor.tests supposes and takes hints at random, beside a plain model.
-- That the page asks for a hint with the ink alone, keeps it up through work in pencil, and undoes
-  taking it in one step. So are which of two pencil handholds gives way, the notice about that, and a
-  hint that's taken in a tab that's behind.
-- That a double click or tap on "Drop it" drops only one, which rests on the runtime as Clear does.
+- That a hint is the same whatever is in pencil, stays up through work in pencil, and is one step to
+  undo once it's taken.
+- Which of two pencil handholds gives way to a hint, the notice about that, and a hint that's taken in
+  a tab that's behind.
 - That a call is spent only on a guest, and then a different guest or Nobody. lecturer.tests makes
   calls by random presses, beside a plain model.
 - That Clear's question shows the right count, that nothing changes a mark while it's open, and that
-  a double click can't answer it. For that, Stet's runtime drops the rest of whatever the browser
-  counts as a double click, and a second tap within half a second.
+  a double click can't answer it.
+- That a double click or tap on "Drop it" drops only one. Here and in Clear, Stet's runtime drops the
+  rest of whatever the browser counts as a double click, and a second tap within half a second.
 - Everything else on the page: what's drawn and said, the replay's order, timing and sparks,
   dragging, keys and undo. game.tests plays a lesson at random beside a plain model, and compares the
   marks, dials, cards and counts of chains and rings after each step. editor.tests does the same for
