@@ -63,3 +63,84 @@ Two bugs, both seen in the built page in Chromium. Neither is in a proved rule.
   trial of one's own, odd addresses, and full storage, which gives a notice.
 
 Not tried: other browsers, a real phone, a screen reader, the sound, and killing the browser.
+
+## 2027-01-09, at 2f7433d
+
+A second look at the same code, so the two bugs above still stand. It went where that review hadn't:
+sound, leaving an act, the width of a finger, other screens, the keyboard, the replay and the rivals.
+
+Four more bugs, all seen in the released page in Chromium. None loses work, or is in a proved rule.
+
+### Bugs
+
+**3. A replay goes on sounding after you've left its act.**
+
+- Input: solve Lesson 1, with the sound on. Press "Replay every trial", and a second later press
+  "On to Lesson 2".
+- Right answer: silence. A yelp is a guest jumping, and nobody in Lesson 2 is. Within an act, a replay
+  stops as soon as you choose a trial or make a mark.
+- What happened: 7 more yelps played over Lesson 2's still stage. Going on from Lecture Hall No. 6,
+  **40 more played, for 25 seconds**. Choosing a trial and marking a gap in the new act didn't stop
+  them. A plain Replay carries on too, if you leave by the Programme.
+- I counted the calls of `OscillatorNode.start`, on a running audio context.
+
+**4. On a phone, a broad fingertip can't drag in the Lecture Hall.**
+
+- Input: a touch screen of 390 by 664, and a fresh Lecture Hall No. 1. Put a finger on the very middle
+  of Tilly, with a contact radius of 16 px, and drag straight up to Hattie.
+- Right answer: Tilly and Ned hold hands, and so do Ned and Hattie. README.md says that you can drag
+  from guest to guest, and that's what a radius of 12 px gives.
+- What happened: nothing was marked, and the page scrolled by 124 px. A sideways drag, from Hattie to
+  Ivor, marked nothing either. A tap on the middle of Basil inked Ada and Basil.
+- At 360 by 640 it begins at a radius of 14 px, and at 16 px in the Salon. At 390 by 664 the smaller
+  rooms were right up to 22 px.
+- The touches were emulated, by `radiusX` and `radiusY` in `Input.dispatchTouchEvent`. I can't say how
+  often a real phone reports one so broad.
+
+**5. In a dark high-contrast theme, the cards' counts can't be read.**
+
+- Input: Parlor No. 1, with `forced-colors: active` and a dark scheme, as in Windows' dark contrast
+  themes. Look at the card for Trial 2, and press Hint.
+- Right answer: 0, 0, 1, 3 can be read on the card. Those counts are the puzzle's clues.
+- What happened: every count but 0 is #2a1c1a on black, so the card shows two zeros and two near
+  blanks. It's so on each card that isn't chosen, and in the hint's routes. The dials, the chosen card
+  and the light theme are all readable.
+
+**6. At some window widths, the first handhold resizes the stage under the mouse.**
+
+- Input: a window of 1054 by 768, and a fresh Lecture Hall No. 6. Click the middle of the gap between
+  Ernest and Flora, and 0.7 s later click again without moving.
+- Right answer: the gap is crossed out, as README.md says, and as it is at widths of 1040 and 1080.
+- What happened: the stage grew by 32 px, the gap moved 29 px down, and the second click missed it.
+  So Ernest and Flora were left holding hands. The other three gaps that I tried in the bottom two
+  rows did the same.
+- Of the even widths from 860 to 1400, it's just 1050 to 1058. That's in Liberation Serif, and another
+  font may move the range. Unlike bug 1, it needs no hint.
+
+### For the owner to decide
+
+- **Should a tab save again once there's room?** With storage full, mark four gaps in one tab, and let
+  a second tab make a save that fits. Then free the storage, and mark another gap in the first. That
+  tab still saves nothing, and a reload loses all five marks. Its notice does stay up. With no second
+  tab, the next mark saves everything.
+- **Should a notice cover the tools?** At 1280 by 720, press Back while Clear's question is open.
+  Nothing is rubbed out, but "This page changed before you could answer" hides Hint, Undo, Redo and
+  Clear. It stays, even in other acts, until it's dismissed.
+- **Should Back return to the act that the page opened on?** Open the bare address at Lesson 1, go to
+  Lesson 2, mark a gap, reload and press Back. It shows Lesson 2 again.
+- **Should holding S open all six suppositions?** It does, and each is a step to undo.
+- The accepted limit on a killed browser is a few seconds' work. Three marks were lost when it was
+  killed 3 s later, and kept when it was killed 8 s later, or quit at once.
+
+### Tried, and found right
+
+- In all 63 acts, the finale's count of chains, rings and lone guests matches a separate model. Each of
+  the 463 rivals, as drawn, gives nobody a third hand, fits the earlier trials and fails its own.
+- In 21 acts, one replay each matched that model beat by beat, in who has jumped and on the dials.
+- Calling a trial by keyboard, Enter held on a guest, Nobody, "Ink it" and Clear, Caps Lock, and the
+  keys once the focused button has gone. Each gap and card has its state in the accessibility tree.
+- Mute, the fanfare, Back with the help or the Programme open, a mouse drag that ends on a gap, a slow
+  script, the site in a subfolder, and storage that's blocked.
+- Calls and hints at 320 by 568, and on a phone on its side. They need scrolling, but not sideways.
+
+Not tried: other browsers, a real phone, a real screen reader, and listening to the sound.
