@@ -38,6 +38,13 @@ body {
 
 .page { display: flex; flex-direction: column; gap: 14px; max-width: 1360px; margin: auto; padding: 12px; color: inherit; background: none }
 
+/* This changes as the page is scrolled, and nothing inside needs to be restyled for that. */
+@property --length-in-use { syntax: "<length>"; inherits: false; initial-value: 0px }
+
+@media (max-width: 859px) {
+  .page { min-height: var(--length-in-use) }
+}
+
 @media (min-width: 860px) {
   .page { height: 100dvh; min-height: 620px; padding: 14px 28px 18px }
 }

@@ -11,6 +11,7 @@ import ./help { Command, Help }
 import ./playbill { Playbill }
 import ./programme { Act }
 import ./progress
+import ./scrolling
 import ./show { Show }
 import ./sound
 
@@ -48,6 +49,7 @@ view Theater(act: Act) {
 
   <div
     class="page dark"
+    style.--length-in-use="{scrolling.length_in_use}px"
     on.keydown.escape={@play.cancel_call()}
     on.keydown={if @listener.press(event, help.commands) is some(id) { run(id) }}
   >

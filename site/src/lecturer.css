@@ -1,4 +1,5 @@
-.lecturer { display: flex; align-items: center; gap: 14px; min-height: 66px }
+/* The height is fixed, so that a longer caption doesn't move the stage under a finger. */
+.lecturer { display: flex; align-items: center; gap: 14px; height: 4.125rem }
 .caption { flex: 1; line-height: 1.25 }
 .caption p { margin: 0 }
 .eyebrow { display: block; font-size: 0.72rem; letter-spacing: 0.12em; text-transform: uppercase; color: var(--brass) }
@@ -23,7 +24,7 @@
 .replay { flex: none; color: var(--spark); border-color: #3f8fa8; background: #0f3b4d }
 .replay:hover { background: #14536c }
 
-/* There's room for the longest caption, so that the stage doesn't move under a finger. */
+/* There's room for the longest caption to wrap. */
 @media (max-width: 1199px) {
   .lecturer { height: 92px; font-size: 0.9rem }
   .setup { font-size: 1rem }

@@ -1,4 +1,5 @@
 // The stage stays where it is on the screen while it's being marked.
+import random
 import test_tabs { BoundingBox, BrowserTab, css, open_blank_tab, open_tab, wait }
 import ./helpers { click_each, count_marked, mark_of, pair_at }
 import ./programme
@@ -15,10 +16,15 @@ fn open_phone(act: Str, width: Int, height: Int) -> BrowserTab {
 
 fn stage_box(tab: BrowserTab) -> BoundingBox { tab.bounding_box(css(".stage")) }
 
+// This is a point of the body, since a step that aimed at the stage would scroll it into view.
+fn middle_of(tab: BrowserTab, box: BoundingBox) -> (F64, F64) {
+  body = tab.bounding_box(css("body"))
+  (box.x + box.width / 2.0 - body.x, box.y + box.height / 2.0 - body.y)
+}
+
 // Presses the spot on the screen that's the middle of this box, whatever is there now.
 fn press_at(tab: BrowserTab, box: BoundingBox, is_touch: Bool = false) {
-  body = tab.bounding_box(css("body"))
-  (x, y) = (box.x + box.width / 2.0 - body.x, box.y + box.height / 2.0 - body.y)
+  (x, y) = middle_of(tab, box)
   if is_touch {
     tab.finger_down(css("body"), x, y)
     tab.finger_up()
@@ -50,8 +56,10 @@ test "a straight drag that closes a hint joins just the guests along it" {
   tab = open_phone(act, width, height)
   tab.tap("Hint")
   before = stage_box(tab)
-  tab.finger_down(css(".scene"), 70.0, 340.0)
-  tab.finger_move(css(".scene"), F64(70 + 120 * (length - 1)), 340.0)
+  start = middle_of(tab, tab.bounding_box(css(".guest[data-name=Mabel]")))
+  end = middle_of(tab, tab.bounding_box(css(".guest[data-name={row[length - 1]}]")))
+  tab.finger_down(css("body"), start.0, start.1)
+  tab.finger_move(css("body"), end.0, end.1)
   tab.finger_up()
   for i in 1..length {
     expect mark_of(tab, "{row[i - 1]} and {row[i]}") == "holding hands"
@@ -75,16 +83,13 @@ test "two clicks on one spot cross a gap out, where the tally only just fits bes
   expect mark_of(tab, "Ernest and Flora") == "not holding hands" and stage_box(tab) == before
 }
 
-type Width = Int where 320 <= it <= 1500
-type Height = Int where 320 <= it <= 1000
-type Scroll = Int where 0 <= it <= 900
-
 // `mark` picks one of the gaps that are in the window.
-type Step = mark(u8) | take_hint | undo | redo | hint | suppose | scroll_to(Scroll)
-type Steps = List<Step> where it.size <= 8
+type Step = mark(Int) | take_hint | undo | redo | hint | suppose | scroll_to(Int)
 
-fn expect_stage_to_stay(tab: BrowserTab, height: Height, steps: [Step]) {
+fn expect_stage_to_stay(tab: BrowserTab, height: Int, steps: [Step]) {
+  tab.set_frame_rate(4)
   for step in steps {
+    if tab.is_visible("Bravo!") { return }
     before = stage_box(tab)
     match step {
       :mark(number) => {
@@ -102,27 +107,38 @@ fn expect_stage_to_stay(tab: BrowserTab, height: Height, steps: [Step]) {
     }
 
     wait(600ms)
-    if tab.is_visible("Bravo!") { return }
-    if step is not (:hint | :scroll_to(_)) { expect stage_box(tab) == before }
+    may_move = step is :hint | :scroll_to(_) or tab.is_visible("Bravo!")
+    if not may_move { expect stage_box(tab) == before }
   }
 }
 
-test "no mark moves or resizes the stage, in any window, however it's scrolled" (
-  is_lesson: Bool,
-  width: Width,
-  height: Height,
-  steps: Steps,
-) {
+// A page is slow to load in Chromium, so each run goes through several windows.
+test "no mark moves or resizes the stage, in any window, however it's scrolled" {
   set_time_limit(120s)
-  tab = open_tab(if is_lesson { "/?act=lessons-3" } else { "/?act=hall-6" })
-  tab.resize(width, height)
-  expect_stage_to_stay(tab, height, [Step.hint] + steps)
+  var rng = random.new(each(0..6))
+  tab = open_tab(each("/?act=lessons-3", "/?act=hall-6"))
+  for _ in 0..6 {
+    height = 320 + rng.below(680)
+    tab.resize(320 + rng.below(1200), height)
+    var steps: List<Step> = [:hint, :scroll_to(rng.below(900)), :mark(rng.below(60)), :take_hint]
+    steps.extend([:mark(rng.below(60)), :undo, :redo])
+    if rng.below(4) == 0 { steps.push(:suppose) }
+    rng.shuffle(edit steps)
+    expect_stage_to_stay(tab, height, steps)
+  }
 }
 
 test "it stays when a hint is taken, even from the foot of the page" {
   set_time_limit(120s)
-  (width, height) = each((360, 640), (740, 360), (900, 400), (1280, 620))
-  tab = open_tab("/?act=hall-6")
+  (act, width, height) = each(
+    ("hall-6", 360, 640),
+    ("hall-6", 740, 360),
+    ("hall-6", 900, 400),
+    ("hall-6", 1280, 620),
+    ("lessons-1", 868, 634),
+  )
+
+  tab = open_tab("/?act={act}")
   tab.resize(width, height)
   steps: List<Step> = [:hint, :take_hint, :hint, :scroll_to(900), :take_hint, :undo]
   expect_stage_to_stay(tab, height, steps + [:suppose] + steps)
