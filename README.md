@@ -15,6 +15,8 @@ There are three lessons, and sixty puzzles with 16, 25 or 36 guests. None needs 
   below it how many your marks would make jump.
 - Click a gap to join hands, and again to cross it out. You can also drag from guest to guest.
   Open chains turn red, and closed rings gold. The ribbon is cut where a guest has stepped out.
+- A touch counts where its middle is, however broad the fingertip, just as a click there would. A gap
+  reaches a little under halfway to the middles of its two guests.
 - A mark, in ink or in pencil, leaves the stage where it is on the screen, and the same size. Only a
   win may move it. If a mark closes a hint, a phone's page keeps its length until you scroll up.
 - **Replay** sends the tingle along your marks, a guest at a time.

@@ -1,3 +1,4 @@
+.backdrop { border-radius: inherit; -webkit-tap-highlight-color: transparent }
 .scene { display: block; width: 100%; background: var(--carpet); border-radius: inherit; touch-action: none }
 .solved .scene { touch-action: auto }
 .runner { fill: var(--runner) }

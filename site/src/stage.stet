@@ -20,7 +20,11 @@ pub view Stage(play: game) {
 
   <div class="stage-room">
     <div class="stage" class.solved={play.is_solved} style.--width={size.x} style.--height={size.y}>
-      <Scene play={play} current_gap={if is_marking { @current_gap } else { none }}/>
+      // A browser moves a broad touch onto the nearest thing that takes clicks. With this the whole
+      // scene does, so a touch stays where its middle is.
+      <div class="backdrop" role="presentation" on.click={}>
+        <Scene play={play} current_gap={if is_marking { @current_gap } else { none }}/>
+      </div>
       if is_marking {
         <GapButtons play={play} current={edit @current_gap}/>
       } else {
