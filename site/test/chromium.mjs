@@ -39,10 +39,10 @@ function connect(chromium) {
 class Tab {
   constructor(send, origin) { Object.assign(this, { send, origin }) }
 
-  // Runs a function in the page.
+  // Runs a function in the page, as if the player had just pressed something.
   async run(code, ...args) {
     const expression = `(${code})(...${JSON.stringify(args)})`
-    const reply = await this.send("Runtime.evaluate", { expression, awaitPromise: true, returnByValue: true })
+    const reply = await this.send("Runtime.evaluate", { expression, awaitPromise: true, userGesture: true, returnByValue: true })
     if (reply.exceptionDetails) throw new Error(reply.exceptionDetails.exception.description)
     return reply.result.value
   }
@@ -62,7 +62,7 @@ class Tab {
 
   async press(label) {
     await this.run(label => {
-      const controls = [...document.querySelectorAll("button, summary")]
+      const controls = [...document.querySelectorAll("a, button, summary")]
       controls.find(control => (control.ariaLabel ?? control.textContent) === label).click()
     }, label)
     await this.settle()

@@ -1,0 +1,74 @@
+#!/usr/bin/env node
+// An act that's been left starts no more sounds. Page tests can't hear them.
+import assert from "node:assert/strict"
+import { setTimeout as sleep } from "node:timers/promises"
+import { withTab } from "./chromium.mjs"
+
+// Runs in the page, and lists the act that's showing as each note begins.
+function listen() {
+  window.notes = []
+  const start = AudioScheduledSourceNode.prototype.start
+  AudioScheduledSourceNode.prototype.start = function (when = 0) {
+    const note = () => notes.push(document.querySelector(".billing h2").textContent)
+    const delay = 1000 * (when - this.context.currentTime)
+    if (delay > 0) setTimeout(note, delay)
+    else note()
+    start.call(this, when)
+  }
+}
+
+const countNotes = (tab, act) => tab.run(act => notes.filter(it => it === act).length, act)
+
+async function waitForNote(tab, act) {
+  for (let tries = 0; await countNotes(tab, act) === 0; tries++) {
+    assert(tries < 500, `${act} made no sound`)
+    await sleep(20)
+  }
+}
+
+async function chooseAct(tab, act) {
+  await tab.press("Programme")
+  await tab.run(act => document.querySelector(`.ticket[href="?act=${act}"]`).click(), act)
+  await tab.settle()
+}
+
+const secret = [0, 1, 6, 10, 36, 38]
+
+// Each of these begins a sound in Lesson 1, given its ink and the controls to press.
+const sounds = {
+  "every trial's replay": [secret, ["Replay every trial"]],
+  "a plain replay": [secret, ["Replay"]],
+}
+
+const exits = {
+  "going on": tab => tab.press("On to Lesson 2"),
+  "the Programme": tab => chooseAct(tab, "lessons-2"),
+  "Back": tab => tab.run(() => history.back()),
+}
+
+// This is longer than any pause in a replay.
+const longestRest = 1500
+
+await withTab(async tab => {
+  await tab.send("Page.enable")
+  await tab.send("Page.addScriptToEvaluateOnNewDocument", { source: `(${listen})()` })
+  for (const [sound, [held, labels]] of Object.entries(sounds)) {
+    for (const [exit, leave] of Object.entries(exits)) {
+      console.log(`Leaving by ${exit} ends ${sound}.`)
+      await tab.visit("lessons-1", held)
+
+      // This gives Back an act to go to.
+      for (const act of ["lessons-2", "lessons-1"]) await chooseAct(tab, act)
+      for (const label of labels) await tab.press(label)
+      await waitForNote(tab, "Lesson 1")
+      await leave(tab)
+      await sleep(longestRest)
+      assert.equal(await tab.run(() => document.querySelector(".billing h2").textContent), "Lesson 2")
+      assert.equal(await countNotes(tab, "Lesson 2"), 0, `${sound} went on after leaving by ${exit}`)
+    }
+
+    console.log("Replay in Lesson 2 still sounds.")
+    await tab.press("Replay")
+    await waitForNote(tab, "Lesson 2")
+  }
+})
