@@ -38,6 +38,9 @@ const secret = [0, 1, 6, 10, 36, 38]
 const sounds = {
   "every trial's replay": [secret, ["Replay every trial"]],
   "a plain replay": [secret, ["Replay"]],
+  "a tingle for fun": [secret, ["Choose Ada"]],
+  "a trial of your own": [[0, 1], ["Call your own trial", "Choose Clara", "Nobody"]],
+  "the fanfare": [secret.slice(1), ["Ada and Basil"]],
 }
 
 const exits = {
@@ -54,6 +57,8 @@ await withTab(async tab => {
   await tab.send("Page.addScriptToEvaluateOnNewDocument", { source: `(${listen})()` })
   for (const [sound, [held, labels]] of Object.entries(sounds)) {
     for (const [exit, leave] of Object.entries(exits)) {
+      // Only a solved act leads on.
+      if (exit === "going on" && labels.includes("Nobody")) continue
       console.log(`Leaving by ${exit} ends ${sound}.`)
       await tab.visit("lessons-1", held)
 
@@ -71,4 +76,17 @@ await withTab(async tab => {
     await tab.press("Replay")
     await waitForNote(tab, "Lesson 2")
   }
+
+  console.log("Leaving the site ends a replay, though the browser keeps the page for Forward.")
+  await tab.visit("lessons-1", secret)
+  await tab.press("Replay every trial")
+  await waitForNote(tab, "Lesson 1")
+  await tab.run(() => addEventListener("pagehide", () => notes.length = 0))
+  for (const step of [-1, 1]) {
+    const { currentIndex, entries } = await tab.send("Page.getNavigationHistory")
+    await tab.send("Page.navigateToHistoryEntry", { entryId: entries[currentIndex + step].id })
+    await sleep(longestRest)
+  }
+
+  assert.equal(await countNotes(tab, "Lesson 1"), 0, "a replay went on after leaving the site")
 })
