@@ -33,6 +33,7 @@ There are three lessons, and sixty puzzles with 16, 25 or 36 guests. None needs 
   from such a trial to Trial 1.
 - **Replay every trial**, on a solved act, plays each card in the notebook once, in order, and leaves
   the last on the stage. That includes your own trials, but not one that was just for fun.
+- However you leave an act, its replay and its fanfare end. A note that has begun may finish.
 - Press `?` for the keys. While the keyboard is on a gap, its two guests show their names.
 - Your work is kept in the browser, and each act has its own address. If what's saved for an act is
   damaged, that act starts afresh and the others are kept.

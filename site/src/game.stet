@@ -89,6 +89,25 @@ pub helper game(act: Act) {
     @call = none
   }
 
+  action celebrate() {
+    restart if running
+
+    await sound.fanfare()
+  }
+
+  // An action would otherwise outlast its act, or resume if the browser kept the page for Back.
+  task fall_silent_on_leaving {
+    loop {
+      // This runs when the act goes, and at the end of each turn of the loop.
+      on_exit(() => {
+        stop_performing()
+        celebrate.stop()
+      })
+
+      await Window.wait_for(["pagehide"])
+    }
+  }
+
   pub var call: Call? = none
 
   pub fn begin_call() {
@@ -182,7 +201,7 @@ pub helper game(act: Act) {
     progress.save_marks(act, @puzzle, @marking.sheet, changed)
     if @is_solved {
       @hint = none
-      sound.fanfare()
+      celebrate()
     }
   }
 }

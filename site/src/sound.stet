@@ -16,11 +16,11 @@ var audio: AudioContext? = none
 
 pub fn toggle() { @setting.set(not @is_on) }
 
-pub fn yelp(note: Int, delay: F64 = 0.0) {
+pub fn yelp(note: Int) {
   if not @is_on { return }
   if @audio is none and window.supports("AudioContext") { @audio = AudioContext() }
   context = @audio else return
-  start = context.current_time + delay
+  start = context.current_time
   tone = OscillatorNode(context, type: :triangle)
   tone.frequency.set_value_at_time(hertz_of(note) * 0.75, start)
   tone.frequency.exponential_ramp_to_value_at_time(hertz_of(note), start + 0.06)
@@ -33,8 +33,12 @@ pub fn yelp(note: Int, delay: F64 = 0.0) {
   tone.stop(start + 0.45)
 }
 
+// This waits for each note's turn, so that whoever is playing it can be stopped.
 pub fn fanfare() {
-  for i, note in [0, 2, 3, 5, 7, 8, 10] { yelp(note, delay: F64(i) * 0.08) }
+  for note in [0, 2, 3, 5, 7, 8, 10] {
+    yelp(note)
+    await sleep(80ms)
+  }
 }
 
 fn hertz_of(note: Int) -> F64 {
