@@ -45,6 +45,18 @@ function cardLooks(tab) {
   }))
 }
 
+// The stage has its own carpet in any theme. On it, a row where nobody jumps is dimmed on purpose,
+// and the names beside a gap are only for the keyboard.
+const drawnText = "svg text:not(.quiet *, .in-focus *)"
+
+// Each has an act, its ink and the controls to press.
+const screens = {
+  "the largest notebook": ["hall-6", [], ["Hint"]],
+  "cards that agree and clash": ["lessons-1", [0, 1, 5, 6], []],
+  "a supposition": ["parlor-1", [], ["Suppose", "Mabel and Ned", "Ned and Tilly", "Hint"]],
+  "the finale": ["lessons-1", [0, 1, 6, 10, 36, 38], ["What was Trial 1 for?"]],
+}
+
 await withTab(async tab => {
   await tab.send("Emulation.setDeviceMetricsOverride", { width: 1280, height: 1400, deviceScaleFactor: 2, mobile: false })
   for (const scheme of ["dark", "light"]) {
@@ -58,5 +70,13 @@ await withTab(async tab => {
     assert.equal(await read(tab, ".hint text"), "1, 2, 0, 0")
     const [chosen, ...others] = await cardLooks(tab)
     assert(others.every(other => other.backgroundColor !== chosen.backgroundColor && other.boxShadow !== chosen.boxShadow))
+
+    for (const [screen, [act, held, labels]] of Object.entries(screens)) {
+      console.log(`So can all that's drawn as text on ${screen}.`)
+      await tab.visit(act, held)
+      for (const label of labels) await tab.press(label)
+      await read(tab, drawnText)
+      if (labels.includes("Suppose")) await read(tab, ".sketch .pencil")
+    }
   }
 })
