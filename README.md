@@ -35,6 +35,7 @@ There are three lessons, and sixty puzzles with 16, 25 or 36 guests. None needs 
   the last on the stage. That includes your own trials, but not one that was just for fun.
 - However you leave an act, its replay and its fanfare end. A note that has begun may finish.
 - Press `?` for the keys. While the keyboard is on a gap, its two guests show their names.
+- In a high-contrast theme, the counts on the cards and in a hint take the theme's color for text.
 - Your work is kept in the browser, and each act has its own address. If what's saved for an act is
   damaged, that act starts afresh and the others are kept.
 - Tabs share their work. When another tab changes an act's marks, that act's Undo, Redo and hint go.

@@ -6,3 +6,9 @@
 .reached { fill: #0f6f96 }
 text { font-size: 15px; font-weight: bold; text-anchor: middle; fill: var(--ink); font-variant-numeric: lining-nums }
 .zero { font-weight: normal; fill: #85745c }
+
+/* A forced theme replaces the paper behind a sketch, but leaves an SVG's own colors alone. */
+@media (forced-colors: active) {
+  text, .zero { fill: currentColor }
+  .pencil { stroke: currentColor }
+}
