@@ -129,3 +129,22 @@ test "a drag that began in pencil doesn't go on in ink when its supposition goes
   tab.pointer_up()
   expect count_marked(tab) == 0 and letters_of(tab) == ""
 }
+
+test "Undo after a quick drag in a tab that's behind leaves the other tab's marks" {
+  (tab, other) = (open_tab("/"), open_tab("/"))
+  tab.store(:local, "progress", `{"attempts":{"lessons-1":{"held":[6,36]}}}`, is_heard: false)
+  expect count_marked(tab) == 0
+  drag_through(tab, ["Ada", "Clara"])
+  wait(100ms)
+  expect tab.is_disabled("Undo") and count_marked(tab) == 4 and count_marked(other) == 4
+  drag_through(tab, ["Mabel", "Opal"])
+  expect count_marked(tab) == 6
+  tab.click("Undo")
+  wait(100ms)
+  for it in [tab, other] {
+    expect count_marked(it) == 4
+    for pair in ["Ada and Basil", "Basil and Clara", "Hattie and Ivor", "Gus and Mabel"] {
+      expect mark_of(it, pair) == "holding hands"
+    }
+  }
+}
