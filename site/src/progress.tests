@@ -1,5 +1,8 @@
-import test_tabs { css, open_blank_tab, open_tab, wait }
-import ./helpers { click_each, count_marked, letters_of, mark_of, stage_letter, tally }
+import test_tabs { BrowserTab, css, open_blank_tab, open_tab, wait }
+import ./helpers { click_each, count_marked, letters_of, mark_of, pair_at, stage_letter, tally }
+import ./grid { Gap }
+import ./notes { Mark }
+import ./worksheet { Letter }
 
 with test_tabs
 
@@ -210,4 +213,120 @@ test "a hint from a tab that's behind keeps the newer suppositions, and all of t
     expect mark_of(tab, "Ada and Basil") == "holding hands"
     expect mark_of(tab, pair) == "holding hands, in pencil" and count_marked(tab) == 5
   }
+}
+
+// The rest of this file plays at random while another tab marks, heard or not. Gaps 0 and 1 are
+// Lesson 2's top row, and 31 is Basil's third.
+const act = Act { room: :lessons, number: 2 }
+const riddle = act.puzzle()
+const contested: List<Gap> = [0, 1, 31]
+
+type Spot = Int where 0 <= it < 3
+type Here = click(Spot) | drag | suppose | drop | clear | undo | redo
+type Elsewhere = nothing | missed(Spot, is_cross: Bool) | heard(Spot, is_cross: Bool)
+type Turns = List<(Elsewhere, Here)> where it.size <= 5
+
+// A mark in ink has no letter.
+data Made { letter: Letter?, gap: Gap, mark: Mark }
+
+fn stored_progress(tab: BrowserTab) -> Progress {
+  read_progress(tab.stored(:local, "progress") else "\{}") else panic("that can't be read")
+}
+
+fn is_stored(made: Made, tab: BrowserTab) -> Bool {
+  sheet = (stored_progress(tab).attempts.get(act.id()) else Attempt {}).worksheet(riddle)
+  made.mark
+    == if made.letter is some(it) {
+      sheet.pencil_at(it, made.gap)
+    } else {
+      sheet.ink.mark_at(made.gap)
+    }
+}
+
+// Saves a mark as another tab would, and returns it unless it was there already or didn't fit.
+fn mark_elsewhere(tab: BrowserTab, spot: Spot, is_cross: Bool, is_heard: Bool) -> Made? {
+  var progress = stored_progress(tab)
+  seen = progress.work_on(act).worksheet(riddle)
+  made = Made {
+    letter: seen.staged(none),
+    gap: contested[spot],
+    mark: if is_cross { :apart } else { :held },
+  }
+
+  var changed = copy seen
+  if not changed.set(made.letter, made.gap, made.mark) or changed == seen { return none }
+  progress.work_on(act).mark(seen, changed, riddle)
+  tab.store(:local, "progress", json.encode(progress), is_heard: is_heard)
+  made
+}
+
+fn expect_undo_to_spare_others(turns: [(Elsewhere, Here)]) {
+  tab = open_tab("/?act={act.id()}")
+
+  // A mark that's changed and changed back can't be told from this tab's own, so the other tab
+  // marks each gap once.
+  var theirs = List<Made>(), used = Set<Spot>()
+  for (elsewhere, here) in turns + [(Elsewhere.nothing, Here.undo); 2] {
+    if elsewhere is :missed(spot, is_cross) | :heard(spot, is_cross) and not used.has(spot) {
+      used.add(spot)
+      if mark_elsewhere(tab, spot, is_cross, elsewhere is :heard(_, _)) is some(made) {
+        theirs.push(made)
+      }
+    }
+
+    theirs.retain(made => is_stored(made, tab))
+    match here {
+      :click(spot) => tab.click(pair_at(contested[spot]))
+      :drag => {
+        tab.point_at(css(".scene"), 70.0, 76.0)
+        tab.pointer_down()
+        tab.point_at(css(".scene"), 310.0, 76.0)
+        tab.pointer_up()
+      }
+      :suppose => tab.press("s")
+      :drop => if tab.is_enabled("Drop it") { tab.click("Drop it") }
+      :clear => if tab.is_enabled("Clear") { click_each(tab, ["Clear", "Rub them out"]) }
+      :undo => tab.press("ctrl+z")
+      :redo => tab.press("ctrl+shift+z")
+    }
+
+    if here is :undo | :redo { expect theirs.filter(made => not is_stored(made, tab)) == [] }
+    theirs.retain(made => is_stored(made, tab))
+  }
+}
+
+test "Undo and Redo never take back a mark that another tab made" (turns: Turns) {
+  set_time_limit(120s)
+  expect_undo_to_spare_others(turns)
+}
+
+test "they don't when this tab has made the same mark, having missed the other's" {
+  expect_undo_to_spare_others([(:missed(0, false), each(Here.click(0), Here.drag))])
+}
+
+test "they don't when the mark came after the step that's undone or redone" {
+  expect_undo_to_spare_others(
+    each<List<(Elsewhere, Here)>>(
+      [(:nothing, :click(0)), (:missed(0, true), :undo)],
+      [(:nothing, :suppose), (:missed(0, false), :undo)],
+      [(:nothing, :click(0)), (:nothing, :undo), (:missed(0, true), :redo)],
+    )
+  )
+}
+
+test "a tab that's behind can still undo a mark of its own, once" {
+  tab = open_tab("/?act={act.id()}")
+  click_each(tab, ["Ned and Opal", "Ada and Basil"])
+  expect mark_elsewhere(tab, 1, false, false) is not none
+  tab.click("Undo")
+  expect mark_of(tab, "Ada and Basil") == "not marked" and count_marked(tab) == 2
+  expect tab.is_disabled("Undo") and tab.is_disabled("Redo")
+}
+
+test "Undo and Redo work when nothing can be saved" {
+  tab = open_tab("/")
+  tab.click("Ada and Basil")
+  tab.set_storage_full(true)
+  click_each(tab, ["Ned and Opal", "Gus and Mabel", "Undo", "Undo", "Undo", "Redo", "Redo"])
+  expect count_marked(tab) == 2 and tab.is_enabled("Undo") and tab.is_enabled("Redo")
 }
