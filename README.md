@@ -40,6 +40,9 @@ There are three lessons, and sixty puzzles with 16, 25 or 36 guests. None needs 
   damaged, that act starts afresh and the others are kept.
 - Tabs share their work. When another tab changes an act's marks, that act's Undo, Redo and hint go.
   If Clear's question is open, it's asked again with the new count, or goes if there's nothing left.
+- A tab that has missed such a change finds it at its next save, and its Undo and Redo go then. The
+  rest of a slow drag is a new step. If that save is itself an Undo or a Redo, and would take back
+  anything that the other tab has marked or rubbed out, it changes no mark.
 
 ### Supposing
 

@@ -217,6 +217,35 @@ pub fn Attempt.mark(edit self, seen: Worksheet, changed: Worksheet, puzzle: Puzz
   proof same_marks_make_same_notes(@notes(puzzle.crowd), merged.ink)
 }
 
+// The same for Undo and Redo, which do nothing if they'd take back what another tab has done since.
+pub fn Attempt.retrace(edit self, seen: Worksheet, changed: Worksheet, puzzle: Puzzle) {
+  spec newest = (old self).worksheet(puzzle)
+
+  // Every mark that the player hadn't seen is still there, in ink or in its supposition.
+  claim every gap: Gap {
+    if newest.ink.mark_at(gap) != seen.ink.mark_at(gap) {
+      @worksheet(puzzle).ink.mark_at(gap) == newest.ink.mark_at(gap)
+    }
+  }
+
+  claim every letter: Letter, gap: Gap {
+    if newest.pencil_at(letter, gap) != seen.pencil_at(letter, gap) {
+      @worksheet(puzzle).pencil_at(letter, gap) == newest.pencil_at(letter, gap)
+    }
+  }
+
+  // If the player had seen the newest marks, it's saved like any other change.
+  claim if seen == newest { self == (old self).marked(seen, changed, puzzle) }
+
+  after = @marked(seen, changed, puzzle)
+  if after.worksheet(puzzle).keeps_changes(seen, @worksheet(puzzle)) { self = after }
+}
+
+fn Attempt.marked(take self, seen: Worksheet, changed: Worksheet, puzzle: Puzzle) -> Attempt {
+  @mark(seen, changed, puzzle)
+  self
+}
+
 fn suppositions_of(sheet: Worksheet) -> [Supposition?; letter_count] {
   claim every letter: Letter { is_saved_from(result[letter], sheet, letter) }
 

@@ -12,9 +12,10 @@ import ./worksheet { Letter, Worksheet }
 // The marks as a step left them, with the supposition to stage when that step is undone or redone.
 data Version { sheet: Worksheet, on_undo: Letter? = none, on_redo: Letter? = none }
 
-// The marks live in what's saved, so whoever hears `on.write` has to save them.
-// `on.outside_change` runs when another tab has changed them.
-pub helper editor(act: Act, puzzle: Puzzle, on.write: Worksheet, on.outside_change) {
+// The marks live in what's saved. `on.write` runs just before this tab saves them, and `on.win`
+// just after, if that has solved the act. `on.outside_change` runs when another tab has changed
+// them.
+pub helper editor(act: Act, puzzle: Puzzle, on.write: Worksheet, on.win, on.outside_change) {
   pub live sheet = progress.attempt_at(act).worksheet(puzzle)
   pub live mark_count = @sheet.count_marks(puzzle.crowd)
 
@@ -36,11 +37,16 @@ pub helper editor(act: Act, puzzle: Puzzle, on.write: Worksheet, on.outside_chan
   // What the marks would be if no other tab had changed them.
   var expected = Version { sheet: @sheet }
 
+  // Whether a save has found changes that this tab hadn't heard of. The marks may still be as
+  // expected, since the rest of a stroke builds on them, and both tabs may have made the same one.
+  var was_behind = false
+
   // Otherwise Undo would erase what another tab has marked.
   task forget_history {
-    run while @sheet != @expected.sheet
+    run while @was_behind or @sheet != @expected.sheet
 
     @history.clear()
+    @was_behind = false
     @is_in_stroke = false
     @expected = Version { sheet: @sheet }
     @chosen = @staged
@@ -98,12 +104,12 @@ pub helper editor(act: Act, puzzle: Puzzle, on.write: Worksheet, on.outside_chan
 
   pub fn undo() {
     var earlier = copy @expected
-    if @history.undo(edit earlier) { write(earlier, @expected.on_undo) }
+    if @history.undo(edit earlier) { write(earlier, @expected.on_undo, is_retracing: true) }
   }
 
   pub fn redo() {
     var later = copy @expected
-    if @history.redo(edit later) { write(later, later.on_redo) }
+    if @history.redo(edit later) { write(later, later.on_redo, is_retracing: true) }
   }
 
   fn step_to(changed: Worksheet, letter: Letter?) {
@@ -112,11 +118,15 @@ pub helper editor(act: Act, puzzle: Puzzle, on.write: Worksheet, on.outside_chan
     write(Version { sheet: changed, on_undo: @staged, on_redo: letter }, letter)
   }
 
-  fn write(version: Version, letter: Letter?) {
+  fn write(version: Version, letter: Letter?, is_retracing: Bool = false) {
     @is_in_stroke = false
     @chosen = version.sheet.staged(letter)
     @expected = version
     on.write(version.sheet)
+    seen = copy @sheet
+    found = progress.save_marks(act, puzzle, seen, version.sheet, is_retracing)
+    if found != seen { @was_behind = true }
+    if puzzle.is_solved_by(@sheet.ink.holds) { on.win() }
   }
 
   fn explain_refusal(gap: Gap) {

@@ -22,7 +22,14 @@ pub type Call = choosing_source | choosing_absent(source: Guest)
 pub helper game(act: Act) {
   pub live puzzle = act.puzzle()
   pub live crowd = @puzzle.crowd
-  pub live marking = editor(act, @puzzle, on.write: keep(value), on.outside_change: catch_up())
+
+  pub live marking = editor(
+    act,
+    @puzzle,
+    on.write: prepare_for(value),
+    on.win: celebrate(),
+    on.outside_change: catch_up(),
+  )
 
   // The stage and the cards go by the ink and the staged pencil together, but only ink wins.
   pub live notes = @marking.notes
@@ -92,6 +99,7 @@ pub helper game(act: Act) {
   action celebrate() {
     restart if running
 
+    @hint = none
     await sound.fanfare()
   }
 
@@ -195,13 +203,8 @@ pub helper game(act: Act) {
     if @is_asking_to_clear { ask_to_clear() }
   }
 
-  fn keep(changed: Worksheet) {
+  fn prepare_for(changed: Worksheet) {
     stage_trial(@trial)
     if @hint is some(hint) and not hint.outlasts(@ink, changed.ink, @crowd) { @hint = none }
-    progress.save_marks(act, @puzzle, @marking.sheet, changed)
-    if @is_solved {
-      @hint = none
-      celebrate()
-    }
   }
 }

@@ -51,8 +51,25 @@ pub fn attempt_at(act: Act) -> Attempt { @saved.value.attempts.get(act.id()) els
 
 // Each change is made to the newest attempt, which this tab may not have heard of. Otherwise it
 // could rub out another tab's marks, or give back calls that it has used.
-pub fn save_marks(act: Act, puzzle: Puzzle, seen: Worksheet, changed: Worksheet) {
-  @saved.change(progress => progress.work_on(act).mark(seen, changed, puzzle))
+// This returns the marks that it found there.
+pub fn save_marks(
+  act: Act,
+  puzzle: Puzzle,
+  seen: Worksheet,
+  changed: Worksheet,
+  is_retracing: Bool,
+) -> Worksheet {
+  @saved.change(progress => {
+    edit attempt = progress.work_on(act)
+    found = attempt.worksheet(puzzle)
+    if is_retracing {
+      attempt.retrace(seen, changed, puzzle)
+    } else {
+      attempt.mark(seen, changed, puzzle)
+    }
+
+    found
+  })
 }
 
 // Returns whether the player may now see the trial.

@@ -381,6 +381,39 @@ pub fn Worksheet.with_changes(
   merged
 }
 
+// Whether this has the newer mark, or the newer blank, wherever those two differ.
+pub fn Worksheet.keeps_changes(self, older: Worksheet, newer: Worksheet) -> Bool {
+  claim result == every letter: Letter, gap: Gap { @keeps_change_at(letter, gap, older, newer) }
+
+  for letter in 0..letter_count {
+    invariant every earlier: Letter, gap: Gap {
+      earlier >= letter or @keeps_change_at(earlier, gap, older, newer)
+    }
+
+    for gap in 0..gap_count {
+      invariant every earlier: Gap {
+        earlier >= gap or @keeps_change_at(letter, earlier, older, newer)
+      }
+
+      if not @keeps_change_at(letter, gap, older, newer) { return false }
+    }
+  }
+
+  true
+}
+
+pub fn Worksheet.keeps_change_at(
+  self,
+  letter: Letter,
+  gap: Gap,
+  older: Worksheet,
+  newer: Worksheet,
+) -> Bool {
+  (ink, pencil) = (newer.ink.mark_at(gap), newer.pencil_at(letter, gap))
+  (ink == older.ink.mark_at(gap) or ink == @ink.mark_at(gap))
+    and (pencil == older.pencil_at(letter, gap) or pencil == @pencil_at(letter, gap))
+}
+
 spec fn is_merged(
   letter: Letter,
   merged: Worksheet,
