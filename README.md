@@ -98,6 +98,9 @@ Your marks are the ink. A supposition is a set of pencil marks on top of it, for
 - A browser that's killed may lose its last marks.
 - Of two saves from two tabs within a few milliseconds, one may be lost, even if they're for
   different acts.
+- A tab that has missed another's saves can lose a supposition that it hasn't seen.
+- If none of the saved work can be read, every act starts afresh without a notice.
+- If storage fills with two tabs open, one may stay unable to save, and its notice stays up.
 - The page expects to have its site's storage keys "progress" and "sound" to itself.
 
 The page is written in Stet, whose pages are experimental. It has been tried only in Chromium.
