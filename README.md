@@ -130,6 +130,7 @@ is *behind* if it has missed another tab's saves.
 | Until an act is solved, the trial that's picked for the stage is one from the notebook. | logbook.stet |
 | An act's ink and calls are read back as they were saved. No saved mark can join hands outside the crowd. | attempt.stet, logbook.stet |
 | A save changes the ink only on the gaps that you changed, even in a tab that's behind. Each change is kept, unless the other tab's ink leaves no hand free for it. The save records a win just when the ink is then the secret, and forgets no win or call. | attempt.stet, notes.stet |
+| Saving an Undo or a Redo leaves every gap that differs from what this tab had seen as it is, in ink and in each supposition's pencil. That's checked on every such save, which is dropped otherwise. In a tab that's up to date it's never dropped. | attempt.stet |
 | The count of your marks is the handholds plus the crosses inside the crowd. The ink counts once, and each supposition's pencil is added. | notes.stet, worksheet.stet |
 | Opening, marking or dropping a supposition changes neither the ink nor any other supposition. While any is open, a mark is refused just when its gap is inked or it needs a third hand. | worksheet.stet |
 | A new supposition is empty and takes the first free letter, and is refused just when six are open. The staged one is your choice if that's open, and otherwise the first. | worksheet.stet |
@@ -149,7 +150,7 @@ A claim is about the calls that return. Only a trial's ripple is also proved to 
 Only the claim about Clear covers the page's handlers, and it takes Stet's dialog and runtime on
 trust. No claim covers a view. So it's proved what the rules give, and only tested that the page asks
 them the right questions and draws their answers. In particular, no claim says that a drag or an Undo
-changes the gaps that you meant, and REVIEWS.md has a bug in each.
+changes the gaps that you meant, or that Undo goes once a tab has seen another's marks.
 
 The rules about suppositions are for a tab that's up to date. In one that's behind, it's proved that
 merging its pencil work leaves the other suppositions alone, and only tested that the result is what's
@@ -178,19 +179,25 @@ These are only tested:
   a double click can't answer it.
 - That a double click or tap on "Drop it" drops only one. Here and in Clear, Stet's runtime drops the
   rest of whatever the browser counts as a double click, and a second tap within half a second.
+- That Undo and Redo never take back another tab's mark. progress.tests plays at random while another
+  tab marks, heard or not. A mark that's changed and changed back unheard still counts as this tab's.
+- That no mark moves the stage. stage.tests measures it in random windows, scrolled at random.
+- That a broad touch counts where its middle is, that an act which has been left starts no sound, and
+  that the counts stand out in forced themes. Page tests can't set those up, so the scripts in
+  site/test drive Chromium, under `stet test --scripts`. Their touches and themes are emulated.
 - Everything else on the page: what's drawn and said, the replay's order, timing and sparks,
   dragging, keys and undo. game.tests plays a lesson at random beside a plain model, and compares the
   marks, dials, cards and counts of chains and rings after each step. editor.tests does the same for
   Undo and Redo while other tabs are busy.
 
-The sound, and how the animations look, have no tests.
+How the notes sound, and how the animations look, have no tests.
 
 ## The code
 
 The rules are in the files above, with notes.stet, and have no vars or views. Their longer lemmas are
 in site/src/proofs. secrets.stet and compose.stet make a puzzle from an act's number, and
-programme.stet lists the acts. The state is in game.stet, editor.stet, replay.stet, dragging.stet and
-progress.stet. The views start from app.stet, and each has its styles beside it.
+programme.stet lists the acts. The state is in game.stet, editor.stet, replay.stet, dragging.stet,
+scrolling.stet and progress.stet. The views start from app.stet, and each has its styles beside it.
 
 Marks and calls are saved, but the puzzle is made afresh when its act opens. So a change to how
 puzzles are composed puts people's saved marks on different puzzles. site/src/pinned_acts.txt has

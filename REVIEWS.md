@@ -1,5 +1,8 @@
 # Reviews
 
+Bugs 1 to 6 below have been fixed. The owner has settled the questions with no change to the page, and
+README.md has the limits that came of them.
+
 ## 2027-01-09, at 635ecec
 
 Two bugs, both seen in the built page in Chromium. Neither is in a proved rule.
