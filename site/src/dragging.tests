@@ -1,5 +1,7 @@
 import test_tabs { BrowserTab, css, open_blank_tab, open_tab, wait }
-import ./helpers { choose_trial, click_each, count_marked, jumpers, letters_of, mark_of, tally }
+import ./helpers {
+  Work, choose_trial, click_each, count_marked, jumpers, letters_of, mark_of, store_work, tally,
+}
 
 with test_tabs
 
@@ -34,6 +36,22 @@ test "a drag that begins along a handhold parts hands, and leaves crosses alone"
   click_each(tab, ["Ada and Basil", "Basil and Clara", "Basil and Clara", "Clara and Ivor"])
   drag_through(tab, ["Ada", "Basil", "Clara", "Ivor"])
   expect tally(tab)[0] == "0 open chains" and mark_of(tab, "Basil and Clara") == "not holding hands"
+}
+
+test "a drag that joins hands goes over a cross, and one Undo brings that back" {
+  tab = open_tab("/?act=lessons-2")
+  tab.right_click("Basil and Clara")
+  drag_through(tab, ["Ada", "Basil", "Clara"])
+  expect mark_of(tab, "Ada and Basil") == "holding hands"
+  expect mark_of(tab, "Basil and Clara") == "holding hands"
+  tab.click("Undo")
+  expect mark_of(tab, "Basil and Clara") == "not holding hands" and count_marked(tab) == 1
+}
+
+test "a slanting move joins nobody, and the drag goes on from where it lands" {
+  tab = open_tab("/?act=lessons-2")
+  drag_through(tab, ["Ada", "Hattie", "Ivor"])
+  expect mark_of(tab, "Hattie and Ivor") == "holding hands" and count_marked(tab) == 1
 }
 
 test "a drag can't give anyone a third hand" {
@@ -132,7 +150,7 @@ test "a drag that began in pencil doesn't go on in ink when its supposition goes
 
 test "Undo after a quick drag in a tab that's behind leaves the other tab's marks" {
   (tab, other) = (open_tab("/"), open_tab("/"))
-  tab.store(:local, "progress", `{"attempts":{"lessons-1":{"held":[6,36]}}}`, is_heard: false)
+  store_work(tab, "lessons-1", Work { held: ["Hattie and Ivor", "Gus and Mabel"] }, is_heard: false)
   expect count_marked(tab) == 0
   drag_through(tab, ["Ada", "Clara"])
   wait(100ms)
@@ -147,4 +165,24 @@ test "Undo after a quick drag in a tab that's behind leaves the other tab's mark
       expect mark_of(it, pair) == "holding hands"
     }
   }
+}
+
+test "the rest of a slow drag in a tab that was behind is a step of its own" {
+  (tab, other) = (open_tab("/"), open_tab("/"))
+  store_work(tab, "lessons-1", Work { held: ["Hattie and Ivor"] }, is_heard: false)
+  point_to(tab, "Ada")
+  tab.pointer_down()
+  point_to(tab, "Basil")
+  wait(500ms)
+  point_to(tab, "Clara")
+  tab.pointer_up()
+  expect tab.count(css(".gap[aria-description='holding hands']")) == 3
+  tab.click("Undo")
+  wait(100ms)
+  for it in [tab, other] {
+    expect mark_of(it, "Ada and Basil") == "holding hands" and count_marked(it) == 2
+    expect mark_of(it, "Hattie and Ivor") == "holding hands"
+  }
+
+  expect tab.is_disabled("Undo") and tab.is_enabled("Redo")
 }

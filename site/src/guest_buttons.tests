@@ -1,5 +1,7 @@
 import test_tabs { BrowserTab, css, open_blank_tab, open_tab, wait }
-import ./helpers { caption, choose_trial, click_each, dials, jumpers, solve_first_lesson }
+import ./helpers {
+  caption, choose_trial, click_each, dials, jumpers, letters_of, mark_of, solve_first_lesson,
+}
 
 with test_tabs
 
@@ -85,6 +87,18 @@ test "a call that's abandoned, or that repeats a trial, costs nothing" {
   }
 
   expect tab.is_visible("3 left") and tab.is_visible("Ada and Basil")
+}
+
+test "supposing, replaying, turning the page and undoing each end a call, and cost nothing" {
+  tab = open_tab("/")
+  click_each(tab, ["Ada and Basil", call, "Choose Ned"])
+  way = each("s", "r", "n", "Undo")
+  if way == "Undo" { tab.click(way) } else { tab.press(way) }
+  expect tab.is_visible("3 left") and not tab.is_visible("Nobody")
+  expect letters_of(tab) == if way == "s" { "[A]" } else { "" }
+  expect tab.count(css(".machine.turning")) == if way == "r" { 1 } else { 0 }
+  expect tab.texts(css(".eyebrow")) == [if way == "n" { "Trial 2" } else { "Trial 1" }]
+  expect mark_of(tab, "Ada and Basil") == if way == "Undo" { "not marked" } else { "holding hands" }
 }
 
 test "there are three calls to an act, and Clear doesn't bring them back" {

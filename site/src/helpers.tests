@@ -58,3 +58,47 @@ pub fn stage_letter(tab: BrowserTab, letter: Str) { tab.click(css(".initial", te
 pub fn count_marked(tab: BrowserTab) -> Int {
   tab.count(css(".gap")) - tab.count(css(".gap[aria-description='not marked']"))
 }
+
+// An act's saved work, with gaps and guests named as the page names them.
+pub data Work {
+  held: List<Text> = [],
+  apart: List<Text> = [],
+  // Who gets the tingle in each of the player's own trials.
+  called: List<Text> = [],
+  // The handholds in supposition A, then those in B, and so on.
+  pencilled: List<List<Text>> = [],
+}
+
+// A tab that doesn't hear of this is then behind, though any other tab hears.
+pub fn store_work(tab: BrowserTab, act: Str, work: Work, is_heard: Bool = true) {
+  text = `{"attempts":{"` + act + `":` + json_of(work) + "}}"
+  tab.store(:local, "progress", text, is_heard: is_heard)
+}
+
+// This doesn't use the page's own encoder, so that a change to what's saved can't go unnoticed.
+// An empty field is left out.
+pub fn json_of(work: Work) -> Text {
+  trials = work.called.map(name => `{"source":` + "{guest_named(name)}}")
+  suppositions = List.filled_by(6, letter => {
+    held = work.pencilled.get(letter) else return "null"
+    `{"held":` + json_of_gaps(held) + `,"apart":[]}`
+  })
+
+  var fields = List<Text>()
+  if not work.held.is_empty() { fields.push(`"held":` + json_of_gaps(work.held)) }
+  if not work.apart.is_empty() { fields.push(`"apart":` + json_of_gaps(work.apart)) }
+  if not trials.is_empty() { fields.push(`"own_trials":` + "[{trials.join(",")}]") }
+  if not work.pencilled.is_empty() { fields.push(`"suppositions":` + "[{suppositions.join(",")}]") }
+  "\{{fields.join(",")}}"
+}
+
+fn json_of_gaps(pairs: [Text]) -> Text { "[{pairs.map(pair => "{gap_named(pair)}").join(",")}]" }
+
+fn gap_named(pair: Str) -> grid.Gap {
+  List.filled_by(grid.gap_count, gap => pair_at(gap)).find(pair) else panic("there's no such gap")
+}
+
+fn guest_named(name: Str) -> grid.Guest {
+  List.filled_by(grid.guest_count, guest => cast.name_of(guest)).find(name)
+    else panic("there's no such guest")
+}

@@ -1,5 +1,7 @@
 import test_tabs { BrowserTab, css, open_blank_tab, open_tab, wait }
-import ./helpers { click_each, count_marked, letters_of, mark_of, pair_at, stage_letter, tally }
+import ./helpers {
+  Work, click_each, count_marked, letters_of, mark_of, pair_at, stage_letter, store_work, tally,
+}
 import ./grid { Gap }
 import ./notes { Mark }
 import ./worksheet { Letter }
@@ -16,6 +18,18 @@ test "marks outlast a reload, each act has its own, and the page opens at the la
   expect later.texts(css("h2")) == ["Lesson 2"]
   expect mark_of(later, "Ada and Basil") == "holding hands"
   expect mark_of(later, "Ned and Opal") == "not holding hands"
+}
+
+// Players have work stored in just this form.
+test "ink, calls and suppositions are stored exactly so" {
+  tab = open_tab("/")
+  tab.click("Ada and Basil")
+  tab.right_click("Ada and Gus")
+  click_each(tab, ["Call your own trial", "Choose Ned", "Choose Opal"])
+  click_each(tab, ["Suppose", "Suppose", "Hattie and Ivor"])
+  tab.right_click("Ned and Opal")
+  expect tab.stored(:local, "progress")
+    == `{"attempts":{"lessons-1":{"held":[0],"apart":[30],"own_trials":[{"source":13,"absent":14}],"was_solved":false,"suppositions":[{"held":[],"apart":[]},{"held":[6],"apart":[11]},null,null,null,null]}},"latest_act":"lessons-1"}`
 }
 
 test "Undo and Redo step through the marks, and through Clear" {
@@ -212,6 +226,48 @@ test "a hint from a tab that's behind keeps the newer suppositions, and all of t
     stage_letter(tab, letter)
     expect mark_of(tab, "Ada and Basil") == "holding hands"
     expect mark_of(tab, pair) == "holding hands, in pencil" and count_marked(tab) == 5
+  }
+}
+
+test "such a hint gives no notice about the pencil that gives way to it unseen" {
+  (tab, other) = (open_tab("/"), open_tab("/"))
+  click_each(tab, ["Suppose", "Hint"])
+  missed = Work { pencilled: [["Basil and Hattie", "Hattie and Ivor"]] }
+  store_work(tab, "lessons-1", missed, is_heard: false)
+  tab.click("Mark it for me")
+  wait(100ms)
+  for it in [tab, other] {
+    for pair in ["Ada and Basil", "Basil and Clara"] { expect mark_of(it, pair) == "holding hands" }
+    for pair in ["Ada and Gus", "Clara and Ivor"] {
+      expect mark_of(it, pair) == "not holding hands"
+    }
+
+    expect mark_of(it, "Hattie and Ivor") == "holding hands, in pencil" and count_marked(it) == 5
+    expect it.count(css(".toast")) == 0
+  }
+}
+
+// The hint takes both of Basil's hands, and the other tab's pencil needs one.
+test "a hint that's taken with none open drops a newer supposition that doesn't fit" {
+  tab = open_tab("/")
+  tab.click("Hint")
+  missed = Work { pencilled: [["Basil and Hattie", "Mabel and Ned"], ["Mabel and Ned"]] }
+  store_work(tab, "lessons-1", missed, is_heard: false)
+  tab.click("Mark it for me")
+  expect letters_of(tab) == "[B]"
+}
+
+test "inking in a tab that's behind leaves a supposition that it hasn't seen" {
+  (tab, other) = (open_tab("/"), open_tab("/"))
+  click_each(tab, ["Suppose", "Ada and Basil"])
+  missed = Work { pencilled: [["Ada and Basil"], ["Gus and Mabel"]] }
+  store_work(tab, "lessons-1", missed, is_heard: false)
+  tab.click("Ink it")
+  wait(100ms)
+  for it in [tab, other] {
+    expect mark_of(it, "Ada and Basil") == "holding hands" and letters_of(it) == "[B]"
+    expect mark_of(it, "Gus and Mabel") == "holding hands, in pencil" and count_marked(it) == 2
+    expect it.is_disabled("Undo")
   }
 }
 

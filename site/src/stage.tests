@@ -75,6 +75,20 @@ test "two taps on one spot cross a gap out, though the first closes a hint" {
   expect mark_of(tab, "Opal and Percy") == "not holding hands" and count_marked(tab) == 1
 }
 
+test "a phone's page keeps its length when a mark closes a hint, until it's scrolled up" {
+  tab = open_phone("hall-6", 390, 664)
+  before = tab.bounding_box(css("html"))
+  tab.tap("Hint")
+  scrolled = tab.bounding_box(css("html"))
+  press_at(tab, tab.bounding_box("Opal and Percy"), is_touch: true)
+  wait(600ms)
+  closed = tab.bounding_box(css("html"))
+  expect tab.count(css(".hint")) == 0 and closed.y == scrolled.y and closed.height > before.height
+  tab.scroll_by(css("body"), 0.0, closed.y)
+  wait(600ms)
+  expect tab.bounding_box(css("html")) == before
+}
+
 test "two clicks on one spot cross a gap out, where the tally only just fits beside the tools" {
   tab = open_tab("/?act=hall-6")
   tab.resize(each(1040, 1054, 1080), 768)
