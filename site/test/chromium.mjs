@@ -72,12 +72,18 @@ class Tab {
   async visit(act, held = []) {
     await this.send("Page.navigate", { url: `${this.origin}/icon.svg` })
     await this.run(text => localStorage.setItem("progress", text), JSON.stringify({ attempts: { [act]: { held } } }))
+    await this.load(act)
+  }
+
+  // Opens an act as it was saved.
+  async load(act) {
     await this.send("Page.navigate", { url: `${this.origin}/?act=${act}` })
     await this.run(async () => { while (!document.querySelector(".stage")) await new Promise(requestAnimationFrame) })
     await this.settle()
   }
 }
 
+// `use` is given a tab, and a function that opens another.
 export async function withTab(use) {
   const server = await serve(process.env.SITE)
   const profile = await mkdtemp(join(tmpdir(), "chromium-"))
@@ -87,10 +93,16 @@ export async function withTab(use) {
   if (process.getuid() === 0) flags.push("--no-sandbox")
   const chromium = spawn(process.env.CHROME_PATH ?? "chromium", flags, { stdio: ["ignore", "ignore", "ignore", "pipe", "pipe"] })
   const send = connect(chromium)
-  try {
-    const { targetId } = await send("Target.createTarget", { url: "about:blank" })
+
+  // Each has a window of its own, since a tab that's in the background isn't drawn.
+  async function openTab() {
+    const { targetId } = await send("Target.createTarget", { url: "about:blank", newWindow: true })
     const { sessionId } = await send("Target.attachToTarget", { targetId, flatten: true })
-    await use(new Tab((method, params) => send(method, params, sessionId), `http://127.0.0.1:${server.address().port}`))
+    return new Tab((method, params) => send(method, params, sessionId), `http://127.0.0.1:${server.address().port}`)
+  }
+
+  try {
+    await use(await openTab(), openTab)
   } finally {
     send("Browser.close")
     await once(chromium, "close")

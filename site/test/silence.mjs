@@ -3,28 +3,7 @@
 import assert from "node:assert/strict"
 import { setTimeout as sleep } from "node:timers/promises"
 import { withTab } from "./chromium.mjs"
-
-// Runs in the page, and lists the act that's showing as each note begins.
-function listen() {
-  window.notes = []
-  const start = AudioScheduledSourceNode.prototype.start
-  AudioScheduledSourceNode.prototype.start = function (when = 0) {
-    const note = () => notes.push(document.querySelector(".billing h2").textContent)
-    const delay = 1000 * (when - this.context.currentTime)
-    if (delay > 0) setTimeout(note, delay)
-    else note()
-    start.call(this, when)
-  }
-}
-
-const countNotes = (tab, act) => tab.run(act => notes.filter(it => it === act).length, act)
-
-async function waitForNote(tab, act) {
-  for (let tries = 0; await countNotes(tab, act) === 0; tries++) {
-    assert(tries < 500, `${act} made no sound`)
-    await sleep(20)
-  }
-}
+import { countNotes, listenTo, waitForNote } from "./listening.mjs"
 
 async function chooseAct(tab, act) {
   await tab.press("Programme")
@@ -53,8 +32,7 @@ const exits = {
 const longestRest = 1500
 
 await withTab(async tab => {
-  await tab.send("Page.enable")
-  await tab.send("Page.addScriptToEvaluateOnNewDocument", { source: `(${listen})()` })
+  await listenTo(tab)
   for (const [sound, [held, labels]] of Object.entries(sounds)) {
     for (const [exit, leave] of Object.entries(exits)) {
       // Only a solved act leads on.
