@@ -1,9 +1,8 @@
 // What's saved of someone's work on one act.
 import json { Json }
 import ./grid { Crowd, Gap, gap_count }
-import ./holds { fewer_holds_leave_room }
 import ./logbook { Logbook }
-import ./notes { Mark, Notes, is_kept_or_refused, same_marks_make_same_notes }
+import ./notes { Mark, Notes }
 import ./puzzle { Puzzle }
 import ./trial { Trial }
 import ./worksheet { Letter, Pencil, Worksheet, is_overlay, letter_count }
@@ -170,80 +169,16 @@ pub fn Attempt.worksheet(self, puzzle: Puzzle) -> Worksheet {
   sheet
 }
 
-// The player turned the marks that they had seen into the changed ones. What's saved may be newer
-// than what they had seen.
-pub fn Attempt.mark(edit self, seen: Worksheet, changed: Worksheet, puzzle: Puzzle) {
-  spec before = (old self).notes(puzzle.crowd)
+// Lists these marks in place of its own. merge.stet works out which marks to save.
+pub fn Attempt.with_marks(self, sheet: Worksheet, crowd: Crowd) -> Attempt {
+  claim result.records(sheet.ink, crowd)
+  claim every letter: Letter { is_saved_from(result.suppositions[letter], sheet, letter) }
 
-  // No ink is touched but what the player changed.
-  claim every gap: Gap {
-    if seen.ink.mark_at(gap) == changed.ink.mark_at(gap) {
-      @notes(puzzle.crowd).mark_at(gap) == before.mark_at(gap)
-    }
-  }
+  // Marking neither gives back a call nor forgets a win.
+  claim result.own_trials == @own_trials and result.was_solved == @was_solved
 
-  // Each change is kept, unless it would give someone a third handhold.
-  claim every gap: Gap {
-    if puzzle.crowd.has_gap(gap) and seen.ink.mark_at(gap) != changed.ink.mark_at(gap) {
-      is_kept_or_refused(gap, changed.ink, @notes(puzzle.crowd))
-    }
-  }
-
-  // None is refused if the player had seen the newest marks.
-  claim every gap: Gap {
-    if seen.ink == before and puzzle.crowd.has_gap(gap) {
-      @notes(puzzle.crowd).mark_at(gap) == changed.ink.mark_at(gap)
-    }
-  }
-
-  // If the player had seen the newest marks, the suppositions are read back as they left them.
-  claim every letter: Letter {
-    if seen == (old self).worksheet(puzzle)
-        and @notes(puzzle.crowd) == changed.ink
-        and changed.ink.holds != puzzle.secret {
-      @worksheet(puzzle).supposed[letter] == changed.supposed[letter]
-    }
-  }
-
-  // A win is recorded just when the saved ink is the secret. No win or call is forgotten.
-  claim @was_solved == (old @was_solved or @notes(puzzle.crowd).holds == puzzle.secret)
-  claim @own_trials == old @own_trials
-
-  merged = @worksheet(puzzle).with_changes(seen, changed, puzzle.crowd)
-  self = Attempt { ..@with_notes(merged.ink, puzzle.crowd), suppositions: suppositions_of(merged) }
-  prove every gap: Gap { @notes(puzzle.crowd).mark_at(gap) == merged.ink.mark_at(gap) }
-  proof fewer_holds_leave_room(merged.ink.holds, changed.ink.holds)
-  if puzzle.is_solved_by(merged.ink.holds) { @was_solved = true }
-  proof same_marks_make_same_notes(@notes(puzzle.crowd), merged.ink)
-}
-
-// The same for Undo and Redo, which do nothing if they'd take back what another tab has done since.
-pub fn Attempt.retrace(edit self, seen: Worksheet, changed: Worksheet, puzzle: Puzzle) {
-  spec newest = (old self).worksheet(puzzle)
-
-  // Every mark that the player hadn't seen is still there, in ink or in its supposition.
-  claim every gap: Gap {
-    if newest.ink.mark_at(gap) != seen.ink.mark_at(gap) {
-      @worksheet(puzzle).ink.mark_at(gap) == newest.ink.mark_at(gap)
-    }
-  }
-
-  claim every letter: Letter, gap: Gap {
-    if newest.pencil_at(letter, gap) != seen.pencil_at(letter, gap) {
-      @worksheet(puzzle).pencil_at(letter, gap) == newest.pencil_at(letter, gap)
-    }
-  }
-
-  // If the player had seen the newest marks, it's saved like any other change.
-  claim if seen == newest { self == (old self).marked(seen, changed, puzzle) }
-
-  after = @marked(seen, changed, puzzle)
-  if after.worksheet(puzzle).keeps_changes(seen, @worksheet(puzzle)) { self = after }
-}
-
-fn Attempt.marked(take self, seen: Worksheet, changed: Worksheet, puzzle: Puzzle) -> Attempt {
-  @mark(seen, changed, puzzle)
-  self
+  apart = crowd.gaps().filter(gap => sheet.ink.mark_at(gap) == :apart)
+  Attempt { ..copy self, held: sheet.ink.holds.gaps(), apart, suppositions: suppositions_of(sheet) }
 }
 
 fn suppositions_of(sheet: Worksheet) -> [Supposition?; letter_count] {
@@ -255,16 +190,6 @@ fn suppositions_of(sheet: Worksheet) -> [Supposition?; letter_count] {
   }
 
   saved
-}
-
-fn Attempt.with_notes(take self, notes: Notes, crowd: Crowd) -> Attempt {
-  claim result.records(notes, crowd)
-
-  // Marking neither gives back a call nor forgets a win.
-  claim result.own_trials == old @own_trials and result.was_solved == old @was_solved
-
-  apart = crowd.gaps().filter(gap => notes.mark_at(gap) == :apart)
-  Attempt { ..self, held: notes.holds.gaps(), apart }
 }
 
 pub fn Attempt.logbook(self, puzzle: Puzzle) -> Logbook {

@@ -1,5 +1,6 @@
 import ./holds { Holds }
 import ./lessons
+import ./merge { Change }
 import ./notes { Mark }
 
 test "notes read back as they were saved" (crowd: Crowd, marks: List<(Gap, Mark)>) {
@@ -8,7 +9,7 @@ test "notes read back as they were saved" (crowd: Crowd, marks: List<(Gap, Mark)
     if crowd.has_gap(gap) { notes.set(gap, mark) }
   }
 
-  text = json.encode(Attempt {}.with_notes(notes, crowd))
+  text = json.encode(Attempt {}.with_marks(Worksheet(notes), crowd))
   expect json.decode<Attempt>(text).notes(crowd) == notes
 }
 
@@ -35,8 +36,8 @@ test "suppositions read back as they were saved" (marks: List<(Letter?, Gap, Mar
     sheet.set(chosen, gaps[gap % gaps.size], mark)
   }
 
-  var attempt = Attempt {}
-  attempt.mark(attempt.worksheet(lesson), sheet, lesson)
+  change = Change { seen: Attempt {}.worksheet(lesson), wanted: sheet }
+  attempt = merge.after_edit(Attempt {}, change, lesson)
   saved = json.decode<Attempt>(json.encode(attempt)).worksheet(lesson)
   expect saved == if sheet.ink.holds == lesson.secret { Worksheet(sheet.ink) } else { sheet }
 }
@@ -57,33 +58,8 @@ test "a saved supposition that doesn't fit the ink is dropped whole, and the res
 }
 
 test "a solved act has no suppositions, and they don't come back when it's cleared" {
-  var attempt = attempt_of(lesson.secret.gaps(), a: pencilled([]))
+  attempt = attempt_of(lesson.secret.gaps(), a: pencilled([]))
   expect attempt.worksheet(lesson).open_letters() == []
-  attempt.mark(attempt.worksheet(lesson), Worksheet(Notes(lesson.crowd)), lesson)
-  expect attempt == Attempt {}
-}
-
-// What's saved when a tab that has only seen one attempt turns it into another.
-fn merge(seen: Attempt, changed: Attempt, take newest: Attempt) -> Attempt {
-  newest.mark(seen.worksheet(lesson), changed.worksheet(lesson), lesson)
-  newest
-}
-
-test "a pencil mark from a tab that's behind joins the newer ones, unless it doesn't fit" {
-  (seen, changed) = (attempt_of([], a: pencilled([])), attempt_of([], a: pencilled([31])))
-  expect merge(seen, changed, attempt_of([], a: pencilled([0]), b: pencilled([6])))
-    == attempt_of([], a: pencilled([0, 31]), b: pencilled([6]))
-  full = attempt_of([0], a: pencilled([1]))
-  expect merge(seen, changed, full) == full
-
-  // The other tab has inked A, so the mark starts a new one and stays out of the ink.
-  expect merge(seen, changed, attempt_of([0])) == attempt_of([0], a: pencilled([31]))
-}
-
-test "a tab that's behind neither empties nor drops a supposition that it hasn't seen" {
-  (blank, opened) = (attempt_of([]), attempt_of([], a: pencilled([])))
-  newest = attempt_of([], a: pencilled([0]), b: pencilled([6]))
-  expect merge(blank, opened, newest) == newest
-  expect merge(opened, blank, newest) == attempt_of([], b: pencilled([6]))
-  expect merge(blank, attempt_of([6]), newest) == attempt_of([6], a: pencilled([0]))
+  clearing = Change { seen: attempt.worksheet(lesson), wanted: Worksheet(Notes(lesson.crowd)) }
+  expect merge.after_edit(attempt, clearing, lesson) == Attempt {}
 }

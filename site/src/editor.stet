@@ -3,6 +3,7 @@ import extra/undo
 import widgets/toasts
 import ./cast
 import ./grid { Gap }
+import ./merge { Change, Misfit }
 import ./notes { Mark, Notes }
 import ./programme { Act }
 import ./progress
@@ -10,7 +11,12 @@ import ./puzzle { Puzzle }
 import ./worksheet { Letter, Worksheet }
 
 // The marks as a step left them, with the supposition to stage when that step is undone or redone.
-data Version { sheet: Worksheet, on_undo: Letter? = none, on_redo: Letter? = none }
+data Version {
+  sheet: Worksheet,
+  on_undo: Letter? = none,
+  on_redo: Letter? = none,
+  misfit: Misfit = :dropped,
+}
 
 // The marks live in what's saved. `on.write` runs just before this tab saves them, and `on.win`
 // just after, if that has solved the act. `on.outside_change` runs when another tab has changed
@@ -66,7 +72,7 @@ pub helper editor(act: Act, puzzle: Puzzle, on.write: Worksheet, on.win, on.outs
     var marked = copy @sheet
     if not marked.set(@staged, gap, mark) { return explain_refusal(gap) }
     if @is_in_stroke {
-      write(Version { ..@expected, sheet: marked }, @staged)
+      write(Version { ..@expected, sheet: marked }, @staged, @expected.misfit)
     } else {
       change_to(marked)
     }
@@ -74,7 +80,9 @@ pub helper editor(act: Act, puzzle: Puzzle, on.write: Worksheet, on.win, on.outs
     @is_in_stroke = true
   }
 
-  pub fn change_to(changed: Worksheet) { step_to(changed, @staged) }
+  pub fn change_to(changed: Worksheet, misfit: Misfit = :dropped) {
+    step_to(changed, @staged, misfit)
+  }
 
   pub fn stage(letter: Letter) {
     @is_in_stroke = false
@@ -83,7 +91,7 @@ pub helper editor(act: Act, puzzle: Puzzle, on.write: Worksheet, on.win, on.outs
 
   pub fn suppose() {
     var opened = copy @sheet
-    if opened.suppose() is some(letter) { step_to(opened, letter) }
+    if opened.suppose() is some(letter) { step_to(opened, letter, :dropped) }
   }
 
   pub fn drop() {
@@ -104,27 +112,32 @@ pub helper editor(act: Act, puzzle: Puzzle, on.write: Worksheet, on.win, on.outs
 
   pub fn undo() {
     var earlier = copy @expected
-    if @history.undo(edit earlier) { write(earlier, @expected.on_undo, is_retracing: true) }
+    if @history.undo(edit earlier) {
+      write(earlier, @expected.on_undo, @expected.misfit, is_retracing: true)
+    }
   }
 
   pub fn redo() {
     var later = copy @expected
-    if @history.redo(edit later) { write(later, later.on_redo, is_retracing: true) }
+    if @history.redo(edit later) {
+      write(later, later.on_redo, later.misfit, is_retracing: true)
+    }
   }
 
-  fn step_to(changed: Worksheet, letter: Letter?) {
+  fn step_to(changed: Worksheet, letter: Letter?, misfit: Misfit) {
     if changed == @sheet { return }
     @history.record(@expected)
-    write(Version { sheet: changed, on_undo: @staged, on_redo: letter }, letter)
+    write(Version { sheet: changed, on_undo: @staged, on_redo: letter, misfit }, letter, misfit)
   }
 
-  fn write(version: Version, letter: Letter?, is_retracing: Bool = false) {
+  fn write(version: Version, letter: Letter?, misfit: Misfit, is_retracing: Bool = false) {
     @is_in_stroke = false
     @chosen = version.sheet.staged(letter)
     @expected = version
     on.write(version.sheet)
     seen = copy @sheet
-    found = progress.save_marks(act, puzzle, seen, version.sheet, is_retracing)
+    found =
+      progress.save_marks(act, puzzle, Change { seen, wanted: version.sheet, misfit }, is_retracing)
     if found != seen { @was_behind = true }
     if puzzle.is_solved_by(@sheet.ink.holds) { on.win() }
   }

@@ -166,7 +166,9 @@ pub helper game(act: Act) {
   pub fn take_hint() {
     taken = (@hint else return).taken_on(@marking.sheet, @puzzle)
     thinned = taken.thinned_since(@marking.sheet, @crowd)
-    @marking.change_to(taken)
+
+    // If the suppositions stay open, then so do any that another tab has changed meanwhile.
+    @marking.change_to(taken, misfit: if taken.is_supposing() { :trimmed } else { :dropped })
     if not thinned.is_empty() {
       toasts.show(wording.describe_lost_pencil(thinned), duration: 6s)
     }

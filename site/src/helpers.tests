@@ -88,7 +88,10 @@ pub fn json_of(work: Work) -> Text {
   if not work.held.is_empty() { fields.push(`"held":` + json_of_gaps(work.held)) }
   if not work.apart.is_empty() { fields.push(`"apart":` + json_of_gaps(work.apart)) }
   if not trials.is_empty() { fields.push(`"own_trials":` + "[{trials.join(",")}]") }
-  if not work.pencilled.is_empty() { fields.push(`"suppositions":` + "[{suppositions.join(",")}]") }
+  if not work.pencilled.is_empty() {
+    fields.push(`"suppositions":` + "[{suppositions.join(",")}]")
+  }
+
   "\{{fields.join(",")}}"
 }
 

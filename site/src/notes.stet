@@ -1,7 +1,7 @@
 // What somebody believes about each gap: that hands are held across it, that they aren't, or
 // nothing yet. The player keeps notes, and so does the solver.
 import ./grid { Crowd, Gap, gap_count }
-import ./holds { Holds, fewer_holds_leave_room }
+import ./holds { Holds }
 
 pub type Mark = blank | held | apart
 
@@ -105,58 +105,6 @@ pub fn Notes.deciding(self, gap: Gap, is_held: Bool) -> Notes {
   var notes = self
   notes.set(gap, if is_held { :held } else { :apart })
   notes
-}
-
-// Makes the changes that turned `seen` into `changed`, though these notes may be neither.
-pub fn Notes.with_changes(self, seen: Notes, changed: Notes, crowd: Crowd) -> Notes {
-  claim every gap: Gap {
-    if differ_at(gap, seen, changed, crowd) {
-      is_kept_or_refused(gap, changed, result)
-    } else {
-      result.mark_at(gap) == @mark_at(gap)
-    }
-  }
-
-  // Hands are parted first, since a new handhold may need them.
-  var notes = self
-  for gap in 0..gap_count {
-    invariant every other: Gap {
-      is_done =
-        other < gap and differ_at(other, seen, changed, crowd) and not changed.holds.has(other)
-      notes.mark_at(other) == if is_done { changed.mark_at(other) } else { @mark_at(other) }
-    }
-
-    if differ_at(gap, seen, changed, crowd) and not changed.holds.has(gap) {
-      notes.set(gap, changed.mark_at(gap))
-    }
-  }
-
-  for gap in 0..gap_count {
-    invariant every other: Gap {
-      if not differ_at(other, seen, changed, crowd) {
-        notes.mark_at(other) == @mark_at(other)
-      } else if other < gap or not changed.holds.has(other) {
-        is_kept_or_refused(other, changed, notes)
-      }
-    }
-
-    spec earlier = notes.holds
-    if differ_at(gap, seen, changed, crowd) and changed.holds.has(gap) { notes.set(gap, :held) }
-    prove notes.holds.includes(earlier)
-    proof fewer_holds_leave_room(earlier, notes.holds)
-  }
-
-  notes
-}
-
-fn differ_at(gap: Gap, a: Notes, b: Notes, crowd: Crowd) -> Bool {
-  crowd.has_gap(gap) and a.mark_at(gap) != b.mark_at(gap)
-}
-
-// Whether the notes have the mark that was wanted here, or else have no hand free for it.
-pub spec fn is_kept_or_refused(gap: Gap, wanted: Notes, notes: Notes) -> Bool {
-  notes.mark_at(gap) == wanted.mark_at(gap)
-    or (wanted.holds.has(gap) and not notes.holds.can_join(gap))
 }
 
 // Clicking a gap goes round the marks in this order.

@@ -2,6 +2,7 @@
 import json { Json }
 import storage
 import ./attempt { Attempt, Supposition }
+import ./merge { Change }
 import ./programme { Act }
 import ./puzzle { Puzzle }
 import ./trial { Trial }
@@ -52,20 +53,14 @@ pub fn attempt_at(act: Act) -> Attempt { @saved.value.attempts.get(act.id()) els
 // Each change is made to the newest attempt, which this tab may not have heard of. Otherwise it
 // could rub out another tab's marks, or give back calls that it has used.
 // This returns the marks that it found there.
-pub fn save_marks(
-  act: Act,
-  puzzle: Puzzle,
-  seen: Worksheet,
-  changed: Worksheet,
-  is_retracing: Bool,
-) -> Worksheet {
+pub fn save_marks(act: Act, puzzle: Puzzle, change: Change, is_retracing: Bool) -> Worksheet {
   @saved.change(progress => {
     edit attempt = progress.work_on(act)
     found = attempt.worksheet(puzzle)
-    if is_retracing {
-      attempt.retrace(seen, changed, puzzle)
+    attempt = if is_retracing {
+      merge.after_undo_or_redo(attempt, change, puzzle)
     } else {
-      attempt.mark(seen, changed, puzzle)
+      merge.after_edit(attempt, change, puzzle)
     }
 
     found

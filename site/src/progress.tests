@@ -309,9 +309,10 @@ fn mark_elsewhere(tab: BrowserTab, spot: Spot, is_cross: Bool, is_heard: Bool) -
     mark: if is_cross { :apart } else { :held },
   }
 
-  var changed = copy seen
-  if not changed.set(made.letter, made.gap, made.mark) or changed == seen { return none }
-  progress.work_on(act).mark(seen, changed, riddle)
+  var wanted = copy seen
+  if not wanted.set(made.letter, made.gap, made.mark) or wanted == seen { return none }
+  edit attempt = progress.work_on(act)
+  attempt = merge.after_edit(attempt, Change { seen, wanted }, riddle)
   tab.store(:local, "progress", json.encode(progress), is_heard: is_heard)
   made
 }

@@ -1,7 +1,7 @@
 // All of the player's marks on one act: the ink, and the suppositions that are pencilled over it.
 import ./grid { Crowd, Gap, gap_count }
 import ./holds { Holds, fewer_holds_leave_room }
-import ./notes { Mark, Notes }
+import ./notes { Mark, Notes, same_marks_make_same_notes }
 
 pub const letter_count = 6
 
@@ -48,7 +48,7 @@ pub fn Worksheet.staged(self, chosen: Letter?) -> Letter? {
   letters.first_where(letter => @is_open(letter))
 }
 
-fn Worksheet.is_supposing(self) -> Bool { @staged(none) is not none }
+pub fn Worksheet.is_supposing(self) -> Bool { @staged(none) is not none }
 
 // The ink together with this supposition.
 pub fn Worksheet.notes(self, letter: Letter?) -> Notes {
@@ -279,9 +279,14 @@ pub spec fn has_what_fits(gap: Gap, notes: Notes, ink: Notes, mark: Mark) -> Boo
 }
 
 // Puts under a letter as much of this pencil as fits the ink.
-fn Worksheet.restore_what_fits(edit self, letter: Letter, pencil: Pencil) {
+pub fn Worksheet.restore_what_fits(edit self, letter: Letter, pencil: Pencil) {
   claim @is_open(letter) and @differs_only_in(letter, old self)
   claim every gap: Gap { has_what_fits(gap, @notes(letter), @ink, pencil[gap]) }
+
+  // If it all fits, it's all there.
+  claim every whole: Notes {
+    if is_overlay(whole, @ink, pencil) { @notes(letter) == whole }
+  }
 
   var notes = @ink
   for gap in 0..gap_count {
@@ -296,6 +301,13 @@ fn Worksheet.restore_what_fits(edit self, letter: Letter, pencil: Pencil) {
     spec earlier = notes.holds
     if @ink.mark_at(gap) == :blank { notes.set(gap, pencil[gap]) }
     prove notes.holds.includes(earlier)
+  }
+
+  prove every whole: Notes {
+    if is_overlay(whole, @ink, pencil) { notes == whole }
+  } by {
+    fewer_holds_leave_room(notes.holds, whole.holds)
+    same_marks_make_same_notes(notes, whole)
   }
 
   @supposed[letter] = notes
@@ -340,141 +352,4 @@ pub fn Worksheet.thinned_since(self, earlier: Worksheet, crowd: Crowd) -> List<L
   @open_letters().filter(letter => crowd.gaps().any(gap => {
     earlier.pencil_at(letter, gap) != :blank and @notes(letter).mark_at(gap) == :blank
   }))
-}
-
-// Makes the changes that turned `seen` into `changed`, though this worksheet may be neither.
-pub fn Worksheet.with_changes(
-  self,
-  seen: Worksheet,
-  changed: Worksheet,
-  crowd: Crowd,
-) -> Worksheet {
-  claim result.ink == @ink.with_changes(seen.ink, changed.ink, crowd)
-
-  // If this is what was seen, the suppositions come out just as they were changed.
-  claim if self == seen and result.ink == changed.ink {
-    every letter: Letter { result.supposed[letter] == changed.supposed[letter] }
-  }
-
-  // Work on one supposition leaves the others alone.
-  claim every letter: Letter {
-    if seen.ink == changed.ink and seen.supposed[letter] == changed.supposed[letter] {
-      result.supposed[letter] == @supposed[letter]
-    }
-  }
-
-  var merged = Worksheet(@ink.with_changes(seen.ink, changed.ink, crowd))
-  prove if seen.ink == changed.ink { merged.ink == @ink }
-
-  for letter in 0..letter_count {
-    invariant every other: Letter {
-      if other >= letter {
-        not merged.is_open(other)
-      } else {
-        is_merged(other, merged, self, seen, changed)
-      }
-    }
-
-    merged.take_changes(letter, self, seen, changed)
-  }
-
-  merged
-}
-
-// Whether this has the newer mark, or the newer blank, wherever those two differ.
-pub fn Worksheet.keeps_changes(self, older: Worksheet, newer: Worksheet) -> Bool {
-  claim result == every letter: Letter, gap: Gap { @keeps_change_at(letter, gap, older, newer) }
-
-  for letter in 0..letter_count {
-    invariant every earlier: Letter, gap: Gap {
-      earlier >= letter or @keeps_change_at(earlier, gap, older, newer)
-    }
-
-    for gap in 0..gap_count {
-      invariant every earlier: Gap {
-        earlier >= gap or @keeps_change_at(letter, earlier, older, newer)
-      }
-
-      if not @keeps_change_at(letter, gap, older, newer) { return false }
-    }
-  }
-
-  true
-}
-
-pub fn Worksheet.keeps_change_at(
-  self,
-  letter: Letter,
-  gap: Gap,
-  older: Worksheet,
-  newer: Worksheet,
-) -> Bool {
-  (ink, pencil) = (newer.ink.mark_at(gap), newer.pencil_at(letter, gap))
-  (ink == older.ink.mark_at(gap) or ink == @ink.mark_at(gap))
-    and (pencil == older.pencil_at(letter, gap) or pencil == @pencil_at(letter, gap))
-}
-
-spec fn is_merged(
-  letter: Letter,
-  merged: Worksheet,
-  newest: Worksheet,
-  seen: Worksheet,
-  changed: Worksheet,
-) -> Bool {
-  (if newest == seen and merged.ink == changed.ink {
-    merged.supposed[letter] == changed.supposed[letter]
-  })
-    and (if merged.ink == newest.ink
-        and seen.ink == changed.ink
-        and seen.supposed[letter] == changed.supposed[letter] {
-          merged.supposed[letter] == newest.supposed[letter]
-        })
-}
-
-fn Worksheet.take_changes(
-  edit self,
-  letter: Letter,
-  newest: Worksheet,
-  seen: Worksheet,
-  changed: Worksheet,
-) {
-  proved require not @is_open(letter)
-  claim @differs_only_in(letter, old self) and is_merged(letter, self, newest, seen, changed)
-
-  if seen.pencil(letter) != changed.pencil(letter) {
-    if not changed.is_open(letter) { return }
-    pencil = newest.pencil_with_changes(letter, seen, changed)
-    prove if newest == seen { is_overlay(changed.notes(letter), changed.ink, pencil) }
-    if @restore(letter, pencil) { return }
-  }
-
-  // A change that doesn't fit the newer marks is refused, and the supposition stays as it was.
-  pencil = newest.pencil(letter) else return
-  prove if newest == seen and seen.pencil(letter) == changed.pencil(letter) {
-    is_overlay(changed.notes(letter), changed.ink, pencil)
-  }
-
-  if @restore(letter, pencil) { return }
-
-  // Only a hint changes the ink while suppositions stay open, and it mustn't cost a whole one.
-  if seen.is_supposing() and changed.is_supposing() { @restore_what_fits(letter, pencil) }
-}
-
-fn Worksheet.pencil_with_changes(
-  self,
-  letter: Letter,
-  seen: Worksheet,
-  changed: Worksheet,
-) -> Pencil {
-  var pencil = [Mark.blank; gap_count]
-  for gap in 0..gap_count {
-    wanted = changed.pencil_at(letter, gap)
-    pencil[gap] = if wanted != seen.pencil_at(letter, gap) {
-      wanted
-    } else {
-      @pencil_at(letter, gap)
-    }
-  }
-
-  pencil
 }
