@@ -40,7 +40,7 @@ view Theater(act: Act) {
       :previous_trial => @play.turn_page(-1)
       :replay => @play.perform([@play.trial])
       :hint => @play.ask_for_hint()
-      :suppose => @play.suppose()
+      :suppose => @play.marking.suppose()
       :undo => @play.marking.undo()
       :redo => @play.marking.redo()
       :help => @dialog = :help

@@ -16,7 +16,7 @@ pub helper dragging(play: game) {
     if @stroke is some(stroke) and stroke.pointer != event.id { return }
     @stroke = guest_under(event)
       .map(guest => Stroke { pointer: event.id, at: guest, letter: play.marking.staged })
-    play.marking.begin_stroke()
+    play.marking.end_stroke()
   }
 
   pub fn move(event: PointerEvent) {

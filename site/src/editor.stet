@@ -3,29 +3,29 @@ import extra/undo
 import widgets/toasts
 import ./cast
 import ./grid { Gap }
-import ./merge { Change, Misfit }
+import ./merge { Misfit }
 import ./notes { Mark, Notes }
-import ./programme { Act }
-import ./progress
 import ./puzzle { Puzzle }
-import ./worksheet { Letter, Worksheet }
+import ./saved_marks { saved_marks }
+import ./worksheet { Letter, Worksheet, letter_count }
 
-// The marks as a step left them, with the supposition to stage when that step is undone or redone.
-data Version {
+// One step to undo or redo.
+data Step {
+  // The marks as it left them.
   sheet: Worksheet,
-  on_undo: Letter? = none,
-  on_redo: Letter? = none,
+  staged_on_undo: Letter? = none,
+  staged_on_redo: Letter? = none,
   misfit: Misfit = :dropped,
 }
 
-// The marks live in what's saved. `on.write` runs just before this tab saves them, and `on.win`
-// just after, if that has solved the act. `on.outside_change` runs when another tab has changed
-// them.
-pub helper editor(act: Act, puzzle: Puzzle, on.write: Worksheet, on.win, on.outside_change) {
-  pub live sheet = progress.attempt_at(act).worksheet(puzzle)
+pub helper editor(puzzle: Puzzle, saved: saved_marks) {
+  pub live sheet = saved.sheet
   pub live mark_count = @sheet.count_marks(puzzle.crowd)
 
-  // This is set again after each change, so that a letter which opens later can't take the stage.
+  // Only ink wins.
+  pub live is_solved = puzzle.is_solved_by(@sheet.ink.holds)
+
+  // This is set again at each step, so that a letter which opens later can't take the stage.
   var chosen = @sheet.staged(none)
   pub live staged = @sheet.staged(@chosen)
   pub live is_supposing = @staged is not none
@@ -33,38 +33,24 @@ pub helper editor(act: Act, puzzle: Puzzle, on.write: Worksheet, on.win, on.outs
   // The ink together with the supposition that's on the stage.
   pub live notes = @sheet.notes(@staged)
 
-  var history = undo.History<Version>.new()
+  // The step that Undo would take back. The history has those before and after it.
+  var last_step = Step { sheet: @sheet }
+  var history = undo.History<Step>.new()
+
+  // Whether the last step is a stroke that's still being drawn.
+  var is_in_stroke = false
+
+  pub live can_suppose = not @is_solved and @sheet.open_letters().size < letter_count
+  pub live can_ink = @notes != @sheet.ink
+  pub live can_ink_shared = @sheet.inking_shared() is not none
+  pub live can_clear = @mark_count > 0 or @is_supposing
   pub live can_undo = @history.can_undo()
   pub live can_redo = @history.can_redo()
 
-  // Whether the latest step of the history belongs to a stroke that's still being drawn.
-  var is_in_stroke = false
-
-  // What the marks would be if no other tab had changed them.
-  var expected = Version { sheet: @sheet }
-
-  // Whether a save has found changes that this tab hadn't heard of. The marks may still be as
-  // expected, since the rest of a stroke builds on them, and both tabs may have made the same one.
-  var was_behind = false
-
-  // Otherwise Undo would erase what another tab has marked.
-  task forget_history {
-    run while @was_behind or @sheet != @expected.sheet
-
-    @history.clear()
-    @was_behind = false
-    @is_in_stroke = false
-    @expected = Version { sheet: @sheet }
-    @chosen = @staged
-    on.outside_change()
-  }
-
   pub fn mark(gap: Gap, mark: Mark) {
-    begin_stroke()
+    end_stroke()
     extend_stroke(gap, mark)
   }
-
-  pub fn begin_stroke() { @is_in_stroke = false }
 
   // All the marks of one stroke are one step to undo.
   pub fn extend_stroke(gap: Gap, mark: Mark) {
@@ -72,74 +58,71 @@ pub helper editor(act: Act, puzzle: Puzzle, on.write: Worksheet, on.win, on.outs
     var marked = copy @sheet
     if not marked.set(@staged, gap, mark) { return explain_refusal(gap) }
     if @is_in_stroke {
-      write(Version { ..@expected, sheet: marked }, @staged, @expected.misfit)
+      @last_step.sheet = marked
+      saved.save_edit(marked, @last_step.misfit)
     } else {
-      change_to(marked)
+      take_step(marked, @staged)
+      @is_in_stroke = true
     }
-
-    @is_in_stroke = true
   }
 
-  pub fn change_to(changed: Worksheet, misfit: Misfit = :dropped) {
-    step_to(changed, @staged, misfit)
-  }
+  pub fn end_stroke() { @is_in_stroke = false }
 
-  pub fn stage(letter: Letter) {
-    @is_in_stroke = false
-    @chosen = letter
-  }
+  pub fn stage(letter: Letter) { stage_in(@sheet, letter) }
 
   pub fn suppose() {
     var opened = copy @sheet
-    if opened.suppose() is some(letter) { step_to(opened, letter, :dropped) }
+    if @can_suppose and opened.suppose() is some(letter) { take_step(opened, letter) }
   }
 
   pub fn drop() {
     var rest = copy @sheet
     rest.drop(@staged else return)
-    change_to(rest)
+    take_step(rest, @staged)
   }
 
-  pub live can_ink = @notes != @sheet.ink
-  pub live can_ink_shared = @sheet.inking_shared() is not none
+  pub fn ink() { take_step(@sheet.inking(@staged else return), @staged) }
+  pub fn ink_shared() { take_step(@sheet.inking_shared() else return, @staged) }
+  pub fn clear() { take_step(Worksheet(Notes(puzzle.crowd)), @staged) }
 
-  pub fn ink() { change_to(@sheet.inking(@staged else return)) }
-  pub fn ink_shared() { change_to(@sheet.inking_shared() else return) }
-
-  pub live can_clear = @mark_count > 0 or @is_supposing
-
-  pub fn clear() { change_to(Worksheet(Notes(puzzle.crowd))) }
+  // A hint that leaves this tab's suppositions open mustn't cost a whole one of another tab's.
+  pub fn take_hint(taken: Worksheet) {
+    take_step(taken, @staged, misfit: if taken.is_supposing() { :trimmed } else { :dropped })
+  }
 
   pub fn undo() {
-    var earlier = copy @expected
-    if @history.undo(edit earlier) {
-      write(earlier, @expected.on_undo, @expected.misfit, is_retracing: true)
-    }
+    undone = copy @last_step
+    if not @history.undo(edit @last_step) { return }
+    stage_in(@last_step.sheet, undone.staged_on_undo)
+    saved.save_undo_or_redo(copy @last_step.sheet, undone.misfit)
   }
 
   pub fn redo() {
-    var later = copy @expected
-    if @history.redo(edit later) {
-      write(later, later.on_redo, later.misfit, is_retracing: true)
-    }
+    if not @history.redo(edit @last_step) { return }
+    redone = copy @last_step
+    stage_in(redone.sheet, redone.staged_on_redo)
+    saved.save_undo_or_redo(redone.sheet, redone.misfit)
   }
 
-  fn step_to(changed: Worksheet, letter: Letter?, misfit: Misfit) {
-    if changed == @sheet { return }
-    @history.record(@expected)
-    write(Version { sheet: changed, on_undo: @staged, on_redo: letter, misfit }, letter, misfit)
+  // Starts again from the marks as they now are.
+  pub fn forget_history() {
+    @history.clear()
+    @last_step = Step { sheet: @sheet }
+    stage_in(@sheet, @staged)
   }
 
-  fn write(version: Version, letter: Letter?, misfit: Misfit, is_retracing: Bool = false) {
-    @is_in_stroke = false
-    @chosen = version.sheet.staged(letter)
-    @expected = version
-    on.write(version.sheet)
-    seen = copy @sheet
-    found =
-      progress.save_marks(act, puzzle, Change { seen, wanted: version.sheet, misfit }, is_retracing)
-    if found != seen { @was_behind = true }
-    if puzzle.is_solved_by(@sheet.ink.holds) { on.win() }
+  fn take_step(wanted: Worksheet, letter: Letter?, misfit: Misfit = :dropped) {
+    if wanted == @sheet { return }
+    @history.record(@last_step)
+    @last_step = Step { sheet: wanted, staged_on_undo: @staged, staged_on_redo: letter, misfit }
+    stage_in(wanted, letter)
+    saved.save_edit(wanted, misfit)
+  }
+
+  // A stroke can't go on once a supposition has been picked afresh.
+  fn stage_in(sheet: Worksheet, letter: Letter?) {
+    end_stroke()
+    @chosen = sheet.staged(letter)
   }
 
   fn explain_refusal(gap: Gap) {

@@ -9,10 +9,11 @@ import ./hint { Hint, hint_for }
 import ./programme { Act }
 import ./progress
 import ./replay { replay }
+import ./saved_marks { saved_marks }
 import ./sound
 import ./trial { Trial }
 import ./wording
-import ./worksheet { Letter, Worksheet, letter_count }
+import ./worksheet { Letter, Worksheet }
 
 const pause_between_trials = 400ms
 
@@ -23,19 +24,21 @@ pub helper game(act: Act) {
   pub live puzzle = act.puzzle()
   pub live crowd = @puzzle.crowd
 
-  pub live marking = editor(
+  live saved = saved_marks(
     act,
     @puzzle,
-    on.write: prepare_for(value),
-    on.win: celebrate(),
+    on.before_save: prepare_for(value),
+    on.after_save: if @is_solved { celebrate() },
     on.outside_change: catch_up(),
   )
+
+  pub live marking = editor(@puzzle, @saved)
 
   // The stage and the cards go by the ink and the staged pencil together, but only ink wins.
   pub live notes = @marking.notes
   pub live ink = @marking.sheet.ink
   pub live pencilled = @notes.holds.gaps().filter(gap => not @ink.holds.has(gap))
-  pub live is_solved = @puzzle.is_solved_by(@ink.holds)
+  pub live is_solved = @marking.is_solved
   pub live groups = groups.groups_in(@notes.holds, @crowd)
 
   // The notebook has the puzzle's own trials, and then any that the player has called.
@@ -140,12 +143,6 @@ pub helper game(act: Act) {
     if progress.save_call(act, @puzzle, trial) { perform([trial]) } else { cancel_call() }
   }
 
-  pub live can_suppose = not @is_solved and @marking.sheet.open_letters().size < letter_count
-
-  pub fn suppose() {
-    if @can_suppose { @marking.suppose() }
-  }
-
   pub fn stage_supposition(letter: Letter) {
     stop_performing()
     @marking.stage(letter)
@@ -166,9 +163,7 @@ pub helper game(act: Act) {
   pub fn take_hint() {
     taken = (@hint else return).taken_on(@marking.sheet, @puzzle)
     thinned = taken.thinned_since(@marking.sheet, @crowd)
-
-    // If the suppositions stay open, then so do any that another tab has changed meanwhile.
-    @marking.change_to(taken, misfit: if taken.is_supposing() { :trimmed } else { :dropped })
+    @marking.take_hint(taken)
     if not thinned.is_empty() {
       toasts.show(wording.describe_lost_pencil(thinned), duration: 6s)
     }
@@ -199,8 +194,9 @@ pub helper game(act: Act) {
     if is_sure { @marking.clear() }
   }
 
-  // Another tab has changed the marks that the hint, or Clear's question, was about.
+  // Another tab has changed the marks that Undo, the hint and Clear's question were about.
   fn catch_up() {
+    @marking.forget_history()
     dismiss_hint()
     if @is_asking_to_clear { ask_to_clear() }
   }

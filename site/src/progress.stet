@@ -50,19 +50,23 @@ pub var opening_act = Act.from_id(@saved.value.latest_act) else programme.first_
 
 pub fn attempt_at(act: Act) -> Attempt { @saved.value.attempts.get(act.id()) else Attempt {} }
 
-// Each change is made to the newest attempt, which this tab may not have heard of. Otherwise it
-// could rub out another tab's marks, or give back calls that it has used.
-// This returns the marks that it found there.
-pub fn save_marks(act: Act, puzzle: Puzzle, change: Change, is_retracing: Bool) -> Worksheet {
+// Each save is made on the newest attempt, which this tab may not have heard of. Otherwise it could
+// rub out another tab's marks, or give back calls that it has used. This one and the next return
+// the marks that they found there.
+pub fn save_edit(act: Act, puzzle: Puzzle, change: Change) -> Worksheet {
   @saved.change(progress => {
     edit attempt = progress.work_on(act)
     found = attempt.worksheet(puzzle)
-    attempt = if is_retracing {
-      merge.after_undo_or_redo(attempt, change, puzzle)
-    } else {
-      merge.after_edit(attempt, change, puzzle)
-    }
+    attempt = merge.after_edit(attempt, change, puzzle)
+    found
+  })
+}
 
+pub fn save_undo_or_redo(act: Act, puzzle: Puzzle, change: Change) -> Worksheet {
+  @saved.change(progress => {
+    edit attempt = progress.work_on(act)
+    found = attempt.worksheet(puzzle)
+    attempt = merge.after_undo_or_redo(attempt, change, puzzle)
     found
   })
 }

@@ -19,7 +19,11 @@ pub view Suppositions(play: game) {
 
   <section class="suppositions" aria-label="Suppositions">
     <div class="letters">
-      <button id="suppose" disabled={not play.can_suppose} on.click={play.suppose()}>
+      <button
+        id="suppose"
+        disabled={not play.marking.can_suppose}
+        on.click={play.marking.suppose()}
+      >
         <Icon name={icons.pencil}/>"Suppose"
       </button>
       for letter in letters {
