@@ -36,10 +36,10 @@ view Theater(act: Act) {
 
   fn run(command: Command) {
     match command {
-      :next_trial => @play.turn_page(1)
-      :previous_trial => @play.turn_page(-1)
-      :replay => @play.perform([@play.trial])
-      :hint => @play.ask_for_hint()
+      :next_trial => @play.stage.turn_page(1)
+      :previous_trial => @play.stage.turn_page(-1)
+      :replay => @play.stage.perform([@play.stage.trial])
+      :hint => @play.hints.ask()
       :suppose => @play.marking.suppose()
       :undo => @play.marking.undo()
       :redo => @play.marking.redo()
@@ -50,7 +50,7 @@ view Theater(act: Act) {
   <div
     class="page dark"
     style.--length-in-use="{scrolling.length_in_use}px"
-    on.keydown.escape={@play.cancel_call()}
+    on.keydown.escape={@play.calls.cancel()}
     on.keydown={if @listener.press(event, help.commands) is some(id) { run(id) }}
   >
     <title>"{act.title()} · Who Was Holding Hands"</title>

@@ -12,7 +12,7 @@ pub helper dragging(play: game) {
   var stroke: Stroke? = none
 
   pub fn press(event: PointerEvent) {
-    if event.button != 0 or play.call is not none { return }
+    if event.button != 0 or play.calls.call is not none { return }
     if @stroke is some(stroke) and stroke.pointer != event.id { return }
     @stroke = guest_under(event)
       .map(guest => Stroke { pointer: event.id, at: guest, letter: play.marking.staged })
@@ -24,7 +24,7 @@ pub helper dragging(play: game) {
     if moved.pointer != event.id { return }
 
     // A dialog keeps new presses from the stage, but not a drag that's already under way.
-    if play.is_asking_to_clear { return release(event) }
+    if play.clear_question.is_asking { return release(event) }
 
     // What began in pencil mustn't go on in ink, or in another supposition.
     if moved.letter != play.marking.staged { return release(event) }

@@ -20,10 +20,11 @@ data Step {
 
 pub helper editor(puzzle: Puzzle, saved: saved_marks) {
   pub live sheet = saved.sheet
+  pub live ink = @sheet.ink
   pub live mark_count = @sheet.count_marks(puzzle.crowd)
 
   // Only ink wins.
-  pub live is_solved = puzzle.is_solved_by(@sheet.ink.holds)
+  pub live is_solved = puzzle.is_solved_by(@ink.holds)
 
   // This is set again at each step, so that a letter which opens later can't take the stage.
   var chosen = @sheet.staged(none)
@@ -41,7 +42,7 @@ pub helper editor(puzzle: Puzzle, saved: saved_marks) {
   var is_in_stroke = false
 
   pub live can_suppose = not @is_solved and @sheet.open_letters().size < letter_count
-  pub live can_ink = @notes != @sheet.ink
+  pub live can_ink = @notes != @ink
   pub live can_ink_shared = @sheet.inking_shared() is not none
   pub live can_clear = @mark_count > 0 or @is_supposing
   pub live can_undo = @history.can_undo()
@@ -81,7 +82,7 @@ pub helper editor(puzzle: Puzzle, saved: saved_marks) {
     take_step(rest, @staged)
   }
 
-  pub fn ink() { take_step(@sheet.inking(@staged else return), @staged) }
+  pub fn ink_staged() { take_step(@sheet.inking(@staged else return), @staged) }
   pub fn ink_shared() { take_step(@sheet.inking_shared() else return, @staged) }
   pub fn clear() { take_step(Worksheet(Notes(puzzle.crowd)), @staged) }
 

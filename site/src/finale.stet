@@ -20,7 +20,7 @@ pub view Finale(play: game, act: Act) {
           <Icon name={icons.arrow_right}/>
         </a>
       }
-      <button on.click={play.perform(play.clues.map(clue => clue.trial))}>
+      <button on.click={play.stage.perform(play.clues.map(clue => clue.trial))}>
         "Replay every trial"
       </button>
     </div>
@@ -30,7 +30,7 @@ pub view Finale(play: game, act: Act) {
 
 // The competing arrangement that the trial on the stage was chosen to rule out.
 view Purpose(play: game) {
-  index = play.puzzle.clues.find(play.clue) else return
+  index = play.puzzle.clues.find(play.stage.clue) else return
 
   <details class="purpose">
     <summary>"What was Trial {index + 1} for?"</summary>
@@ -44,7 +44,12 @@ view Purpose(play: game) {
 
 view Outcome(play: game, holds: Holds, label: Str) {
   <figure>
-    <Sketch crowd={play.crowd} holds={holds} trial={play.trial} counts={play.trial.counts(holds)}/>
+    <Sketch
+      crowd={play.crowd}
+      holds={holds}
+      trial={play.stage.trial}
+      counts={play.stage.trial.counts(holds)}
+    />
     <figcaption>{label}</figcaption>
   </figure>
 }

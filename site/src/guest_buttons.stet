@@ -4,7 +4,7 @@ import ./game { game }
 import ./layout
 
 pub view GuestButtons(play: game) {
-  is_calling = play.call is not none
+  is_calling = play.calls.call is not none
 
   <div role="group" aria-label="Guests">
     for guest in play.crowd.guests() {

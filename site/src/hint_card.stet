@@ -25,12 +25,12 @@ pub view HintCard(play: game, hint: Hint) {
       :follows(index, routes) => <Routes play={play} index={index} routes={routes}/>
       :given_away => <p>"Between ourselves, hands were held at the circled gap."</p>
     }
-    <p class="sr-only">{play.hinted.map(finding => statement(finding)).join(" ")}</p>
+    <p class="sr-only">{play.hints.circled.map(finding => statement(finding)).join(" ")}</p>
     <div class="row">
-      <button class="primary" on.click={play.take_hint()}>
+      <button class="primary" on.click={play.hints.mark_it()}>
         if is_mistake { "Rub it out" } else { "Mark it for me" }
       </button>
-      <button class="ghost" on.click={play.dismiss_hint()}>"Dismiss"</button>
+      <button class="ghost" on.click={play.hints.close_on(:dismissal)}>"Dismiss"</button>
     </div>
   </section>
 }
@@ -68,9 +68,9 @@ fn correction(finding: Finding) -> Text {
 
 // Each circle holds the mark that belongs there.
 pub view HintMarkers(play: game) {
-  is_mistake = play.hint?.reason == :mistake
+  is_mistake = play.hints.hint?.reason == :mistake
 
-  for finding in play.hinted key finding.gap {
+  for finding in play.hints.circled key finding.gap {
     middle = layout.middle_of(finding.gap)
     <g class="marker" transform="translate({middle.x} {middle.y})">
       <circle r="19"/>

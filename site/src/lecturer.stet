@@ -1,35 +1,36 @@
 // The strip above the stage, which says what happens in the chosen trial.
 import icons { Icon }
-import ./game { Call, game }
+import ./calling { Call }
+import ./game { game }
 import ./trial { Trial }
 import ./wording
 
 pub view Lecturer(play: game) {
   <div class="lecturer">
-    <Machine is_turning={play.playback.is_playing}/>
+    <Machine is_turning={play.stage.playback.is_playing}/>
     <div class="caption" aria-live="polite">
-      if play.call is some(call) { <Prompt call={call}/> } else { <Caption play={play}/> }
+      if play.calls.call is some(call) { <Prompt call={call}/> } else { <Caption play={play}/> }
     </div>
-    if play.call is some(:choosing_absent(source)) {
-      <button class="primary" on.click={play.finish_call(Trial { source })}>"Nobody"</button>
+    if play.calls.call is some(:choosing_absent(source)) {
+      <button class="primary" on.click={play.calls.finish(Trial { source })}>"Nobody"</button>
     }
-    if play.call is none {
-      <button class="replay" on.click={play.perform([play.trial])}>
+    if play.calls.call is none {
+      <button class="replay" on.click={play.stage.perform([play.stage.trial])}>
         <Icon name={icons.zap}/>"Replay"
       </button>
     } else {
-      <button class="ghost" on.click={play.cancel_call()}>"Cancel"</button>
+      <button class="ghost" on.click={play.calls.cancel()}>"Cancel"</button>
     }
   </div>
 }
 
 view Caption(play: game) {
-  standing = play.clue.standing(play.notes)
+  standing = play.stage.clue.standing(play.notes)
 
-  <small class="eyebrow">{play.title_of(play.clue)}</small>
-  <p class="setup">{wording.describe_trial(play.trial)}</p>
+  <small class="eyebrow">{play.title_of(play.stage.clue)}</small>
+  <p class="setup">{wording.describe_trial(play.stage.trial)}</p>
   <p class="outcome outcome-{standing.name}">
-    {wording.describe_outcome(play.clue, play.ripple.counts(), standing)}
+    {wording.describe_outcome(play.stage.clue, play.stage.ripple.counts(), standing)}
   </p>
 }
 

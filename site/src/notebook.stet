@@ -14,12 +14,12 @@ table label_for(standing: Standing) -> Str {
 pub view Notebook(play: game) {
   <ol class="trials" aria-label="Trials">
     for i, clue in play.clues key i { <li><Card play={play} clue={clue}/></li> }
-    if play.calls_left > 0 and not play.is_solved {
+    if play.calls.calls_left > 0 and not play.is_solved {
       <li>
-        <button class="plain call" aria-label="Call your own trial" on.click={play.begin_call()}>
+        <button class="plain call" aria-label="Call your own trial" on.click={play.calls.begin()}>
           <Icon name={icons.hand}/>
           "Call your own trial"
-          <small>"{play.calls_left} left"</small>
+          <small>"{play.calls.calls_left} left"</small>
         </button>
       </li>
     }
@@ -31,8 +31,8 @@ view Card(play: game, clue: Clue) {
 
   <button
     class="plain trial trial-{@standing.name}"
-    aria-pressed={play.trial == clue.trial}
-    on.click={play.stage_trial(clue.trial)}
+    aria-pressed={play.stage.trial == clue.trial}
+    on.click={play.stage.show(clue.trial)}
   >
     <span class="heading">
       <b>{play.title_of(clue)}</b> <span class="standing">{label_for(@standing)}</span>

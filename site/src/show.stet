@@ -31,7 +31,7 @@ pub view Show(play: game, act: Act) {
       </div>
       <Suppositions play={play}/>
       if play.is_solved { <Finale play={play} act={act}/> }
-      if play.hint is some(hint) { <HintCard play={play} hint={hint}/> }
+      if play.hints.hint is some(hint) { <HintCard play={play} hint={hint}/> }
       <Notebook play={play}/>
     </section>
   </main>
@@ -49,7 +49,7 @@ view Tally(groups: [Group]) {
 
 view Tools(play: game) {
   <div class="tools">
-    <button class="ghost" disabled={play.is_solved} on.click={play.ask_for_hint()}>
+    <button class="ghost" disabled={play.is_solved} on.click={play.hints.ask()}>
       <Icon name={icons.lightbulb}/><span>"Hint"</span>
     </button>
     <button class="ghost" disabled={not play.marking.can_undo} on.click={play.marking.undo()}>
@@ -58,7 +58,11 @@ view Tools(play: game) {
     <button class="ghost" disabled={not play.marking.can_redo} on.click={play.marking.redo()}>
       <Icon name={icons.redo_2}/><span>"Redo"</span>
     </button>
-    <button class="ghost" disabled={not play.marking.can_clear} on.click={play.ask_to_clear()}>
+    <button
+      class="ghost"
+      disabled={not play.marking.can_clear}
+      on.click={play.clear_question.ask()}
+    >
       <Icon name={icons.eraser}/><span>"Clear"</span>
     </button>
   </div>

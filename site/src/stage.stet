@@ -16,7 +16,7 @@ import ./signs { AbsentSign, SourceSign }
 pub view Stage(play: game) {
   var current_gap: Gap = 0
   size = layout.stage_size(play.crowd)
-  is_marking = not play.is_solved and play.call is none
+  is_marking = not play.is_solved and play.calls.call is none
 
   <div class="stage-room">
     <div class="stage" class.solved={play.is_solved} style.--width={size.x} style.--height={size.y}>
@@ -67,7 +67,7 @@ view Scene(play: game, current_gap: Gap?) {
       place = place_of(guest)
       <circle
         class="halo"
-        class.lit={play.shows_jumping(guest)}
+        class.lit={play.stage.shows_jumping(guest)}
         cx={place.x}
         cy={place.y}
         r="68"
@@ -76,7 +76,7 @@ view Scene(play: game, current_gap: Gap?) {
     }
     <g class="ribbons">
       for group in play.groups key group.members[0] {
-        <Ribbon group={group} ink={play.ink.holds} absent={play.shown_absent}/>
+        <Ribbon group={group} ink={play.ink.holds} absent={play.stage.shown_absent}/>
       }
     </g>
     if not play.is_solved {
@@ -85,8 +85,8 @@ view Scene(play: game, current_gap: Gap?) {
     for guest in crowd.guests() { <StagedGuest play={play} guest={guest}/> }
     if current_gap is some(gap) { <NamesBeside gap={gap}/> }
     <HintMarkers play={play}/>
-    for gap in play.playback.sparking(holds) { <Spark gap={gap}/> }
-    match play.call {
+    for gap in play.stage.playback.sparking(holds) { <Spark gap={gap}/> }
+    match play.calls.call {
       none => <TrialOnStage play={play}/>
       some(:choosing_source) => {}
       some(:choosing_absent(source)) => <Badge guest={source} is_source={true}/>
@@ -95,24 +95,24 @@ view Scene(play: game, current_gap: Gap?) {
 }
 
 view TrialOnStage(play: game) {
-  <Badge guest={play.trial.source} is_source={true}/>
-  if play.trial.absent is some(absent) { <Badge guest={absent} is_source={false}/> }
+  <Badge guest={play.stage.trial.source} is_source={true}/>
+  if play.stage.trial.absent is some(absent) { <Badge guest={absent} is_source={false}/> }
   for row in 0..play.crowd.rows {
     <Dial
       place={layout.dial_place(row, play.crowd)}
-      seen={play.clue.counts[row]}
-      marked={play.playback.shown.count_in_row(row)}
+      seen={play.stage.clue.counts[row]}
+      marked={play.stage.playback.shown.count_in_row(row)}
     />
   }
 }
 
 view StagedGuest(play: game, guest: Guest) {
-  live has_jumped = play.shows_jumping(guest)
+  live has_jumped = play.stage.shows_jumping(guest)
   place = place_of(guest)
 
   <g
     class="guest"
-    class.absent={play.shown_absent == guest}
+    class.absent={play.stage.shown_absent == guest}
     class.jumped={@has_jumped}
     data-name={cast.name_of(guest)}
     transform="translate({place.x} {place.y})"

@@ -51,7 +51,7 @@ pub view Suppositions(play: game) {
         class.inviting={@is_worth_inking}
         disabled={not play.marking.can_ink}
         on.click={
-          play.marking.ink()
+          play.marking.ink_staged()
           keep_focus()
         }
       >
