@@ -1,6 +1,5 @@
 import ./grid { Crowd }
-
-fn between(a: Guest, b: Guest) -> Gap { grid.gap_between(a, b) else panic("not neighbors") }
+import ./helpers { between }
 
 // 0 - 1   2
 //     |

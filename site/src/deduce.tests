@@ -1,7 +1,6 @@
 import ./grid { Crowd, Guest }
+import ./helpers { between }
 import ./trial { Trial }
-
-fn between(a: Guest, b: Guest) -> Gap { grid.gap_between(a, b) else panic("not neighbors") }
 
 const plenty = Effort { routes: 100, steps: 1000 }
 const blank = Notes(Crowd { rows: 2, columns: 3 })

@@ -1,6 +1,7 @@
-import test_tabs { BrowserTab, css, open_blank_tab, open_tab, wait }
+import test_tabs { BrowserTab, css, open_tab, wait }
 import ./helpers {
-  Work, choose_trial, click_each, count_marked, jumpers, letters_of, mark_of, store_work, tally,
+  Work, choose_trial, click_each, count_marked, jumpers, letters_of, mark_of, open_phone,
+  store_work, tally,
 }
 
 with test_tabs
@@ -70,10 +71,7 @@ test "a drag that solves the act goes no further" {
 }
 
 test "a finger can drag on a phone" {
-  tab = open_blank_tab()
-  tab.add_touch_screen()
-  tab.resize(390, 800)
-  tab.visit("/?act=lessons-2")
+  tab = open_phone("/?act=lessons-2")
   tab.finger_down(css(".scene"), 70.0, 76.0)
   tab.finger_move(css(".scene"), 70.0, 208.0)
   tab.finger_up()

@@ -1,6 +1,7 @@
 import test_tabs { BrowserTab, css, open_blank_tab, open_tab, wait }
 import ./helpers {
-  caption, choose_trial, click_each, dials, jumpers, letters_of, mark_of, solve_first_lesson,
+  Work, caption, choose_trial, click_each, dials, double_press, jumpers, letters_of, mark_of,
+  open_screen, solve_first_lesson, store_work,
 }
 
 with test_tabs
@@ -31,17 +32,10 @@ test "nobody steps out if the player says so" {
 }
 
 test "a double click or tap on the guest who gets the tingle doesn't spend a call" {
-  tab = open_blank_tab()
   is_touch = each(false, true)
-  if is_touch { tab.add_touch_screen() }
-  tab.visit(parlor)
+  tab = open_screen(parlor, 1280, 800, is_touch)
   tab.click(call)
-  if is_touch {
-    for _ in 0..2 { tab.tap("Choose Ada") }
-  } else {
-    tab.double_click("Choose Ada")
-  }
-
+  double_press(tab, "Choose Ada", is_touch)
   expect caption(tab).starts_with("And who steps out?") and tab.count(css(".trial")) == 6
   expect tab.texts(css(".badge-of-trial")) == ["Ada"] and tab.is_visible("3 left")
   tab.click("Choose Basil")
@@ -116,16 +110,11 @@ fn extras(tab: BrowserTab) -> List<Text> {
   cards[first..].map(card => Text(card.cut(' ').0))
 }
 
-fn saved_calls(act: Str, sources: [Int]) -> Text {
-  trials = sources.map(source => "\{\"source\":{source}}").join(",")
-  `{"attempts":{"` + act + `":{"own_trials":[` + trials + "]}}}"
-}
-
 test "saved trials go through the same rules as a call" {
   tab = open_blank_tab()
 
-  // Guest 35 is June, who isn't in the parlor.
-  tab.store(:local, "progress", saved_calls("parlor-1", [0, 1, 1, 35, 2, 6]))
+  // June isn't in the parlor.
+  store_work(tab, "parlor-1", Work { called: ["Ada", "Basil", "Basil", "June", "Clara", "Gus"] })
   tab.visit(parlor)
   expect tab.texts(css(".trial b"))[6..] == ["Extra 1", "Extra 2", "Extra 3"]
   expect extras(tab) == ["Ada", "Basil", "Clara"] and not tab.is_visible(call)
@@ -147,7 +136,7 @@ test "two tabs that call at the same time share the three calls" {
 
 test "a tab that hasn't heard of the last calls can't make more, or give them back" {
   tab = open_tab(lesson)
-  tab.store(:local, "progress", saved_calls("lessons-2", [0, 1, 6]), is_heard: false)
+  store_work(tab, "lessons-2", Work { called: ["Ada", "Basil", "Gus"] }, is_heard: false)
   expect tab.is_visible("3 left")
   if each(true, false) {
     click_each(tab, [call, "Choose Ivor", "Nobody"])

@@ -1,7 +1,7 @@
-import test_tabs { css, open_blank_tab, open_tab, wait }
+import test_tabs { css, open_tab, wait }
 import ./cast
 import ./grid
-import ./helpers { caption, jumpers, mark_of, pair_at }
+import ./helpers { caption, jumpers, mark_of, open_phone, pair_at }
 import ./layout
 
 with test_tabs
@@ -85,10 +85,7 @@ test "the help says the same, and fits, however wide the window is" {
 }
 
 test "a phone's help leaves the keys out" {
-  tab = open_blank_tab()
-  tab.add_touch_screen()
-  tab.resize(390, 800)
-  tab.visit("/")
+  tab = open_phone("/")
   tab.click("How to play")
   expect tab.is_visible("Marking") and not tab.is_visible("Keys")
 }

@@ -1,11 +1,32 @@
-// What the page tests share. The first lessons' guests stand like this:
+// What the tests share. The first lessons' guests stand like this:
 //
 //   Ada    Basil   Clara
 //   Gus    Hattie  Ivor
 //   Mabel  Ned     Opal
-import test_tabs { BrowserTab, css }
+import test_tabs { BrowserTab, css, open_blank_tab }
 import ./cast
 import ./grid
+
+// A touch screen has to be there before the page loads.
+pub fn open_screen(address: Str, width: Int, height: Int, is_touch: Bool) -> BrowserTab {
+  tab = open_blank_tab()
+  if is_touch { tab.add_touch_screen() }
+  tab.resize(width, height)
+  tab.visit(address)
+  tab
+}
+
+pub fn open_phone(address: Str, width: Int = 390, height: Int = 800) -> BrowserTab {
+  open_screen(address, width, height, is_touch: true)
+}
+
+pub fn double_press(tab: BrowserTab, target: Str, is_touch: Bool) {
+  if is_touch {
+    for _ in 0..2 { tab.tap(target) }
+  } else {
+    tab.double_click(target)
+  }
+}
 
 pub fn click_each(tab: BrowserTab, labels: [Str]) {
   for label in labels { tab.click(label) }
@@ -41,6 +62,10 @@ pub fn solve_first_lesson(tab: BrowserTab) {
   click_each(tab, ["Hattie and Ivor", "Ivor and Opal"])
 }
 
+pub fn between(a: grid.Guest, b: grid.Guest) -> grid.Gap {
+  grid.gap_between(a, b) else panic("those guests aren't neighbors")
+}
+
 // The label of the button over a gap.
 pub fn pair_at(gap: grid.Gap) -> Text {
   "{cast.name_of(grid.first_guest(gap))} and {cast.name_of(grid.second_guest(gap))}"
@@ -71,8 +96,12 @@ pub data Work {
 
 // A tab that doesn't hear of this is then behind, though any other tab hears.
 pub fn store_work(tab: BrowserTab, act: Str, work: Work, is_heard: Bool = true) {
-  text = `{"attempts":{"` + act + `":` + json_of(work) + "}}"
-  tab.store(:local, "progress", text, is_heard: is_heard)
+  tab.store(:local, "progress", progress_json([(act, json_of(work))]), is_heard: is_heard)
+}
+
+// What's stored, given each act's id and its JSON.
+pub fn progress_json(acts: [(Text, Text)]) -> Text {
+  `{"attempts":{` + acts.map(((id, work)) => "\"{id}\":{work}").join(",") + "}}"
 }
 
 // This doesn't use the page's own encoder, so that a change to what's saved can't go unnoticed.

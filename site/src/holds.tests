@@ -1,4 +1,4 @@
-fn between(a: Guest, b: Guest) -> Gap { grid.gap_between(a, b) else panic("not neighbors") }
+import ./helpers { between }
 
 test "a third handhold is refused from either side, until one is let go" {
   var holds = Holds.along([[6, 7, 8]])

@@ -1,6 +1,6 @@
 import test_tabs { css, open_blank_tab }
 import ./cast
-import ./holds
+import ./helpers { Work, pair_at, store_work }
 
 test "each act has an id of its own, and leads to the next" {
   acts = all_acts()
@@ -26,22 +26,9 @@ test "every act has a puzzle, with few enough trials to fit the notebook" {
   }
 }
 
-// Saved marks and shared links both depend on this.
-test "an act is the same puzzle every time" {
-  puzzle = Act { room: :parlor, number: 1 }.puzzle()
-  expect puzzle.secret
-    == holds.Holds.along([[0, 1, 2], [3, 9, 8], [6, 7, 13, 12, 6], [18, 19, 20, 14], [15, 21]])
-  expect puzzle.clues.map(clue => clue.trial.source) == [3, 14, 12, 1, 12, 15]
-
-  sources = [Room.salon, Room.hall].map(
-    room => Act { room, number: 1 }.puzzle().clues.map(clue => clue.trial.source)
-  )
-  expect sources == [[14, 22, 9, 18, 26, 13, 10, 1], [30, 4, 23, 7, 19, 32, 19, 9]]
-}
-
-// People's saved marks belong to these puzzles, so a change to this file strands their work. Each
-// line has an act's id, the gaps that are held in its secret, and its trials. In `13/14:002`, guest
-// 13 gets the tingle, 14 steps out, and the rows' counts are 0, 0 and 2.
+// People's saved marks and shared links belong to these puzzles, so a change to this file strands
+// their work. Each line has an act's id, the gaps that are held in its secret, and its trials. In
+// `13/14:002`, guest 13 gets the tingle, 14 steps out, and the rows' counts are 0, 0 and 2.
 const pinned_acts: Str = embed "pinned_acts.txt"
 
 data Pin { held: Text, trials: List<Text> }
@@ -90,7 +77,8 @@ test "on the page, every act shows its pinned trials, and its saved answer wins"
   act = each(all_acts())
   pin = pin_of(act)
   tab = open_blank_tab()
-  tab.store(:local, "progress", `{"attempts":{"` + act.id() + `":{"held":[` + pin.held + "]}}}")
+  held = pin.held.split(',').list().map(gap => pair_at(gap.to_int() else panic("that's not a gap")))
+  store_work(tab, act.id(), Work { held })
   tab.visit("/?act={act.id()}")
   expect tab.texts(css(".trial .sr-only")) == pin.trials.map(trial => card_for(trial))
   expect tab.is_visible("Bravo!")

@@ -1,6 +1,7 @@
 import test_tabs { BrowserTab, css, open_blank_tab, open_tab, wait }
 import ./helpers {
-  Work, click_each, count_marked, letters_of, mark_of, pair_at, stage_letter, store_work, tally,
+  Work, click_each, count_marked, json_of, letters_of, mark_of, pair_at, progress_json,
+  stage_letter, store_work, tally,
 }
 import ./grid { Gap }
 import ./notes { Mark }
@@ -81,10 +82,8 @@ test "the game can be played when nothing can be saved" {
 // A tab that's frozen, or in the back/forward cache, misses what the others save.
 test "a tab that hasn't heard of another's marks doesn't rub them out" {
   tab = open_tab("/?act=lessons-2")
-
-  // Mabel holds Ned's hand, and Ivor doesn't hold Clara's.
-  missed = `{"attempts":{"lessons-2":{"held":[10],"apart":[32]}}}`
-  tab.store(:local, "progress", missed, is_heard: false)
+  missed = Work { held: ["Mabel and Ned"], apart: ["Clara and Ivor"] }
+  store_work(tab, "lessons-2", missed, is_heard: false)
   tab.click("Ada and Basil")
   expect tab.is_disabled("Undo")
   tab.reload()
@@ -96,8 +95,11 @@ test "a tab that hasn't heard of another's marks doesn't rub them out" {
 test "a mark from a tab that's behind can win the act, but can't take a third hand" {
   tab = open_tab("/")
   tab.click("Mute")
-  missed = `{"attempts":{"lessons-1":{"held":[0,1,6,10,36]}}}`
-  tab.store(:local, "progress", missed, is_heard: false)
+  missed = Work {
+    held: ["Ada and Basil", "Basil and Clara", "Hattie and Ivor", "Mabel and Ned", "Gus and Mabel"],
+  }
+
+  store_work(tab, "lessons-1", missed, is_heard: false)
   (pair, wins) = each(("Ivor and Opal", true), ("Basil and Hattie", false))
   tab.click(pair)
   expect tally(tab)[0] == "3 open chains" and tab.is_visible("Bravo!") == wins
@@ -119,8 +121,12 @@ test "work on another act in another tab doesn't take away Undo or a hint" {
 
 test "one act that can't be read doesn't take the others with it" {
   tab = open_blank_tab()
-  good = `"lessons-2":{"held":[10],"own_trials":[{"source":0}]},"lessons-3":{"was_solved":true}`
-  damaged = `{"attempts":{"parlor-1":{"own_trials":[{"source":99}]},` + good + "}}"
+  damaged = progress_json([
+    ("parlor-1", `{"own_trials":[{"source":99}]}`),
+    ("lessons-2", json_of(Work { held: ["Mabel and Ned"], called: ["Ada"] })),
+    ("lessons-3", `{"was_solved":true}`),
+  ])
+
   tab.store(:local, "progress", damaged)
   tab.visit("/?act=lessons-2")
   tab.click("Ada and Basil")
@@ -179,14 +185,16 @@ test "a supposition that can't be read takes nothing else with it" {
   is_list = each(true, false)
   if is_list { kept.suppositions[1] = Supposition { held: [1], apart: [6] } }
   suppositions = if is_list { "[{damage},{good},null,null,null,null]" } else { Text(damage) }
-  text = "\{\"attempts\":\{\"act\":\{\"suppositions\":{suppositions},{rest}}}}"
+  text = progress_json([("act", "\{\"suppositions\":{suppositions},{rest}}")])
   expect (read_progress(text) else Progress {}).attempts.get("act") == kept
 }
 
 test "work from before there were suppositions opens as ink" {
   tab = open_blank_tab()
-  attempt = `{"held":[0],"apart":[6],"own_trials":[],"was_solved":false}`
-  tab.store(:local, "progress", `{"attempts":{"lessons-1":` + attempt + "}}")
+
+  // The page wrote these four fields then.
+  stored = `{"attempts":{"lessons-1":{"held":[0],"apart":[6],"own_trials":[],"was_solved":false}}}`
+  tab.store(:local, "progress", stored)
   tab.visit("/")
   expect mark_of(tab, "Ada and Basil") == "holding hands" and letters_of(tab) == ""
   expect mark_of(tab, "Hattie and Ivor") == "not holding hands"
@@ -211,14 +219,14 @@ test "a tab keeps the supposition that it has on the stage, whatever another one
   expect other.is_disabled("Undo") and tab.is_enabled("Undo")
 }
 
-// The other tab has joined Ada and Basil, and Hattie and Ivor, in A. In B, it has joined Basil and
-// Hattie, and Mabel and Ned.
 test "a hint from a tab that's behind keeps the newer suppositions, and all of them that fits" {
   tab = open_tab("/")
   click_each(tab, ["Suppose", "Hint"])
-  newer = `[{"held":[0,6],"apart":[]},{"held":[10,31],"apart":[]},null,null,null,null]`
-  missed = `{"attempts":{"lessons-1":{"suppositions":` + newer + "}}}"
-  tab.store(:local, "progress", missed, is_heard: false)
+  missed = Work {
+    pencilled: [["Ada and Basil", "Hattie and Ivor"], ["Mabel and Ned", "Basil and Hattie"]],
+  }
+
+  store_work(tab, "lessons-1", missed, is_heard: false)
   tab.click("Mark it for me")
   expect letters_of(tab) == "[A] B" and tab.is_disabled("Undo")
   tab.reload()

@@ -1,6 +1,9 @@
 // The question that Clear asks.
-import test_tabs { BrowserTab, css, open_blank_tab, open_tab, wait }
-import ./helpers { click_each, count_marked, letters_of, mark_of, stage_letter, solve_first_lesson }
+import test_tabs { BrowserTab, css, open_tab, wait }
+import ./helpers {
+  Work, click_each, count_marked, letters_of, mark_of, open_screen, solve_first_lesson,
+  stage_letter, store_work,
+}
 
 with test_tabs
 
@@ -80,11 +83,8 @@ test "a double click on Clear only asks" {
 
 test "it only asks even in a window where an answer opens right under the pointer" {
   set_time_limit(120s)
-  tab = open_blank_tab()
   is_touch = each(false, true)
-  if is_touch { tab.add_touch_screen() }
-  tab.resize(390, 800)
-  tab.visit("/?act=hall-1")
+  tab = open_screen("/?act=hall-1", 390, 800, is_touch)
   click_each(tab, ["Ada and Basil", "Clear"])
 
   // The question is centered, so it moves down half as far as the window grows.
@@ -195,7 +195,7 @@ test "the question follows another tab's marks, and goes when there are none" {
 test "a tab that's behind rubs out only the marks that it counted" {
   tab = open_tab(parlor)
   click_each(tab, ["Ada and Basil", "Clear"])
-  tab.store(:local, "progress", `{"attempts":{"parlor-1":{"held":[0,10]}}}`, is_heard: false)
+  store_work(tab, "parlor-1", Work { held: ["Ada and Basil", "Mabel and Ned"] }, is_heard: false)
   expect question(tab) == "Rub out 1 mark?"
   tab.click("Rub them out")
   expect marks(tab) == (1, 0) and mark_of(tab, "Mabel and Ned") == "holding hands"

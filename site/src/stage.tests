@@ -1,18 +1,10 @@
 // The stage stays where it is on the screen while it's being marked.
 import random
-import test_tabs { BoundingBox, BrowserTab, css, open_blank_tab, open_tab, wait }
-import ./helpers { click_each, count_marked, mark_of, pair_at }
+import test_tabs { BoundingBox, BrowserTab, css, open_tab, wait }
+import ./helpers { Work, click_each, count_marked, mark_of, open_phone, pair_at, store_work }
 import ./programme
 
 with test_tabs
-
-fn open_phone(act: Str, width: Int, height: Int) -> BrowserTab {
-  tab = open_blank_tab()
-  tab.add_touch_screen()
-  tab.resize(width, height)
-  tab.visit("/?act={act}")
-  tab
-}
 
 fn stage_box(tab: BrowserTab) -> BoundingBox { tab.bounding_box(css(".stage")) }
 
@@ -53,7 +45,7 @@ test "a straight drag that closes a hint joins just the guests along it" {
   )
 
   row = ["Mabel", "Ned", "Opal", "Percy", "Queenie", "Rufus"]
-  tab = open_phone(act, width, height)
+  tab = open_phone("/?act={act}", width, height)
   tab.tap("Hint")
   before = stage_box(tab)
   start = middle_of(tab, tab.bounding_box(css(".guest[data-name=Mabel]")))
@@ -69,14 +61,14 @@ test "a straight drag that closes a hint joins just the guests along it" {
 }
 
 test "two taps on one spot cross a gap out, though the first closes a hint" {
-  tab = open_phone("hall-6", 390, 664)
+  tab = open_phone("/?act=hall-6", 390, 664)
   tab.tap("Hint")
   press_twice(tab, "Opal and Percy", true)
   expect mark_of(tab, "Opal and Percy") == "not holding hands" and count_marked(tab) == 1
 }
 
 test "a phone's page keeps its length when a mark closes a hint, until it's scrolled up" {
-  tab = open_phone("hall-6", 390, 664)
+  tab = open_phone("/?act=hall-6", 390, 664)
   before = tab.bounding_box(css("html"))
   tab.tap("Hint")
   scrolled = tab.bounding_box(css("html"))
@@ -184,11 +176,17 @@ test "at every width, the stage is the same with no marks, one chain or a dozen"
   tab = open_tab("/?act=hall-6")
   widths = List.filled_by(80, i => if i < 10 { 320 + 50 * i } else { 860 + 6 * (i - 10) })
   var first = List<BoundingBox>()
-  for held in ["", "0", "0,2,4,5,7,9,10,12,14,15,17,19"] {
-    tab.store(:local, "progress", `{"attempts":{"hall-6":{"held":[` + held + "]}}}")
+  dozen: List<Text> = [
+    "Ada and Basil", "Clara and Digby", "Edith and Felix", "Gus and Hattie", "Ivor and Jemima",
+    "Kofi and Lottie", "Mabel and Ned", "Opal and Percy", "Queenie and Rufus", "Silas and Tilly",
+    "Ulric and Violet", "Walter and Xanthe",
+  ]
+
+  for chains in [0, 1, 12] {
+    store_work(tab, "hall-6", Work { held: dozen[..chains] })
     for i, width in widths {
       tab.resize(width, 768)
-      if held == "" { first.push(stage_box(tab)) }
+      if chains == 0 { first.push(stage_box(tab)) }
       expect (width, stage_box(tab)) == (width, first[i])
     }
   }

@@ -1,7 +1,7 @@
-import test_tabs { BrowserTab, css, open_blank_tab, open_tab, wait }
+import test_tabs { BrowserTab, css, open_tab, wait }
 import ./helpers {
-  click_each, count_marked, dials, jumpers, letters_of, mark_of, solve_first_lesson, stage_letter,
-  standings, tally,
+  click_each, count_marked, dials, double_press, jumpers, letters_of, mark_of, open_screen,
+  solve_first_lesson, stage_letter, standings, tally,
 }
 
 with test_tabs
@@ -69,20 +69,12 @@ test "pencil is drawn and described apart from ink, on the stage and on the card
 }
 
 test "there are six letters, which are reused, and a double click or tap drops only one" {
-  tab = open_blank_tab()
   is_touch = each(false, true)
-  if is_touch { tab.add_touch_screen() }
-  tab.resize(390, 800)
-  tab.visit("/?act=hall-1")
+  tab = open_screen("/?act=hall-1", 390, 800, is_touch)
   for _ in 0..7 { tab.press("s") }
   expect letters_of(tab) == "A B C D E [F]" and tab.is_disabled("Suppose")
   stage_letter(tab, "C")
-  if is_touch {
-    for _ in 0..2 { tab.tap("Drop it") }
-  } else {
-    tab.double_click("Drop it")
-  }
-
+  double_press(tab, "Drop it", is_touch)
   expect letters_of(tab) == "[A] B D E F"
   tab.click("Suppose")
   expect letters_of(tab) == "A B [C] D E F" and count_marked(tab) == 0
