@@ -70,14 +70,6 @@ test "nothing that's clicked or pressed at random breaks the page" {
   tab.run_random_steps(80)
 }
 
-test "the stage stays put when the caption gets longer" {
-  tab = open_tab("/?act=lessons-3")
-  tab.resize(each(390, 880, 1200), 900)
-  before = tab.bounding_box(css(".stage"))
-  click_each(tab, ["Ada and Gus", "Gus and Hattie", "Hattie and Ivor"])
-  expect tab.bounding_box(css(".stage")) == before
-}
-
 type Placard = hint | hint_over_pencil | mistake | finale
 
 test "each placard opens inside the window, wherever the notebook was scrolled to" {

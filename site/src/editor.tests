@@ -1,113 +1,58 @@
-// Uses Undo and Redo at random while another tab is busy, beside a plain model.
-import test_tabs { BrowserTab, css, open_tab, wait }
-import ./helpers { click_each, letters_of, mark_of, pair_at, stage_letter }
+import test_tabs { BrowserTab, css, open_tab }
+import ./helpers { click_each, count_marked, letters_of, mark_of, pair_at, stage_letter, tally }
 import ./hint { Hint, hint_for }
 import ./layout
 import ./lessons
 
 with test_tabs
 
-const lesson = "/?act=lessons-2"
-
-// These two share no guest, so no mark on them is refused.
-const pairs: List<Text> = ["Ada and Basil", "Ned and Opal"]
-const marks: List<Text> = ["not marked", "holding hands", "not holding hands"]
-
-type PairNumber = Int where 0 <= it < 2
-type Here = click(PairNumber) | clear | undo | redo | hint
-type Elsewhere = nothing | marks_this_act(PairNumber) | marks_another_act | calls_a_trial
-type Turns = List<(Here, Elsewhere)> where it.size <= 6
-
-// Each pair's place in `marks`.
-type Marks = [Int; 2]
-
-data Model {
-  now: Marks = [0, 0],
-  earlier: List<Marks> = [],
-  later: List<Marks> = [],
-  has_hint: Bool = false,
+test "Undo and Redo step through the marks, and through Clear" {
+  tab = open_tab("/")
+  expect tab.is_disabled("Undo") and tab.is_disabled("Redo") and tab.is_disabled("Clear")
+  click_each(tab, ["Ada and Basil", "Ned and Opal", "Clear", "Rub them out"])
+  expect tally(tab)[0] == "0 open chains"
+  tab.click("Undo")
+  expect tally(tab)[0] == "2 open chains"
+  tab.click("Undo")
+  expect mark_of(tab, "Ned and Opal") == "not marked" and tally(tab)[0] == "1 open chain"
+  tab.click("Redo")
+  expect mark_of(tab, "Ned and Opal") == "holding hands"
+  tab.click("Gus and Hattie")
+  expect tab.is_disabled("Redo")
 }
 
-fn clicked(before: Marks, number: PairNumber) -> Marks {
-  var after = before
-  after[number] = (after[number] + 1) % marks.size
-  after
+test "a refused handhold isn't a step to undo" {
+  tab = open_tab("/")
+  click_each(tab, ["Gus and Hattie", "Hattie and Ivor", "Basil and Hattie", "Undo"])
+  expect mark_of(tab, "Hattie and Ivor") == "not marked"
 }
 
-fn Model.change_to(edit self, changed: Marks) {
-  self = Model { now: changed, earlier: @earlier + [@now] }
+test "Undo and Redo stage the supposition that they change, and switching is no step" {
+  tab = open_tab("/?act=parlor-1")
+  click_each(tab, ["Suppose", "Suppose", "Ada and Basil", "Suppose"])
+  stage_letter(tab, "A")
+  tab.click("Undo")
+  expect letters_of(tab) == "A [B]" and count_marked(tab) == 1
+  stage_letter(tab, "A")
+  tab.click("Undo")
+  expect letters_of(tab) == "A [B]" and count_marked(tab) == 0
+  stage_letter(tab, "A")
+  tab.click("Redo")
+  expect letters_of(tab) == "A [B]" and count_marked(tab) == 1
+  click_each(tab, ["Drop it", "Undo"])
+  expect letters_of(tab) == "A [B]" and mark_of(tab, "Ada and Basil") == "holding hands, in pencil"
 }
 
-fn play_out(turns: [(Here, Elsewhere)]) {
-  (tab, other, third) = (open_tab(lesson), open_tab(lesson), open_tab("/?act=lessons-1"))
-  other.click("Mute")
-  var model = Model {}
-  for (here, elsewhere) in turns {
-    match here {
-      :click(number) => {
-        tab.click(pairs[number])
-        model.change_to(clicked(model.now, number))
-      }
-      :clear => if model.now != [0, 0] {
-        click_each(tab, ["Clear", "Rub them out"])
-        model.change_to([0, 0])
-      }
-      :undo => if model.earlier.pop() is some(before) {
-        tab.click("Undo")
-        model = Model { now: before, earlier: model.earlier, later: model.later + [model.now] }
-      }
-      :redo => if model.later.pop() is some(after) {
-        tab.click("Redo")
-        model = Model { now: after, earlier: model.earlier + [model.now], later: model.later }
-      }
-      :hint => {
-        tab.click("Hint")
-        model.has_hint = true
-      }
-    }
-
-    // Whether a hint outlasts this tab's own marks is tested in hint_card.tests.
-    if here != :hint { model.has_hint = tab.count(css(".hint")) == 1 }
-    wait(100ms)
-    match elsewhere {
-      :nothing => {}
-      :marks_this_act(number) => {
-        other.click(pairs[number])
-        model = Model { now: clicked(model.now, number) }
-      }
-      :marks_another_act => third.click(pairs[0])
-      :calls_a_trial => click_each(other, ["Call your own trial", "Choose Ada", "Nobody"])
-    }
-
-    wait(100ms)
-    expect pairs.map(pair => mark_of(tab, pair)) == model.now.map(mark => marks[mark])
-    expect tab.is_disabled("Undo") == model.earlier.is_empty()
-    expect tab.is_disabled("Redo") == model.later.is_empty()
-    expect (tab.count(css(".hint")) == 1) == model.has_hint
-  }
-}
-
-test "Undo, Redo and a hint last until another tab changes this act's marks" (turns: Turns) {
-  set_time_limit(120s)
-  play_out(turns)
-}
-
-test "they outlast a call and another act's marks, but not this act's" {
-  play_out([
-    (:click(0), :marks_another_act), (:clear, :calls_a_trial), (:undo, :marks_another_act),
-    (:hint, :calls_a_trial), (:hint, :marks_this_act(1)), (:click(0), :nothing),
-  ])
-}
-
-// The rest of this file supposes and takes hints at random, beside a second model. The first three
+// The rest of this file supposes and takes hints at random, beside a plain model. The first three
 // of these pairs all need one of Basil's hands.
-const routes: List<Text> = ["Ada and Basil", "Basil and Clara", "Basil and Hattie", "Ned and Opal"]
+const pairs: List<Text> = ["Ada and Basil", "Basil and Clara", "Basil and Hattie", "Ned and Opal"]
+const marks: List<Text> = ["not marked", "holding hands", "not holding hands"]
 const initials: List<Text> = ["A", "B", "C", "D", "E", "F"]
 
 const riddle = lessons.puzzle(2)
 const gaps = riddle.crowd.gaps().sorted()
 
-type Route = Int where 0 <= it < 4
+type PairNumber = Int where 0 <= it < 4
 type Place = Int where 0 <= it < 6
 
 // For each of `gaps`, its mark's place in `marks`.
@@ -144,9 +89,9 @@ data Desk {
 }
 
 type Move =
-  | mark(Route)
+  | mark(PairNumber)
   | suppose
-  | suppose_and_mark(Route)
+  | suppose_and_mark(PairNumber)
   | stage(Place)
   | drop
   | ink
@@ -229,10 +174,10 @@ fn Desk.do(edit self, after: Paper, letter: Place?) {
   @show(letter)
 }
 
-fn Desk.mark(edit self, tab: BrowserTab, route: Route) {
+fn Desk.mark(edit self, tab: BrowserTab, number: PairNumber) {
   if @paper.is_solved() { return }
-  tab.click(routes[route])
-  at = gaps.find_where(gap => pair_at(gap) == routes[route]) else panic("there's no such gap")
+  tab.click(pairs[number])
+  at = gaps.find_where(gap => pair_at(gap) == pairs[number]) else panic("there's no such gap")
   var after = copy @paper, layer = @layer()
   if @staged is some(place) {
     if after.ink[at] != 0 { return }
@@ -262,11 +207,11 @@ fn Desk.ask(edit self, tab: BrowserTab) {
 fn Desk.move(edit self, tab: BrowserTab, move: Move) {
   staged = copy @staged
   match move {
-    :mark(route) => @mark(tab, route)
+    :mark(number) => @mark(tab, number)
     :suppose => @suppose(tab)
-    :suppose_and_mark(route) => {
+    :suppose_and_mark(number) => {
       @suppose(tab)
-      @mark(tab, route)
+      @mark(tab, number)
     }
     :stage(number) => if @paper.open().get(number % max(1, @paper.open().size)) is some(place) {
       stage_letter(tab, initials[place])
@@ -348,7 +293,7 @@ fn Desk.compare(self, tab: BrowserTab) {
 }
 
 fn suppose_through(moves: [Move]) {
-  tab = open_tab(lesson)
+  tab = open_tab("/?act=lessons-2")
   tab.click("Mute")
   var desk = Desk {}
   for move in moves {

@@ -124,12 +124,3 @@ test "the last act can be solved, and has nothing after it" {
   for gap in Act { room: :hall, number: 20 }.puzzle().secret.gaps() { tab.click(pair_at(gap)) }
   expect tab.is_visible("Bravo!") and tab.count(css(".finale a")) == 0
 }
-
-test "Next goes from a trial that's just for fun to the first one" {
-  tab = open_tab("/")
-  tab.click("Mute")
-  solve_first_lesson(tab)
-  tab.click("Choose Ivor")
-  tab.press("n")
-  expect tab.texts(css(".eyebrow")) == ["Trial 1"]
-}

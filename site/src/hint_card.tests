@@ -89,8 +89,7 @@ test "a hint comes into view when the notebook has been scrolled down" {
   expect tab.bounding_box(css(".hint")).y >= 0.0
 }
 
-// The next five tests are the cases of the ticket "Let me have a hint without giving up my
-// suppositions". The first three come to Lesson 1's first hint.
+// Lesson 1's first hint, as it's shown while a supposition is open.
 fn expect_first_hint(tab: BrowserTab) {
   expect tab.has_text(css(".reasoning"), "only one route in Trial 1") and tab.is_visible(by_ink)
   expect tab.count(css(".marker")) == 4

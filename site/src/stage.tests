@@ -1,7 +1,10 @@
-// The stage stays where it is on the screen while it's being marked.
+// The stage stays where it is on the screen while it's being marked, or a trial is being called.
 import random
 import test_tabs { BoundingBox, BrowserTab, css, open_tab, wait }
-import ./helpers { Work, click_each, count_marked, mark_of, open_phone, pair_at, store_work }
+import ./helpers {
+  Work, click_each, count_marked, letters_of, mark_of, open_phone, pair_at, stage_letter,
+  store_work,
+}
 import ./programme
 
 with test_tabs
@@ -190,4 +193,54 @@ test "at every width, the stage is the same with no marks, one chain or a dozen"
       expect (width, stage_box(tab)) == (width, first[i])
     }
   }
+}
+
+test "the stage stays put when the caption gets longer" {
+  tab = open_tab("/?act=lessons-3")
+  tab.resize(each(390, 880, 1200), 900)
+  before = tab.bounding_box(css(".stage"))
+  click_each(tab, ["Ada and Gus", "Gus and Hattie", "Hattie and Ivor"])
+  expect tab.bounding_box(css(".stage")) == before
+}
+
+// If the stage moved, the second half of a double click could land on another guest.
+test "the second question fits above the stage, which stays put" {
+  tab = open_tab("/?act=lessons-2")
+  tab.resize(each(320, 390, 860, 1200), 900)
+  tab.click("Call your own trial")
+  before = tab.bounding_box(css(".stage"))
+  tab.click("Choose Ada")
+  expect tab.bounding_box(css(".stage")) == before
+  expect not tab.bounding_box(css(".caption")).overlaps(before)
+}
+
+test "the stage stays put, in view with all six letters, as they're opened, switched and dropped" {
+  set_time_limit(120s)
+  (width, act) = each((390, "hall-1"), (1280, "hall-1"), (1280, "hall-6"))
+  tab = open_tab("/?act={act}")
+  tab.resize(width, 800)
+
+  // These scroll a phone's page, or a laptop's notebook.
+  has_hint = each(false, true)
+  if has_hint {
+    tab.click("Hint")
+    if width == 1280 { tab.focus("Call your own trial") }
+  }
+
+  stage = tab.bounding_box(css(".stage"))
+  for _ in 0..7 { tab.press("s") }
+  expect tab.bounding_box(css(".stage")) == stage and stage.y >= 0.0
+  for box in [stage, tab.bounding_box("Supposition A"), tab.bounding_box("Supposition F")] {
+    expect box.y >= 0.0 and box.y + box.height <= 800.0 and box.x + box.width <= F64(width)
+  }
+
+  stage_letter(tab, "C")
+  for _ in 0..6 {
+    expect tab.bounding_box(css(".stage")) == stage
+    tab.click("Drop it")
+  }
+
+  expect tab.bounding_box(css(".stage")) == stage and letters_of(tab) == ""
+  if has_hint { tab.click("Dismiss") }
+  expect tab.bounding_box(css(".stage")) == stage
 }

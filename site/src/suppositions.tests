@@ -12,7 +12,8 @@ const pencilled = "holding hands, in pencil"
 const invitation = "Every trial agrees. Ink it to finish the act."
 const why_locked = "That gap is inked, and ink can't change while you're supposing."
 
-// Case 1 of the ticket "Let me try a route in pencil before I ink it".
+// A and B each pencil a route that explains Trial 4, but B's clashes with Trial 1. A is left
+// staged.
 fn weighing_two_routes() -> BrowserTab {
   tab = open_tab(parlor)
   click_each(tab, ["Suppose", "Ada and Basil", "Basil and Clara"])
@@ -99,22 +100,6 @@ test "a solved act can't be supposed on" {
   expect tab.is_enabled("Suppose")
 }
 
-test "Undo and Redo stage the supposition that they change, and switching is no step" {
-  tab = open_tab(parlor)
-  click_each(tab, ["Suppose", "Suppose", "Ada and Basil", "Suppose"])
-  stage_letter(tab, "A")
-  tab.click("Undo")
-  expect letters_of(tab) == "A [B]" and count_marked(tab) == 1
-  stage_letter(tab, "A")
-  tab.click("Undo")
-  expect letters_of(tab) == "A [B]" and count_marked(tab) == 0
-  stage_letter(tab, "A")
-  tab.click("Redo")
-  expect letters_of(tab) == "A [B]" and count_marked(tab) == 1
-  click_each(tab, ["Drop it", "Undo"])
-  expect letters_of(tab) == "A [B]" and mark_of(tab, "Ada and Basil") == pencilled
-}
-
 test "a replay follows the pencil, and stops when another supposition is staged" {
   tab = open_tab("/")
   click_each(tab, ["Mute", "Ada and Basil", "Suppose", "Suppose", "Basil and Clara", "Replay"])
@@ -182,37 +167,6 @@ test "a trial that's called while supposing runs on the secret, and only then sh
   expect dials(tab) == ("0 0 1 1", "0 0 0 2") and tab.is_visible("Supposition A, clashes")
   tab.click("Drop it")
   expect tab.texts(css(".trial b"))[6..] == ["Extra 1"] and tab.is_visible("2 left")
-}
-
-test "the stage stays put, in view with all six letters, as they're opened, switched and dropped" {
-  set_time_limit(120s)
-  (width, act) = each((390, "hall-1"), (1280, "hall-1"), (1280, "hall-6"))
-  tab = open_tab("/?act={act}")
-  tab.resize(width, 800)
-
-  // These scroll a phone's page, or a laptop's notebook.
-  has_hint = each(false, true)
-  if has_hint {
-    tab.click("Hint")
-    if width == 1280 { tab.focus("Call your own trial") }
-  }
-
-  stage = tab.bounding_box(css(".stage"))
-  for _ in 0..7 { tab.press("s") }
-  expect tab.bounding_box(css(".stage")) == stage and stage.y >= 0.0
-  for box in [stage, tab.bounding_box("Supposition A"), tab.bounding_box("Supposition F")] {
-    expect box.y >= 0.0 and box.y + box.height <= 800.0 and box.x + box.width <= F64(width)
-  }
-
-  stage_letter(tab, "C")
-  for _ in 0..6 {
-    expect tab.bounding_box(css(".stage")) == stage
-    tab.click("Drop it")
-  }
-
-  expect tab.bounding_box(css(".stage")) == stage and letters_of(tab) == ""
-  if has_hint { tab.click("Dismiss") }
-  expect tab.bounding_box(css(".stage")) == stage
 }
 
 test "six letters that all clash fit a small phone, and Undo is in view on a common one" {

@@ -1,4 +1,3 @@
-// The question that Clear asks.
 import test_tabs { BrowserTab, css, open_tab, wait }
 import ./helpers {
   Work, click_each, count_marked, letters_of, mark_of, open_screen, solve_first_lesson,

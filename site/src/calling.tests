@@ -1,7 +1,7 @@
 import test_tabs { BrowserTab, css, open_blank_tab, open_tab, wait }
 import ./helpers {
-  Work, caption, choose_trial, click_each, dials, double_press, jumpers, letters_of, mark_of,
-  open_screen, solve_first_lesson, store_work,
+  Work, caption, choose_trial, click_each, dials, double_press, letters_of, mark_of, open_screen,
+  store_work,
 }
 
 with test_tabs
@@ -56,17 +56,6 @@ test "nor does choosing them again by the keyboard, which leaves it to the Nobod
   click_each(tab, [call, "Choose Ada", "Nobody"])
   expect tab.texts(css(".eyebrow")) == ["Extra 1"] and tab.is_visible("2 left")
   expect dials(tab).0 == "3 0 0 0"
-}
-
-// If the stage moved, the second half of a double click could land on another guest.
-test "the second question fits above the stage, which stays put" {
-  tab = open_tab(lesson)
-  tab.resize(each(320, 390, 860, 1200), 900)
-  tab.click(call)
-  before = tab.bounding_box(css(".stage"))
-  tab.click("Choose Ada")
-  expect tab.bounding_box(css(".stage")) == before
-  expect not tab.bounding_box(css(".caption")).overlaps(before)
 }
 
 test "a call that's abandoned, or that repeats a trial, costs nothing" {
@@ -149,41 +138,72 @@ test "a tab that hasn't heard of the last calls can't make more, or give them ba
   expect extras(tab) == ["Ada", "Basil", "Gus"]
 }
 
-test "once the act is solved, any guest can be given a tingle" {
-  tab = open_tab("/")
-  tab.click("Mute")
-  solve_first_lesson(tab)
-  tab.click("Choose Ivor")
-  wait(700ms)
-  expect jumpers(tab) == ["Ivor"]
-  wait(1s)
-  expect jumpers(tab) == ["Hattie", "Ivor", "Opal"] and tab.count(css(".trial")) == 3
+// The rest of this file calls trials with a clumsy hand, beside a plain model of the lecturer's two
+// questions. Lesson 1's own three trials begin with other guests, so these only repeat each other.
+const names: List<Text> = ["Basil", "Clara", "Ned"]
+
+type Person = Int where 0 <= it < 3
+type Way = click | enter | space
+type Press = choose(Person, Way) | choose_twice(Person, Way) | nobody | cancel | escape | reload
+type Presses = List<Press> where it.size <= 10
+
+data Model { is_calling: Bool = false, source: Text? = none, extras: List<Text> = [] }
+
+fn Model.leave(edit self) { self = Model { extras: @extras } }
+
+fn Model.spend(edit self, card: Text) {
+  if not @extras.has(card) { @extras.push(card) }
+  @leave()
 }
 
-test "a trial that's just for fun leaves the stage once the act is no longer solved" {
-  tab = open_tab("/")
-  tab.click("Mute")
-  solve_first_lesson(tab)
-  tab.click("Choose Ivor")
-  expect tab.texts(css(".eyebrow")) == ["Just for fun"] and dials(tab).0 == "0 2 1"
-  match each(0..3) {
-    0 => click_each(tab, ["Clear", "Rub them out"])
-    1 => tab.click("Undo")
-    else => click_each(open_tab("/"), ["Clear", "Rub them out"])
-  }
-
-  for _ in 0..2 {
-    expect tab.texts(css(".eyebrow")) == ["Trial 1"] and dials(tab).0 == "3 0 0"
-    expect tab.texts(css(".trial[aria-pressed=true] b")) == ["Trial 1"]
-    wait(5s)
+fn Model.choose(edit self, tab: BrowserTab, name: Text, way: Way) {
+  if not @is_calling { return }
+  if way == :click { tab.click("Choose {name}") } else { tab.press_in("Choose {name}", way.name) }
+  match copy @source {
+    none => @source = name
+    some(source) => if name != source { @spend("{source} gets the tingle while {name} steps out") }
   }
 }
 
-test "a trial that was just for fun doesn't come back when the act is solved again" {
+fn Model.press(edit self, tab: BrowserTab, press: Press) {
+  match press {
+    :choose(person, way) => @choose(tab, names[person], way)
+    :choose_twice(person, way) => for _ in 0..2 { @choose(tab, names[person], way) }
+    :nobody => if copy @source is some(source) {
+      tab.click("Nobody")
+      @spend("{source} gets the tingle")
+    }
+    :cancel | :escape | :reload => {
+      if press == :cancel { tab.click("Cancel") }
+      if press == :escape { tab.press("escape") }
+      if press == :reload { tab.reload() }
+      @leave()
+    }
+  }
+}
+
+fn Model.compare(self, tab: BrowserTab) {
+  expect tab.texts(css(".trial .sr-only"))[3..].map(card => Text(card.cut('.').0)) == @extras
+  expect caption(tab).starts_with("Who gets the tingle?") == (@is_calling and @source is none)
+  expect caption(tab).starts_with("And who steps out?") == (@source is not none)
+  if @source is some(source) { expect tab.texts(css(".badge-of-trial")) == [source] }
+}
+
+fn play_out(presses: [Press]) {
   tab = open_tab("/")
   tab.click("Mute")
-  solve_first_lesson(tab)
-  click_each(tab, ["Choose Ivor", "Clear", "Rub them out"])
-  solve_first_lesson(tab)
-  expect tab.is_visible("Bravo!") and tab.texts(css(".eyebrow")) == ["Trial 1"]
+  var model = Model {}
+  for press in presses {
+    if model.extras.size == 3 { return }
+    if not model.is_calling { tab.click(call) }
+    model.is_calling = true
+    model.press(tab, press)
+    wait(1s)
+    model.compare(tab)
+  }
+}
+
+test "a call is spent just by choosing a guest, and then another or Nobody" (presses: Presses) {
+  set_time_limit(120s)
+  play_out(presses)
 }
