@@ -22,11 +22,11 @@ pub data Attempt {
 
 pub Attempt is Json
 
-// Whether this lists just the marks that these notes have inside the crowd.
-pub spec fn Attempt.records(self, notes: Notes, crowd: Crowd) -> Bool {
+// Whether this lists just the marks that this ink has inside the crowd.
+pub spec fn Attempt.records(self, ink: Notes, crowd: Crowd) -> Bool {
   every gap: Gap {
     if crowd.has_gap(gap) {
-      @held.has(gap) == notes.holds.has(gap) and @apart.has(gap) == notes.is_apart[gap]
+      @held.has(gap) == ink.holds.has(gap) and @apart.has(gap) == ink.is_apart[gap]
     }
   }
 }
@@ -39,7 +39,7 @@ pub fn Attempt.has_marks(self) -> Bool {
 }
 
 // Saved text may have been edited, so each mark goes through the same rules as a click.
-pub fn Attempt.notes(self, crowd: Crowd) -> Notes {
+pub fn Attempt.ink(self, crowd: Crowd) -> Notes {
   // Whatever was saved, no handhold can be made or suggested outside the crowd.
   claim every gap: Gap { crowd.has_gap(gap) or result.mark_at(gap) == :apart }
 
@@ -48,10 +48,10 @@ pub fn Attempt.notes(self, crowd: Crowd) -> Notes {
     if @records(saved, crowd) and crowd.has_gap(gap) { result.mark_at(gap) == saved.mark_at(gap) }
   }
 
-  var notes = Notes(crowd)
+  var ink = Notes(crowd)
   for at, gap in @apart {
     invariant every other: Gap {
-      notes.mark_at(other)
+      ink.mark_at(other)
         == if crowd.has_gap(other) and not @apart[..at].has(other) {
           Mark.blank
         } else {
@@ -59,26 +59,26 @@ pub fn Attempt.notes(self, crowd: Crowd) -> Notes {
         }
     }
 
-    notes.set(gap, :apart)
+    ink.set(gap, :apart)
   }
 
   for at, gap in @held {
-    invariant every other: Gap { crowd.has_gap(other) or notes.mark_at(other) == :apart }
+    invariant every other: Gap { crowd.has_gap(other) or ink.mark_at(other) == :apart }
     invariant every saved: Notes, other: Gap {
       if @records(saved, crowd) and crowd.has_gap(other) {
-        notes.holds.has(other) == @held[..at].has(other)
-          and notes.is_apart[other] == saved.is_apart[other]
+        ink.holds.has(other) == @held[..at].has(other)
+          and ink.is_apart[other] == saved.is_apart[other]
       }
     }
 
     prove every saved: Notes {
-      if @records(saved, crowd) { saved.holds.includes(notes.holds) }
+      if @records(saved, crowd) { saved.holds.includes(ink.holds) }
     }
 
-    if crowd.has_gap(gap) { notes.set(gap, :held) }
+    if crowd.has_gap(gap) { ink.set(gap, :held) }
   }
 
-  notes
+  ink
 }
 
 spec fn Supposition.lists(self, pencil: Pencil) -> Bool {
@@ -127,7 +127,7 @@ spec fn is_saved_from(saved: Supposition?, sheet: Worksheet, letter: Letter) -> 
 // The ink, with each saved supposition that fits it.
 pub fn Attempt.worksheet(self, puzzle: Puzzle) -> Worksheet {
   // No supposition, however damaged, costs any ink.
-  claim result.ink == @notes(puzzle.crowd)
+  claim result.ink == @ink(puzzle.crowd)
 
   // A solved act has none.
   claim every letter: Letter {
@@ -143,7 +143,7 @@ pub fn Attempt.worksheet(self, puzzle: Puzzle) -> Worksheet {
     }
   }
 
-  var sheet = Worksheet(@notes(puzzle.crowd))
+  var sheet = Worksheet(@ink(puzzle.crowd))
   if puzzle.is_solved_by(sheet.ink.holds) { return sheet }
   spec ink = sheet.ink
   for letter in 0..letter_count {

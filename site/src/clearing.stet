@@ -9,7 +9,7 @@ pub helper clearing(marking: editor) {
     restart if running
 
     if not marking.can_clear { return }
-    going = if marking.is_supposing {
+    going = if marking.sheet.is_supposing() {
       "handhold, cross and supposition"
     } else {
       "handhold and cross"

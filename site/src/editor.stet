@@ -27,12 +27,12 @@ pub helper editor(puzzle: Puzzle, saved: saved_marks) {
   pub live is_solved = puzzle.is_solved_by(@ink.holds)
 
   // This is set again at each step, so that a letter which opens later can't take the stage.
-  var chosen = @sheet.staged(none)
-  pub live staged = @sheet.staged(@chosen)
-  pub live is_supposing = @staged is not none
+  var chosen_letter = @sheet.staged(none)
+  pub live staged = @sheet.staged(@chosen_letter)
 
-  // The ink together with the supposition that's on the stage.
+  // The ink together with the supposition that's on the stage, and which of those are pencil.
   pub live notes = @sheet.notes(@staged)
+  pub live pencilled = @sheet.pencilled(@staged, puzzle.crowd)
 
   // The step that Undo would take back. The history has those before and after it.
   var last_step = Step { sheet: @sheet }
@@ -44,7 +44,7 @@ pub helper editor(puzzle: Puzzle, saved: saved_marks) {
   pub live can_suppose = not @is_solved and @sheet.open_letters().size < letter_count
   pub live can_ink = @notes != @ink
   pub live can_ink_shared = @sheet.inking_shared() is not none
-  pub live can_clear = @mark_count > 0 or @is_supposing
+  pub live can_clear = @mark_count > 0 or @sheet.is_supposing()
   pub live can_undo = @history.can_undo()
   pub live can_redo = @history.can_redo()
 
@@ -123,7 +123,7 @@ pub helper editor(puzzle: Puzzle, saved: saved_marks) {
   // A stroke can't go on once a supposition has been picked afresh.
   fn stage_in(sheet: Worksheet, letter: Letter?) {
     end_stroke()
-    @chosen = sheet.staged(letter)
+    @chosen_letter = sheet.staged(letter)
   }
 
   fn explain_refusal(gap: Gap) {

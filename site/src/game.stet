@@ -36,8 +36,7 @@ pub helper game(act: Act) {
 
   // The stage and the cards go by the ink and the staged pencil together, but only ink wins.
   pub live notes = @marking.notes
-  pub live ink = @marking.ink
-  pub live pencilled = @notes.holds.gaps().filter(gap => not @ink.holds.has(gap))
+  pub live pencilled = @marking.pencilled
   pub live is_solved = @marking.is_solved
   pub live groups = groups.groups_in(@notes.holds, @crowd)
   pub live clues = @calls.clues

@@ -1,18 +1,18 @@
 // A button over each gap on the stage.
 import widgets/shortcuts
 import ./arrows
-import ./cast { name_of }
 import ./game { game }
 import ./grid { Gap }
 import ./layout
 import ./notes { Mark, next_mark }
+import ./wording { pair_at }
 
-table describe(mark: Mark, is_inked: Bool) -> Str {
+table describe(mark: Mark, is_pencil: Bool) -> Str {
   :blank | _     => "not marked"
-  :held  | true  => "holding hands"
-  :held  | false => "holding hands, in pencil"
-  :apart | true  => "not holding hands"
-  :apart | false => "not holding hands, in pencil"
+  :held  | false => "holding hands"
+  :held  | true  => "holding hands, in pencil"
+  :apart | false => "not holding hands"
+  :apart | true  => "not holding hands, in pencil"
 }
 
 // The Tab key stops at just one gap, and the arrow keys move between them.
@@ -33,6 +33,7 @@ pub view GapButtons(play: game, edit current: Gap) {
 
 view GapButton(play: game, gap: Gap, is_current: Bool, on.focus) {
   live mark = play.notes.mark_at(gap)
+  live is_pencil = play.pencilled.has(gap)
 
   fn toggle_cross() {
     play.marking.mark(gap, if @mark == :apart { :blank } else { :apart })
@@ -47,8 +48,8 @@ view GapButton(play: game, gap: Gap, is_current: Bool, on.focus) {
     class.sideways={grid.is_sideways(gap)}
     style.--x={middle.x}
     style.--y={middle.y}
-    aria-label="{name_of(grid.first_guest(gap))} and {name_of(grid.second_guest(gap))}"
-    aria-description={describe(@mark, play.ink.mark_at(gap) != :blank)}
+    aria-label={pair_at(gap)}
+    aria-description={describe(@mark, @is_pencil)}
     on.click={play.marking.mark(gap, next_mark(@mark))}
     on.contextmenu.prevent={toggle_cross()}
     on.keydown={if shortcuts.keys_of(event) == "x" { toggle_cross() }}

@@ -1,12 +1,12 @@
 // Shows a hint: its reasoning beside the stage, and its gaps on the stage.
-import ./cast { name_of }
 import ./deduce { Finding }
 import ./game { game }
-import ./grid { Gap }
+import ./grid
 import ./hint { Hint }
 import ./holds { Holds }
 import ./layout
 import ./sketch { Sketch }
+import ./wording { pair_at }
 
 pub view HintCard(play: game, hint: Hint) {
   is_mistake = hint.reason == :mistake
@@ -15,7 +15,7 @@ pub view HintCard(play: game, hint: Hint) {
     <h3>
       if is_mistake { "A mark is wrong" } else { "A word from the lecturer" }
     </h3>
-    if play.marking.is_supposing {
+    if play.marking.sheet.is_supposing() {
       <p class="by-ink">"This hint goes by the ink, not the pencil."</p>
     }
     match hint.reason {
@@ -54,10 +54,6 @@ view Routes(play: game, index: Int, routes: [Holds]) {
   </div>
 }
 
-fn pair_at(gap: Gap) -> Text {
-  "{name_of(grid.first_guest(gap))} and {name_of(grid.second_guest(gap))}"
-}
-
 fn statement(finding: Finding) -> Text {
   "{pair_at(finding.gap)} {if finding.is_held { "were" } else { "weren't" }} holding hands."
 }
@@ -86,7 +82,7 @@ pub view HintMarkers(play: game) {
       }
     </g>
     // The circle would hide a pencil cross, so that's pinned to its rim.
-    if play.notes.mark_at(finding.gap) == :apart and play.ink.mark_at(finding.gap) == :blank {
+    if play.notes.mark_at(finding.gap) == :apart and play.pencilled.has(finding.gap) {
       <path
         class="pinned-cross"
         transform="translate({middle.x} {middle.y})"

@@ -86,13 +86,13 @@ pub fn Logbook.clues(self) -> List<Clue> {
 }
 
 // What the stage shows when the player has chosen this trial, and has made this guess.
-pub fn Logbook.on_stage(self, chosen: Trial, guess: Holds) -> Clue {
+pub fn Logbook.on_stage(self, chosen_trial: Trial, guess: Holds) -> Clue {
   // Until the act is solved, it gives away no result that isn't in the logbook.
   claim guess == @puzzle.secret or @has(result.trial)
 
-  claim if guess == @puzzle.secret or @has(chosen) { result.trial == chosen }
+  claim if guess == @puzzle.secret or @has(chosen_trial) { result.trial == chosen_trial }
   claim result.fits(@puzzle.secret)
 
-  is_allowed = @has(chosen) or @puzzle.is_solved_by(guess)
-  if is_allowed { Clue.observe(chosen, @puzzle.secret) } else { @puzzle.clues[0] }
+  is_allowed = @has(chosen_trial) or @puzzle.is_solved_by(guess)
+  if is_allowed { Clue.observe(chosen_trial, @puzzle.secret) } else { @puzzle.clues[0] }
 }

@@ -34,52 +34,51 @@ pub data Change { seen: Worksheet, wanted: Worksheet, misfit: Misfit = :dropped 
 pub fn after_edit(newest: Attempt, change: Change, puzzle: Puzzle) -> Attempt {
   spec seen = change.seen
   spec wanted = change.wanted
-  spec newest_ink = newest.notes(puzzle.crowd)
+  spec newest_ink = newest.ink(puzzle.crowd)
 
   // No ink is touched but what the player changed.
   claim every gap: Gap {
     if seen.ink.mark_at(gap) == wanted.ink.mark_at(gap) {
-      result.notes(puzzle.crowd).mark_at(gap) == newest_ink.mark_at(gap)
+      result.ink(puzzle.crowd).mark_at(gap) == newest_ink.mark_at(gap)
     }
   }
 
   // Each change is kept, unless it would give someone a third handhold.
   claim every gap: Gap {
     if puzzle.crowd.has_gap(gap) and seen.ink.mark_at(gap) != wanted.ink.mark_at(gap) {
-      is_kept_or_refused(gap, wanted.ink, result.notes(puzzle.crowd))
+      is_kept_or_refused(gap, wanted.ink, result.ink(puzzle.crowd))
     }
   }
 
   // None is refused if the player had seen the newest marks.
   claim every gap: Gap {
     if seen.ink == newest_ink and puzzle.crowd.has_gap(gap) {
-      result.notes(puzzle.crowd).mark_at(gap) == wanted.ink.mark_at(gap)
+      result.ink(puzzle.crowd).mark_at(gap) == wanted.ink.mark_at(gap)
     }
   }
 
   // If the player had seen the newest marks, the suppositions are read back as they left them.
   claim every letter: Letter {
     if seen == newest.worksheet(puzzle)
-        and result.notes(puzzle.crowd) == wanted.ink
+        and result.ink(puzzle.crowd) == wanted.ink
         and wanted.ink.holds != puzzle.secret {
       result.worksheet(puzzle).supposed[letter] == wanted.supposed[letter]
     }
   }
 
   // A win is recorded just when the saved ink is the secret. No win or call is forgotten.
-  claim result.was_solved
-    == (newest.was_solved or result.notes(puzzle.crowd).holds == puzzle.secret)
+  claim result.was_solved == (newest.was_solved or result.ink(puzzle.crowd).holds == puzzle.secret)
   claim result.own_trials == newest.own_trials
 
   merged = merge_sheet(newest.worksheet(puzzle), change, puzzle.crowd)
   var saved = newest.with_marks(merged, puzzle.crowd)
   prove every gap: Gap {
-    saved.notes(puzzle.crowd).mark_at(gap) == merged.ink.mark_at(gap)
+    saved.ink(puzzle.crowd).mark_at(gap) == merged.ink.mark_at(gap)
   }
 
   proof fewer_holds_leave_room(merged.ink.holds, change.wanted.ink.holds)
   if puzzle.is_solved_by(merged.ink.holds) { saved.was_solved = true }
-  proof same_marks_make_same_notes(saved.notes(puzzle.crowd), merged.ink)
+  proof same_marks_make_same_notes(saved.ink(puzzle.crowd), merged.ink)
   saved
 }
 

@@ -1,13 +1,12 @@
 // The ribbon that runs under a group's handholds. It's cut at the place of whoever has stepped out.
-import ./grid { Guest }
+import ./grid { Gap, Guest }
 import ./groups { Group }
-import ./holds { Holds }
 import ./layout { Point, middle_of, place_of }
 
 // An unbroken length of ribbon, which is all in ink or all in pencil.
 data Strand { points: List<Point>, is_pencil: Bool }
 
-fn strands_of(group: Group, ink: Holds, absent: Guest?) -> List<Strand> {
+fn strands_of(group: Group, pencilled: [Gap], absent: Guest?) -> List<Strand> {
   line = if group.shape == :ring { group.members + [group.members[0]] } else { copy group.members }
   var strands = List<Strand>()
   for i in 1..line.size {
@@ -16,7 +15,7 @@ fn strands_of(group: Group, ink: Holds, absent: Guest?) -> List<Strand> {
     // The ribbon still comes halfway, to show the handhold that will return.
     from = if line[i - 1] == absent { middle_of(gap) } else { place_of(line[i - 1]) }
     to = if line[i] == absent { middle_of(gap) } else { place_of(line[i]) }
-    is_pencil = not ink.has(gap)
+    is_pencil = pencilled.has(gap)
     if strands.last() is some(last) and last.points.last() == from and last.is_pencil == is_pencil {
       strands[strands.size - 1].points.push(to)
     } else {
@@ -29,8 +28,8 @@ fn strands_of(group: Group, ink: Holds, absent: Guest?) -> List<Strand> {
 
 fn text_of(points: [Point]) -> Text { points.map(point => "{point.x},{point.y}").join(" ") }
 
-pub view Ribbon(group: Group, ink: Holds, absent: Guest?) {
-  for i, strand in strands_of(group, ink, absent) key i {
+pub view Ribbon(group: Group, pencilled: [Gap], absent: Guest?) {
+  for i, strand in strands_of(group, pencilled, absent) key i {
     if strand.points.first() == strand.points.last() {
       <polygon
         class="ribbon ring"

@@ -76,11 +76,13 @@ view Scene(play: game, current_gap: Gap?) {
     }
     <g class="ribbons">
       for group in play.groups key group.members[0] {
-        <Ribbon group={group} ink={play.ink.holds} absent={play.stage.shown_absent}/>
+        <Ribbon group={group} pencilled={play.pencilled} absent={play.stage.shown_absent}/>
       }
     </g>
     if not play.is_solved {
-      for gap in crowd.gaps() { <GapMark gap={gap} notes={play.notes} ink={play.ink}/> }
+      for gap in crowd.gaps() {
+        <GapMark gap={gap} notes={play.notes} is_pencil={play.pencilled.has(gap)}/>
+      }
     }
     for guest in crowd.guests() { <StagedGuest play={play} guest={guest}/> }
     if current_gap is some(gap) { <NamesBeside gap={gap}/> }
@@ -157,14 +159,16 @@ view Name(guest: Guest) {
 }
 
 // A gap beside someone whose hands are full shows nothing, since there's nothing left to decide.
-view GapMark(gap: Gap, notes: Notes, ink: Notes) {
+view GapMark(gap: Gap, notes: Notes, is_pencil: Bool) {
   middle = layout.middle_of(gap)
   cross = "M{middle.x - 7} {middle.y - 7}l14 14m0-14l-14 14"
 
-  if ink.mark_at(gap) == :apart {
-    <path class="cross" d={cross}/>
-  } else if notes.mark_at(gap) == :apart {
-    <path class="cross pencil" d="{cross}M{middle.x - 12} {middle.y - 12}h24v24h-24z"/>
+  if notes.mark_at(gap) == :apart {
+    if is_pencil {
+      <path class="cross pencil" d="{cross}M{middle.x - 12} {middle.y - 12}h24v24h-24z"/>
+    } else {
+      <path class="cross" d={cross}/>
+    }
   } else if notes.is_open(gap) {
     <circle class="open-gap" cx={middle.x} cy={middle.y} r="9"/>
   }

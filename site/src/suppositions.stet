@@ -7,13 +7,13 @@ import ./worksheet { Letter, letters }
 
 pub view Suppositions(play: game) {
   live is_worth_inking =
-    play.marking.is_supposing and standing_of_all(play.clues, play.notes) == :explained
+    play.marking.sheet.is_supposing() and standing_of_all(play.clues, play.notes) == :explained
 
   // The button that was pressed has been replaced or disabled. After a win, the finale has the
   // focus.
   fn keep_focus() {
     if not play.is_solved {
-      Window.focus(if play.marking.is_supposing { "drop" } else { "suppose" })
+      Window.focus(if play.marking.sheet.is_supposing() { "drop" } else { "suppose" })
     }
   }
 
@@ -39,7 +39,7 @@ pub view Suppositions(play: game) {
       <button
         id="drop"
         key={play.marking.staged else -1}
-        disabled={not play.marking.is_supposing}
+        disabled={not play.marking.sheet.is_supposing()}
         on.click={
           play.marking.drop()
           keep_focus()

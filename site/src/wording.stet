@@ -1,12 +1,17 @@
-// Sentences that describe trials, groups and suppositions.
+// Sentences that describe gaps, trials, groups and suppositions.
 import ./cast { name_of }
 import ./clue { Clue, Standing }
-import ./grid { Crowd }
+import ./grid { Crowd, Gap }
 import ./groups { Group, Shape }
 import ./trial { Counts, Trial }
 import ./worksheet { Letter }
 
 pub fn name_of_letter(letter: Letter) -> Text { "ABCDEF"[letter..letter + 1] }
+
+// The two guests beside a gap, such as "Ada and Basil".
+pub fn pair_at(gap: Gap) -> Text {
+  "{name_of(grid.first_guest(gap))} and {name_of(grid.second_guest(gap))}"
+}
 
 pub fn describe_lost_pencil(letters: [Letter]) -> Text {
   names = letters.map(letter => name_of_letter(letter)).join(", ")

@@ -1,4 +1,7 @@
 // All of the player's marks on one act: the ink, and the suppositions that are pencilled over it.
+//
+// Here and on the page, *ink* is the marks that count, *pencil* is one supposition's own marks, and
+// *notes* are the two together.
 import ./grid { Crowd, Gap, gap_count }
 import ./holds { Holds, fewer_holds_leave_room }
 import ./notes { Mark, Notes, same_marks_make_same_notes }
@@ -36,15 +39,15 @@ pub fn Worksheet.open_letters(self) -> List<Letter> {
 }
 
 // The supposition that's on the stage when the player has chosen this one.
-pub fn Worksheet.staged(self, chosen: Letter?) -> Letter? {
+pub fn Worksheet.staged(self, chosen_letter: Letter?) -> Letter? {
   claim (result is none) == every letter: Letter { not @is_open(letter) }
-  claim if chosen is some(letter) and @is_open(letter) {
+  claim if chosen_letter is some(letter) and @is_open(letter) {
     result == letter
   } else if result is some(first) {
     @is_open(first) and every letter: Letter { letter >= first or not @is_open(letter) }
   }
 
-  if chosen is some(letter) and @is_open(letter) { return letter }
+  if chosen_letter is some(letter) and @is_open(letter) { return letter }
   letters.first_where(letter => @is_open(letter))
 }
 
@@ -59,6 +62,12 @@ pub fn Worksheet.notes(self, letter: Letter?) -> Notes {
 
 pub fn Worksheet.pencil_at(self, letter: Letter, gap: Gap) -> Mark {
   if @ink.mark_at(gap) == :blank { @notes(letter).mark_at(gap) } else { :blank }
+}
+
+// The gaps that are marked in pencil while this supposition, or none, is on the stage.
+pub fn Worksheet.pencilled(self, letter: Letter?, crowd: Crowd) -> List<Gap> {
+  staged = letter else return []
+  crowd.gaps().filter(gap => @pencil_at(staged, gap) != :blank)
 }
 
 // This is none unless the supposition is open.
@@ -126,8 +135,8 @@ pub fn Worksheet.is_locked(self, gap: Gap) -> Bool {
 
 // Marks a gap in the staged supposition, or in ink if none is open. Returns false, and does
 // nothing, if the gap is locked or the mark would give someone a third handhold.
-pub fn Worksheet.set(edit self, chosen: Letter?, gap: Gap, mark: Mark) -> ignorable Bool {
-  spec staged = old @staged(chosen)
+pub fn Worksheet.set(edit self, chosen_letter: Letter?, gap: Gap, mark: Mark) -> ignorable Bool {
+  spec staged = old @staged(chosen_letter)
   spec before = (old self).notes(staged)
   claim result
     == (not old @is_locked(gap)
@@ -143,7 +152,7 @@ pub fn Worksheet.set(edit self, chosen: Letter?, gap: Gap, mark: Mark) -> ignora
   // Whichever letter is asked for, the ink can't change while any supposition is open.
   claim @ink == old @ink or every letter: Letter { not @is_open(letter) }
 
-  letter = @staged(chosen) else return @ink.set(gap, mark)
+  letter = @staged(chosen_letter) else return @ink.set(gap, mark)
   var notes = @notes(letter)
   if @is_locked(gap) or not notes.set(gap, mark) { return false }
   @supposed[letter] = notes

@@ -35,6 +35,11 @@ test "the ink is counted once, and each supposition's pencil in full" {
   expect sheet_of([(0, :held)], [[(1, :held), (6, :apart)], [(1, :held)]]).count_marks(crowd) == 4
 }
 
+test "a gap is pencilled if the staged supposition marks it, and not if the ink or another does" {
+  sheet = sheet_of([(0, :held), (5, :apart)], [[(1, :held), (6, :apart)], [(31, :held)]])
+  expect sheet.pencilled(0, crowd) == [1, 6] and sheet.pencilled(none, crowd) == []
+}
+
 test "inking one supposition discards the rest" {
   sheet = sheet_of([(0, :held)], [[(1, :held)], [(31, :held), (6, :apart)]])
   expect sheet.inking(1) == sheet_of([(0, :held), (31, :held), (6, :apart)], [])
