@@ -1,4 +1,5 @@
 @import "stet/look";
+@import "./stillness.css";
 
 @palette { color: #e6b450; gray: warm }
 
@@ -36,14 +37,8 @@ body {
   *, ::before, ::after { animation: none !important; transition: none !important }
 }
 
+/* stillness.css adds to this layout, to keep the stage still. */
 .page { display: flex; flex-direction: column; gap: 14px; max-width: 1360px; margin: auto; padding: 12px; color: inherit; background: none }
-
-/* This changes as the page is scrolled, and nothing inside needs to be restyled for that. */
-@property --length-in-use { syntax: "<length>"; inherits: false; initial-value: 0px }
-
-@media (max-width: 859px) {
-  .page { min-height: var(--length-in-use) }
-}
 
 @media (min-width: 860px) {
   .page { height: 100dvh; min-height: 620px; padding: 14px 28px 18px }
@@ -80,28 +75,3 @@ dialog.confirm p { margin: 8px 0 0; line-height: 1.35; color: #d8c7a6 }
 .confirm-buttons button { border-color: var(--dull-brass); color: var(--paper); background: #0005 }
 .confirm-buttons .danger { background: #b93226 }
 .confirm-buttons button:hover { border-color: var(--paper) }
-
-/* A clear button over the stage. Its place and size are in the stage's units, which the stage's
-   --width and --height turn into percentages. */
-.hotspot {
-  position: absolute;
-  left: calc(var(--x) / var(--width) * 100%);
-  top: calc(var(--y) / var(--height) * 100%);
-  width: calc(var(--across) / var(--width) * 100%);
-  height: calc(var(--down) / var(--height) * 100%);
-  min-width: 0;
-  min-height: 0;
-  padding: 0;
-  translate: -50% -50%;
-  border-radius: 40%;
-  background: none;
-  cursor: pointer;
-  touch-action: manipulation;
-}
-
-.hotspot:focus-visible { outline: 3px solid var(--paper); outline-offset: -3px }
-.stage:not(:has(.hotspot:focus-visible)) .in-focus { visibility: hidden }
-
-@media (hover: hover) {
-  .hotspot:hover { background: #ffffff26 }
-}

@@ -11,9 +11,9 @@ import ./help { Command, Help }
 import ./playbill { Playbill }
 import ./programme { Act }
 import ./progress
-import ./scrolling
 import ./show { Show }
 import ./sound
+import ./stillness
 
 // The site works in any folder.
 const config = site.Config { base: "./" }
@@ -49,7 +49,7 @@ view Theater(act: Act) {
 
   <div
     class="page dark"
-    style.--length-in-use="{scrolling.length_in_use}px"
+    style.--length-in-use="{stillness.length_in_use}px"
     on.keydown.escape={@play.calls.cancel()}
     on.keydown={if @listener.press(event, help.commands) is some(id) { run(id) }}
   >

@@ -1,2 +1,2 @@
-.gap { --across: 68; --down: 50 }
+.gap { --across: 68; --down: 50; --rounding: 40% }
 .sideways { --across: 54; --down: 76 }

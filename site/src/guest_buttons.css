@@ -1,2 +1,2 @@
-.whole-guest { --across: 92; --down: 116; border-radius: 18% }
+.whole-guest { --across: 92; --down: 116; --rounding: 18% }
 .beckoning { border: 2px dashed #9ff0ff70 }

@@ -1,5 +1,5 @@
-/* The height is fixed, so that a longer caption doesn't move the stage under a finger. */
-.lecturer { display: flex; align-items: center; gap: 14px; height: 4.125rem }
+/* site/stillness.css fixes this strip's height, which has to fit the longest caption. */
+.lecturer { display: flex; align-items: center; gap: 14px }
 .caption { flex: 1; line-height: 1.25 }
 .caption p { margin: 0 }
 .eyebrow { display: block; font-size: 0.72rem; letter-spacing: 0.12em; text-transform: uppercase; color: var(--brass) }
@@ -24,9 +24,9 @@
 .replay { flex: none; color: var(--spark); border-color: #3f8fa8; background: #0f3b4d }
 .replay:hover { background: #14536c }
 
-/* There's room for the longest caption to wrap. */
+/* Here a caption may wrap. */
 @media (max-width: 1199px) {
-  .lecturer { height: 92px; font-size: 0.9rem }
+  .lecturer { font-size: 0.9rem }
   .setup { font-size: 1rem }
 }
 

@@ -1,10 +1,8 @@
+/* site/stillness.css adds to this layout, so that no mark moves the stage. Read that first. */
 .show, .theater, .desk { display: flex; flex-direction: column; gap: 12px; min-width: 0 }
 .footlights { display: flex; flex-wrap: wrap; align-items: center; justify-content: space-between; gap: 8px 16px }
 .tools { display: flex; gap: 4px }
 h2 { margin: 0; font-size: 1.35rem; color: var(--brass) }
-
-/* The browser scrolls to keep something in the window still, and that has to be the stage. */
-.theater > :global(:not(.stage-room)) { overflow-anchor: none }
 
 .tally { display: flex; gap: 18px; margin: 0; padding: 0; list-style: none; white-space: nowrap }
 .tally li { display: flex; align-items: center; gap: 7px; margin: 0 }
@@ -14,12 +12,10 @@ h2 { margin: 0; font-size: 1.35rem; color: var(--brass) }
 
 .billing p { margin: 6px 0 0; line-height: 1.35 }
 
-/* On a phone the title goes above the stage, and the letters and trials directly below it.
-   The page is always long enough to scroll, so that no scroll bar comes or goes beside the stage. */
+/* On a phone the title goes above the stage, and the letters and trials directly below it. */
 @media (max-width: 859px) {
-  .show { gap: 8px; max-width: 620px; width: 100%; min-height: calc(100dvh + 130px); margin: -6px auto 0 }
+  .show { gap: 8px; max-width: 620px; width: 100%; margin: -6px auto 0 }
   .theater, .desk { display: contents }
-  .desk > :global(*) { overflow-anchor: none }
   .billing { order: -1; font-size: 0.9rem }
   .footlights { order: 1; flex-direction: column-reverse; font-size: 0.9rem }
   .tools button { padding-inline: 10px }
@@ -29,9 +25,10 @@ h2 { margin: 0; font-size: 1.35rem; color: var(--brass) }
   .show { flex: 1; flex-direction: row; gap: 28px; min-height: 0 }
   .theater { flex: 1 }
 
-  /* The stage gets the height that's left, so the counts mustn't decide whether the tools wrap. */
-  .tally { width: 32ch }
-
   /* This is positioned so that text for screen readers scrolls with it, and can't lengthen the page. */
-  .desk { position: relative; width: clamp(320px, 34%, 440px); margin: -6px; padding: 6px; overflow-y: auto; scroll-padding-top: 104px }
+  .desk { position: relative; width: clamp(320px, 34%, 440px); margin: -6px; padding: 6px; overflow-y: auto }
+
+  /* The suppositions' controls stick to its top, so a hint that's scrolled into view has to stop
+     below them. suppositions.css gives them this height, and 12px is the gap between parts. */
+  .desk { --suppositions-height: 92px; scroll-padding-top: calc(var(--suppositions-height) + 12px) }
 }

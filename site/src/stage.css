@@ -51,3 +51,31 @@
   .stage-room { container-type: size; flex: 1; min-height: 300px }
   .stage { width: min(100cqw, 100cqh * var(--width) / var(--height), var(--width) * 1.5px) }
 }
+
+/* A clear button over the stage. Its place and size are in the stage's units, which the stage's
+   --width and --height turn into percentages. gap_buttons.css and guest_buttons.css give it --across,
+   --down and --rounding. */
+.stage :global(.hotspot) {
+  position: absolute;
+  left: calc(var(--x) / var(--width) * 100%);
+  top: calc(var(--y) / var(--height) * 100%);
+  width: calc(var(--across) / var(--width) * 100%);
+  height: calc(var(--down) / var(--height) * 100%);
+  min-width: 0;
+  min-height: 0;
+  padding: 0;
+  translate: -50% -50%;
+  border-radius: var(--rounding);
+  background: none;
+  cursor: pointer;
+  touch-action: manipulation;
+}
+
+.stage :global(.hotspot:focus-visible) { outline: 3px solid var(--paper); outline-offset: -3px }
+
+@media (hover: hover) {
+  .stage :global(.hotspot:hover) { background: #ffffff26 }
+}
+
+/* The names beside a gap show only while the keyboard is on it. */
+.stage:not(:has(:global(.hotspot:focus-visible))) .in-focus { visibility: hidden }

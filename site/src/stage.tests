@@ -1,4 +1,5 @@
 // The stage stays where it is on the screen while it's being marked, or a trial is being called.
+// site/stillness.css says how.
 import random
 import test_tabs { BoundingBox, BrowserTab, css, open_tab, wait }
 import ./helpers {

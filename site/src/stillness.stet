@@ -1,9 +1,9 @@
-// A browser scrolls a page back if it gets too short to fill the window, as when a mark closes a
-// hint. That would move the stage under a finger, so the page keeps the length that's in use.
+// Measures the length that the page has to keep, so that the stage stays still when a hint closes.
+// site/stillness.css uses it, and explains how it works with the other rules there.
 import page
 
-// Only here is the notebook below the stage. Following a wider window too would move every page
-// test to Chromium, since the simulated browser has no scrolling.
+// Only here do the style sheets put the notebook below the stage. Following a wider window too
+// would move every page test to Chromium, since the simulated browser has no scrolling.
 const narrow_window = "(max-width: 859px)"
 
 // How far down the page the window's bottom edge is, in pixels.
