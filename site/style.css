@@ -14,15 +14,20 @@
   --wall: #35171e;
   --carpet: #143538;
   --runner: #1b4448;
+  --shade: #0005;
   --brass: #e6b450;
   --dull-brass: #85652f;
   --paper: #f4e9d0;
+  --faded-paper: #d8c7a6;
+  --card-paper: #d9c9a6;
+  --chosen-paper: #fff9e8;
   --ink: #2a1c1a;
   --spark: #9ff0ff;
   --chain: #8d3d55;
   --closed-ring: #b8892b;
   --good: #8fdc9a;
   --bad: #ff7d70;
+  --warning-red: #b93226;
 }
 
 body {
@@ -49,7 +54,7 @@ body {
   padding: 12px 14px;
   border: 1px solid var(--dull-brass);
   border-radius: var(--radius);
-  background: #0005;
+  background: var(--shade);
   outline: none;
 }
 
@@ -70,8 +75,8 @@ dialog > header { display: flex; align-items: center; justify-content: space-bet
 dialog h2 { margin: 0; font-size: 1.6rem; font-variant: small-caps; color: var(--brass) }
 
 /* The question that Clear asks. */
-dialog.confirm p { margin: 8px 0 0; line-height: 1.35; color: #d8c7a6 }
+dialog.confirm p { margin: 8px 0 0; line-height: 1.35; color: var(--faded-paper) }
 .confirm-buttons { gap: 12px }
-.confirm-buttons button { border-color: var(--dull-brass); color: var(--paper); background: #0005 }
-.confirm-buttons .danger { background: #b93226 }
+.confirm-buttons button { border-color: var(--dull-brass); color: var(--paper); background: var(--shade) }
+.confirm-buttons .danger { background: var(--warning-red) }
 .confirm-buttons button:hover { border-color: var(--paper) }

@@ -1,4 +1,4 @@
-.finale { border-color: var(--brass); background: linear-gradient(#e6b4502e, #0005); animation: arrive 0.5s }
+.finale { border-color: var(--brass); background: linear-gradient(#e6b4502e, var(--shade)); animation: arrive 0.5s }
 .finale h3 { font-size: 1.6rem; font-style: italic }
 .finale button { color: var(--paper); background: #e6b45030 }
 .finale button:hover { background: #e6b45050 }

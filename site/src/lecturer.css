@@ -4,7 +4,7 @@
 .caption p { margin: 0 }
 .eyebrow { display: block; font-size: 0.72rem; letter-spacing: 0.12em; text-transform: uppercase; color: var(--brass) }
 .setup { font-size: 1.25rem }
-.outcome { color: #d8c7a6; font-style: italic }
+.outcome { color: var(--faded-paper); font-style: italic }
 .outcome-explained { color: var(--good) }
 .outcome-contradicted { color: var(--bad) }
 

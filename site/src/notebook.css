@@ -16,21 +16,21 @@
   padding: 5px 8px 8px;
   border-radius: 5px;
   color: var(--ink);
-  background: #d9c9a6;
+  background: var(--card-paper);
   box-shadow: 0 3px 8px #0008;
   cursor: pointer;
   transition: background 0.2s, box-shadow 0.2s;
 }
 
 .trial:hover { background: var(--paper) }
-.trial[aria-pressed="true"] { background: #fff9e8; box-shadow: 0 0 0 3px var(--spark), 0 0 16px #5fd8ff80 }
+.trial[aria-pressed="true"] { background: var(--chosen-paper); box-shadow: 0 0 0 3px var(--spark), 0 0 16px #5fd8ff80 }
 .trial:focus-visible { outline: 2px solid var(--paper); outline-offset: 4px }
 
 .heading { display: flex; align-items: baseline; justify-content: space-between; margin-bottom: 3px; font-size: 0.8rem; white-space: nowrap }
 .standing { font-size: 0.72rem; font-style: italic; color: #5e4e3c }
 .trial-explained .standing, .trial-contradicted .standing { padding: 0 4px; border-radius: 4px; color: white; font-style: normal }
 .trial-explained .standing { background: #27703a }
-.trial-contradicted .standing { background: #b93226 }
+.trial-contradicted .standing { background: var(--warning-red) }
 
 .call {
   display: flex;

@@ -1,7 +1,7 @@
 .playbill { width: 600px }
 .room { margin-top: 14px }
 .room h3 { display: flex; align-items: baseline; justify-content: space-between; margin: 0; font-size: 1.15rem }
-.room p { margin: 0 0 8px; font-size: 0.9rem; font-style: italic; color: #d8c7a6 }
+.room p { margin: 0 0 8px; font-size: 0.9rem; font-style: italic; color: var(--faded-paper) }
 .score { font-size: 0.85rem; font-weight: normal }
 .tickets { display: grid; grid-template-columns: repeat(10, 1fr); gap: 7px }
 

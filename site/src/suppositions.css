@@ -4,7 +4,7 @@
 .endings { display: flex; gap: 4px; margin-top: 6px }
 
 button { min-width: 0; min-height: 34px; padding: 0 8px; font-size: 0.85rem }
-#suppose, .endings button { gap: 5px; border: 1px solid var(--dull-brass); color: var(--paper); background: #0005 }
+#suppose, .endings button { gap: 5px; border: 1px solid var(--dull-brass); color: var(--paper); background: var(--shade) }
 #suppose { height: 100% }
 .endings button { flex: auto }
 .endings .inviting { color: var(--ink); background: var(--good) }
@@ -18,17 +18,17 @@ button { min-width: 0; min-height: 34px; padding: 0 8px; font-size: 0.85rem }
   padding: 0;
   border-radius: 5px;
   color: var(--ink);
-  background: #d9c9a6;
+  background: var(--card-paper);
   line-height: 1.05;
   text-align: center;
   cursor: pointer;
 }
 
 .letter:hover { background: var(--paper) }
-.letter[aria-pressed="true"] { background: #fff9e8; box-shadow: 0 0 0 3px var(--spark) }
+.letter[aria-pressed="true"] { background: var(--chosen-paper); box-shadow: 0 0 0 3px var(--spark) }
 .letter:focus-visible { outline: 2px solid var(--paper); outline-offset: 3px }
 .initial { font-size: 1.1rem; font-weight: bold }
-.clash { padding: 1px; border-radius: 3px; font-size: min(0.68rem, 3vw); color: white; background: #b93226 }
+.clash { padding: 1px; border-radius: 3px; font-size: min(0.68rem, 3vw); color: white; background: var(--warning-red) }
 
 /* The letters stay in view while a long notebook scrolls. If their height changes, so must show.css's
    --suppositions-height. */
