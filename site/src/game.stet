@@ -41,6 +41,9 @@ pub helper game(act: Act) {
   pub live groups = groups.groups_in(@notes.holds, @crowd)
   pub live clues = @calls.clues
 
+  // The ribbons and the cards show no crosses, so with this a cross doesn't redraw them.
+  pub live pencilled_holds = @pencilled.filter(gap => @notes.holds.has(gap))
+
   pub fn title_of(clue: Clue) -> Text {
     if @puzzle.clues.find(clue) is some(index) { return "Trial {index + 1}" }
     if @calls.logbook.extras.find(clue.trial) is some(index) {

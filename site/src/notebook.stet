@@ -46,7 +46,7 @@ view Card(play: game, clue: Clue) {
       holds={play.notes.holds}
       trial={clue.trial}
       counts={clue.counts}
-      pencilled={play.pencilled}
+      pencilled={play.pencilled_holds}
     />
   </button>
 }

@@ -19,17 +19,15 @@ fn lines_for(gaps: [Gap]) -> Text {
   path
 }
 
-// A handhold is drawn in pencil if its gap is among the `pencilled`.
+// `pencilled` lists those of the handholds that aren't in ink.
 pub view Sketch(crowd: Crowd, holds: Holds, trial: Trial, counts: Counts, pencilled: [Gap] = []) {
   live ripple = trial.ripple(holds)
   width = crowd.columns * pitch
-  in_ink = holds.gaps().filter(gap => not pencilled.has(gap))
-  in_pencil = pencilled.filter(gap => holds.has(gap))
 
   <svg class="sketch" viewBox="0 0 {width + 20} {crowd.rows * pitch}" aria-hidden="true">
     <path class="rule" d="M{width + 2} 1v{crowd.rows * pitch - 2}"/>
-    <path class="lines" d={lines_for(in_ink)}/>
-    if not in_pencil.is_empty() { <path class="pencil" d={lines_for(in_pencil)}/> }
+    <path class="lines" d={lines_for(holds.gaps().filter(gap => not pencilled.has(gap)))}/>
+    if not pencilled.is_empty() { <path class="pencil" d={lines_for(pencilled)}/> }
     for guest in crowd.guests() {
       <g transform="translate({x_of(guest)} {y_of(guest)}) scale(0.42)">
         if guest == trial.source {

@@ -76,7 +76,7 @@ view Scene(play: game, current_gap: Gap?) {
     }
     <g class="ribbons">
       for group in play.groups key group.members[0] {
-        <Ribbon group={group} pencilled={play.pencilled} absent={play.stage.shown_absent}/>
+        <Ribbon group={group} pencilled={play.pencilled_holds} absent={play.stage.shown_absent}/>
       }
     </g>
     if not play.is_solved {
