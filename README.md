@@ -40,8 +40,9 @@ press Undo, and if you're stuck, press Hint.
 ## What's proved, and what's only tested
 
 The puzzle's logic is proved. Nobody has more than two handholds, a trial reaches exactly the guests
-who are connected to its source, each puzzle has just one answer, and a hint is always true. It's
-also proved that a save changes only the ink that you changed, and that Clear asks first.
+who are connected to its source, and what a hint finds is true. Each puzzle is checked as it's made,
+and one that passes is proved to have just one answer. It's also proved that the rule for saving
+changes only the ink that you changed, and that Clear asks first.
 
 The rest of the page is only tested. That includes all that's drawn and said, dragging, the keys,
 Undo, when sounds play, and that every act yields its puzzle. How the notes sound, and how the

@@ -30,8 +30,8 @@ button { min-width: 0; min-height: 34px; padding: 0 8px; font-size: 0.85rem }
 .initial { font-size: 1.1rem; font-weight: bold }
 .clash { padding: 1px; border-radius: 3px; font-size: min(0.68rem, 3vw); color: white; background: var(--warning-red) }
 
-/* The letters stay in view while a long notebook scrolls. If their height changes, so must show.css's
-   --suppositions-height. */
+/* The letters stay in view while a long notebook scrolls. If their height changes, so must
+   --suppositions-height in show.css. */
 @media (min-width: 860px) {
   .suppositions { position: sticky; top: -6px; z-index: 1; margin: -6px; padding: 6px; border-radius: var(--radius); background: var(--night) }
 }
